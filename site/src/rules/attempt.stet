@@ -1,0 +1,94 @@
+// One submission, and the test results that are stored for it.
+import ./assignment { Program, Test, test_count }
+import ./deadline
+import ./suite { Suite, Version }
+
+pub const late_penalty = 20
+
+// A result remembers which version of the test gave it.
+pub data Outcome { version: Version, passed: Bool }
+
+// What the student was first told. Reruns leave it alone, so that it shows who was misled.
+pub data Report { at: Int, passed: [Bool; test_count] }
+
+pub type Stage = waiting | skipped | reported(Report)
+
+pub type Attempt {
+  pub readonly submitted_at: Int,
+  pub readonly program: Program,
+  pub readonly stage: Stage = :waiting,
+  outcomes: [Outcome?; test_count] = [none; test_count],
+}
+  // A stored result is what the version that it names says about this program.
+  claim every i in 0..test_count {
+    if @outcomes[i] is some(outcome) {
+      outcome.passed == (@program.answers[i] == outcome.version.expected)
+    }
+  }
+
+pub fn Attempt.new(submitted_at: Int, program: Program) -> Attempt {
+  Attempt { submitted_at, program }
+}
+
+pub fn Attempt.is_late(self) -> Bool {
+  claim result == (@submitted_at > deadline.midnight)
+
+  deadline.is_late(@submitted_at)
+}
+
+pub fn Attempt.outcome(self, test: Test) -> Outcome? { @outcomes[Int(test)] }
+
+pub fn Attempt.passed(self, test: Test) -> Bool {
+  @outcomes[Int(test)] is some(outcome) and outcome.passed
+}
+
+pub fn Attempt.has_current(self, test: Test, suite: Suite) -> Bool {
+  @outcomes[Int(test)] is some(outcome) and outcome.version == suite.current(test)
+}
+
+pub fn Attempt.has_obsolete(self, test: Test, suite: Suite) -> Bool {
+  @outcomes[Int(test)] is some(outcome) and outcome.version != suite.current(test)
+}
+
+// The test that a machine should run next. A first run and a rerun both go on until this is none.
+pub fn Attempt.next_test(self, suite: Suite) -> Test? {
+  // A result that's still good is never run again, and no other is left out.
+  claim if result is some(test) { not @has_current(test, suite) }
+  claim (result is none) == every test: Test { @has_current(test, suite) }
+
+  Test.all.first_where(test => not @has_current(test, suite))
+}
+
+pub fn Attempt.is_current(self, suite: Suite) -> Bool { @next_test(suite) is none }
+
+// The machine time that it takes to bring every result up to date.
+pub fn Attempt.seconds_needed(self, suite: Suite) -> Int {
+  Test.all.sum(test => if @has_current(test, suite) { 0 } else { Int(test.seconds) })
+}
+
+// The points for the stored results, less any penalty.
+pub fn Attempt.score(self) -> Int {
+  earned = Test.all.sum(test => if @passed(test) { Int(test.points) } else { 0 })
+  if @is_late() { max(0, earned - late_penalty) } else { earned }
+}
+
+// Stores the result of one test. The version is the one that the machine began with, which may
+// have been replaced since.
+pub fn Attempt.record(edit self, test: Test, version: Version) {
+  claim @outcome(test)?.version == version
+  claim every other: Test {
+    other == test or @outcome(other) == (old self).outcome(other)
+  }
+
+  @outcomes[Int(test)] = Outcome { version, passed: @program.answer(test) == version.expected }
+}
+
+// Notes what the student is told, if this is the first time that they hear of the attempt.
+pub fn Attempt.report(edit self, now: Int) {
+  if @stage is not :waiting { return }
+  var passed = [false; test_count]
+  for test in Test.all { passed[Int(test)] = @passed(test) }
+  @stage = :reported(Report { at: now, passed })
+}
+
+pub fn Attempt.skip(edit self) { @stage = :skipped }

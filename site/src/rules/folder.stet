@@ -1,0 +1,76 @@
+// All of one student's attempts, oldest first. Only this file can change them.
+import ./assignment { Program, Test }
+import ./attempt { Attempt }
+import ./deadline { midnight }
+import ./suite { Version }
+
+pub type Folder { pub readonly attempts: List<Attempt> }
+  claim every later in 0..@attempts.size {
+    every earlier in 0..later {
+      @attempts[earlier].submitted_at <= @attempts[later].submitted_at
+    }
+  }
+  // Only a superseded attempt is ever skipped.
+  claim every i in 0..@attempts.size {
+    if @attempts[i].stage is :skipped { has_successor(@attempts, i) }
+  }
+  // The last on-time attempt is never skipped, and nor is the last of all.
+  claim every i in 0..@attempts.size {
+    if decides_grade(@attempts, i) { @attempts[i].stage is not :skipped }
+  }
+  // Nothing that happens to an attempt removes it, or changes its time or its program.
+  claim every method { keeps_submissions(old @attempts, @attempts) }
+
+// Whether this is the last on-time attempt, or the last of all.
+pub spec fn decides_grade(attempts: [Attempt], index: Int) -> Bool {
+  index == attempts.size - 1 or is_last_on_time(attempts, index)
+}
+
+pub spec fn is_last_on_time(attempts: [Attempt], index: Int) -> Bool {
+  0 <= index < attempts.size
+    and attempts[index].submitted_at <= midnight
+    and every later in index + 1..attempts.size { attempts[later].submitted_at > midnight }
+}
+
+spec fn keeps_submissions(before: [Attempt], after: [Attempt]) -> Bool {
+  before.size <= after.size and every i in 0..before.size {
+    after[i].submitted_at == before[i].submitted_at and after[i].program == before[i].program
+  }
+}
+
+fn has_successor(attempts: [Attempt], index: Size) -> Bool {
+  index + 1 < attempts.size and attempts[index + 1].is_late() == attempts[index].is_late()
+}
+
+pub fn Folder.new() -> Folder { Folder { attempts: [] } }
+
+// An attempt is superseded by a newer one on the same side of midnight. So late work never takes
+// the place of work that was on time.
+pub fn Folder.is_superseded(self, index: Size) -> Bool {
+  claim if index < @attempts.size { result == not decides_grade(@attempts, index) }
+
+  has_successor(@attempts, index)
+}
+
+pub fn Folder.submit(edit self, now: Int, program: Program) {
+  require @attempts.is_empty() or @attempts[@attempts.size - 1].submitted_at <= now
+  claim @attempts == old @attempts + [Attempt(now, program)]
+
+  @attempts.push(Attempt(now, program))
+}
+
+// Returns false, and does nothing, unless the attempt is both waiting and superseded.
+pub fn Folder.skip(edit self, index: Size) -> Bool {
+  claim result == old (@is_superseded(index) and @attempts[index].stage is :waiting)
+  claim if result { @attempts[index].stage is :skipped } else { identical(self, old self) }
+
+  if not @is_superseded(index) or @attempts[index].stage is not :waiting { return false }
+  @attempts[index].skip()
+  true
+}
+
+pub fn Folder.record(edit self, index: Size, test: Test, version: Version) {
+  @attempts[index].record(test, version)
+}
+
+pub fn Folder.report(edit self, index: Size, now: Int) { @attempts[index].report(now) }
