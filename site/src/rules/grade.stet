@@ -1,0 +1,81 @@
+// A grade is the better of the last on-time attempt and the last late one. It's worked out from the
+// stored results whenever it's wanted, so there is no "final" mark that could be left behind.
+import ./assignment { Test }
+import ./attempt { Attempt }
+import ./deadline { closing, midnight }
+import ./folder { Folder, decides_grade }
+import ./suite { Suite }
+
+pub type Status =
+  | missing      // Nothing has been submitted.
+  | waiting      // An attempt that counts hasn't been graded yet.
+  | obsolete     // An attempt that counts has a result from a test that has been replaced.
+  | provisional  // All is up to date, but the student may still submit.
+  | final
+
+pub data Grade { points: Int?, status: Status }
+
+// What an attempt would score if every test were run again, in its current version.
+spec fn fresh_score(attempt: Attempt, suite: Suite) -> Int {
+  earned = Test.all.sum(test => {
+    if attempt.program.answer(test) == suite.current(test).expected { Int(test.points) } else { 0 }
+  })
+
+  if attempt.submitted_at > midnight { max(0, earned - 20) } else { earned }
+}
+
+spec fn is_up_to_date(attempt: Attempt, suite: Suite) -> Bool {
+  attempt.stage is :reported(_)
+    and every test: Test { attempt.outcome(test)?.version == suite.current(test) }
+}
+
+// Whether `points` is the best fresh score among those of the first `count` attempts that count.
+spec fn is_best_of_first(count: Int, all: [Attempt], suite: Suite, points: Int) -> Bool {
+  any i in 0..count {
+    decides_grade(all, i) and points == fresh_score(all[i], suite)
+  }
+    and every i in 0..count {
+      not decides_grade(all, i) or points >= fresh_score(all[i], suite)
+    }
+}
+
+pub fn grade(folder: Folder, suite: Suite, now: Int) -> Grade {
+  spec all = folder.attempts
+  spec is_settled = every i in 0..all.size {
+    if decides_grade(all, i) { is_up_to_date(all[i], suite) }
+  }
+
+  claim (result.status == :final) == (is_settled and all.size > 0 and now > closing)
+
+  // Nobody's final grade is higher or lower than the current tests would make it.
+  claim if result.status == :final {
+    result.points is some(points) and is_best_of_first(all.size, all, suite, points)
+  }
+
+  var best: Int? = none, is_waiting = false, is_obsolete = false
+  for index, attempt in folder.attempts {
+    invariant is_obsolete or is_waiting or match best {
+      some(points) => is_best_of_first(index, all, suite, points)
+      none => every i in 0..index { not decides_grade(all, i) }
+    }
+
+    if folder.is_superseded(index) { continue }
+    if attempt.stage is :reported(_) {
+      best = max(best else 0, attempt.score())
+      if not attempt.is_current(suite) { is_obsolete = true }
+    } else {
+      is_waiting = true
+    }
+  }
+
+  status = status_of(folder.attempts.is_empty(), is_obsolete, is_waiting, now > closing)
+  Grade { points: best, status }
+}
+
+table status_of(is_empty: Bool, is_obsolete: Bool, is_waiting: Bool, is_closed: Bool) -> Status {
+  true | _    | _    | _     => :missing
+  _    | true | _    | _     => :obsolete
+  _    | _    | true | _     => :waiting
+  _    | _    | _    | false => :provisional
+  _    | _    | _    | true  => :final
+}
