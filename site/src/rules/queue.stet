@@ -1,0 +1,135 @@
+// What there is to run, and what goes first. The queue isn't stored. It's read off the folders, so
+// nothing can fall out of it.
+import ./assignment { Student, Test, class_size }
+import ./deadline
+import ./folder { Folder, decides_grade }
+import ./suite { Suite }
+
+pub const machine_count = 6
+
+pub type Kind =
+  | first_run
+  | regrade  // A rerun that could change a grade.
+  | audit    // A rerun of a superseded attempt, which shows whether its report was misleading.
+
+pub data Job {
+  student: Student,
+  index: Size,
+  kind: Kind,
+  submitted_at: Int,
+  seconds: Int,
+  is_superseded: Bool,
+}
+
+// New work always has first call on at least one machine.
+pub type RerunShare = Int where 0 <= it < machine_count
+
+pub data Policy {
+  is_fair: Bool = true,
+  skips_superseded: Bool = false,
+  rerun_share: RerunShare = 2,
+  is_limited: [Bool; class_size] = [false; class_size],
+}
+
+// When a student was last given a machine. `number` orders the turns that fall in one second.
+pub data Turn { at: Int = 0, number: Int = 0 }
+
+// A job is only started when the lanes above its own are empty.
+pub type Lane = urgent_reruns | new_work | other_reruns | limited_work | audits
+
+// The lowest rank goes first.
+pub type Rank = (Int, Int, Int, Int)
+
+pub fn work_needed(folder: Folder, index: Size, suite: Suite) -> Kind? {
+  require index < folder.attempts.size
+  spec given = folder.attempts[index]
+  spec is_current = every test: Test { given.outcome(test)?.version == suite.current(test) }
+
+  // An attempt that counts needs work until it has been reported and every result is current.
+  claim if decides_grade(folder.attempts, index) {
+    (result is none) == (given.stage is :reported(_) and is_current)
+  }
+
+  claim if result is some(:regrade | :audit) { not is_current }
+
+  attempt = folder.attempts[index]
+  match attempt.stage {
+    :waiting => :first_run
+    :skipped => none
+    :reported(_) if attempt.is_current(suite) => none
+    :reported(_) if not folder.is_superseded(index) => :regrade
+    :reported(report) if report.at <= deadline.midnight => :audit
+    :reported(_) => none
+  }
+}
+
+// All the work that's left, by student and then by age.
+pub fn all_jobs(folders: [Folder], suite: Suite) -> List<Job> {
+  var jobs = List<Job>()
+  for student, folder in folders {
+    for index, attempt in folder.attempts {
+      kind = work_needed(folder, index, suite) else continue
+      jobs.push(Job {
+        student,
+        index,
+        kind,
+        submitted_at: attempt.submitted_at,
+        seconds: attempt.seconds_needed(suite),
+        is_superseded: folder.is_superseded(index),
+      })
+    }
+  }
+
+  jobs
+}
+
+// `regrading` is how many machines are on regrades already.
+pub fn Policy.lane(self, job: Job, regrading: Int) -> Lane {
+  match job.kind {
+    :first_run => if @is_limited[job.student] { :limited_work } else { :new_work }
+    :regrade => if regrading < @rerun_share { :urgent_reruns } else { :other_reruns }
+    :audit => :audits
+  }
+}
+
+// With fair turns, a student who is given a machine goes to the back of the line, along with all
+// their other attempts. A rerun is no fault of theirs, so it takes no account of turns.
+pub fn Policy.rank(self, job: Job, last_turn: Turn, regrading: Int) -> Rank {
+  turn = if @is_fair and job.kind == :first_run { last_turn } else { Turn {} }
+  (Int(@lane(job, regrading)), max(turn.at, job.submitted_at), turn.number, job.submitted_at)
+}
+
+// The position of the job that a free machine should take.
+pub fn Policy.choose(self, jobs: [Job], turns: [Turn; class_size], regrading: Int) -> Size? {
+  claim (result is none) == jobs.is_empty()
+  claim if result is some(at) {
+    at < jobs.size and every other in jobs {
+      Int(@lane(jobs[at], regrading)) <= Int(@lane(other, regrading))
+        and not (@is_fair and jumps_ahead(self, jobs[at], other, turns))
+    }
+  }
+
+  first = try jobs.first()
+  var best: Size = 0, best_rank = @rank(first, turns[first.student], regrading)
+  for at, job in jobs {
+    invariant best < jobs.size
+    invariant best_rank == @rank(jobs[best], turns[jobs[best].student], regrading)
+    invariant every seen in jobs[..at] { best_rank <= @rank(seen, turns[seen.student], regrading) }
+
+    rank = @rank(job, turns[job.student], regrading)
+    if rank < best_rank { (best, best_rank) = (at, rank) }
+  }
+
+  best
+}
+
+// Whether `job` would be its student's second turn while `other`, which isn't limited, has waited
+// without its own student having one.
+spec fn jumps_ahead(policy: Policy, job: Job, other: Job, turns: [Turn; class_size]) -> Bool {
+  job.kind == :first_run
+    and other.kind == :first_run
+    and not policy.is_limited[other.student]
+    and turns[job.student].at >= other.submitted_at
+    and turns[job.student].at >= turns[other.student].at
+    and turns[job.student].number > turns[other.student].number
+}

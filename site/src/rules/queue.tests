@@ -1,0 +1,39 @@
+import ./deadline { midnight }
+import ./samples { correct, folder_of, rounds_down, run }
+
+test "a replaced test is rerun where it could change a grade or have misled, and nowhere else" {
+  var suite = Suite(rounds_down)
+  var folder = folder_of([10, 20, 30, 40, midnight + 1].map(at => (at, correct)))
+  run(edit folder, 0, suite, midnight)
+  _ = folder.skip(1)
+  run(edit folder, 2, suite, midnight + 1)
+  run(edit folder, 3, suite, midnight + 2)
+  expect all_jobs([folder], suite).map(job => job.index) == [4]
+
+  _ = suite.replace(:part_hour, 9)
+  expect all_jobs([folder], suite).map(job => "{job.index} {job.kind.name} {job.seconds}")
+    == ["0 audit 10", "3 regrade 10", "4 first_run 60"]
+}
+
+fn job(student: Student, kind: Kind, submitted_at: Int) -> Job {
+  Job { student, index: 0, kind, submitted_at, seconds: 60, is_superseded: false }
+}
+
+test "someone who has just had a turn goes behind a later arrival, unless turns are off" {
+  var turns = [Turn {}; class_size]
+  turns[0] = Turn { at: 30, number: 1 }
+  jobs = [job(0, :first_run, 10), job(1, :first_run, 30)]
+  expect Policy {}.choose(jobs, turns, 0) == 1
+  expect Policy { is_fair: false }.choose(jobs, turns, 0) == 0
+}
+
+test "regrades go first only up to their share, and limited work goes before audits alone" {
+  turns = [Turn {}; class_size]
+  var policy = Policy { rerun_share: 2 }
+  policy.is_limited[1] = true
+  jobs = [job(0, :audit, 1), job(1, :first_run, 2), job(2, :regrade, 3), job(3, :first_run, 4)]
+  expect policy.choose(jobs, turns, 1) == 2
+  expect policy.choose(jobs, turns, 2) == 3
+  expect policy.choose(jobs[..3], turns, 2) == 2
+  expect policy.choose(jobs[..2], turns, 2) == 1
+}
