@@ -1,0 +1,124 @@
+// The automatic grader. It takes submissions, and runs the queue on its machines a test at a time.
+import ./assignment { Program, Student, Test, class_size }
+import ./folder { Folder }
+import ./grade { Grade, grade }
+import ./queue { Job, Policy, Turn, all_jobs, machine_count }
+import ./suite { Suite, Version }
+
+// The test that a machine is running.
+pub data Run { job: Job, test: Test, version: Version, ends_at: Int }
+
+pub data GradeChange { student: Student, test: Test, at: Int, before: Int, after: Int }
+
+pub type Grader {
+  pub readonly now: Int = 0,
+  pub readonly suite: Suite,
+  pub readonly folders: List<Folder>,
+  pub readonly machines: [Run?; machine_count] = [none; machine_count],
+  pub readonly policy: Policy = Policy {},
+  pub readonly turns: [Turn; class_size] = [Turn {}; class_size],
+  pub readonly changes: List<GradeChange> = [],
+  turn_count: Int = 0,
+}
+  claim @folders.size == class_size
+
+pub fn Grader.new(take suite: Suite) -> Grader {
+  Grader { suite, folders: List.filled(class_size, Folder()) }
+}
+
+pub fn Grader.grade(self, student: Student) -> Grade { grade(@folders[student], @suite, @now) }
+
+// The jobs that no machine has started.
+pub fn Grader.queue(self) -> List<Job> {
+  var jobs = all_jobs(@folders, @suite)
+  jobs.retain(job => not @is_running(job.student, job.index))
+  jobs
+}
+
+pub fn Grader.is_running(self, student: Student, index: Size) -> Bool {
+  @machines.any(it => it is some(run) and run.job.student == student and run.job.index == index)
+}
+
+// A machine is never left free while there's work, so this means that all of it is done.
+pub fn Grader.is_idle(self) -> Bool { @machines.all(it => it is none) }
+
+// Whatever the queue or the policy, a submission is taken, and is stamped with the present time.
+pub fn Grader.submit(edit self, student: Student, program: Program) {
+  claim @folders[student].attempts.size == old @folders[student].attempts.size + 1
+  claim @folders[student].attempts.last()?.submitted_at == old @now
+
+  @folders[student].submit(@now, program)
+  if @policy.skips_superseded { @skip_superseded(student) }
+  @fill_machines()
+}
+
+// An attempt that's on a machine is left to finish.
+pub fn Grader.skip(edit self, student: Student, index: Size) -> Bool {
+  not @is_running(student, index) and @folders[student].skip(index)
+}
+
+fn Grader.skip_superseded(edit self, student: Student) {
+  for index in 0..@folders[student].attempts.size { _ = @skip(student, index) }
+}
+
+pub fn Grader.set_policy(edit self, take policy: Policy) {
+  @policy = policy
+  if not @policy.skips_superseded { return }
+  for student in 0..class_size { @skip_superseded(student) }
+}
+
+pub fn Grader.replace_test(edit self, test: Test, expected: Int) -> Bool {
+  if not @suite.replace(test, expected) { return false }
+  @fill_machines()
+  true
+}
+
+// Lets a second pass, and returns the first runs that ended in it.
+pub fn Grader.tick(edit self) -> List<Job> {
+  @now += 1
+  var finished = List<Job>()
+  for machine in 0..machine_count {
+    run = copy @machines[machine] else continue
+    if run.ends_at > @now { continue }
+    @store_result(run)
+    @machines[machine] = @next_run(run.job)
+    if @machines[machine] is none {
+      @folders[run.job.student].report(run.job.index, @now)
+      finished.push(run.job)
+    }
+  }
+
+  if not finished.is_empty() { @fill_machines() }
+  finished.filter(job => job.kind == :first_run)
+}
+
+fn Grader.store_result(edit self, run: Run) {
+  student = run.job.student
+  earlier = @grade(student).points
+  @folders[student].record(run.job.index, run.test, run.version)
+  if earlier is some(before) and @grade(student).points is some(after) and before != after {
+    @changes.push(GradeChange { student, test: run.test, at: @now, before, after })
+  }
+}
+
+// A job keeps its machine until every result is current, so a test that's replaced in the middle
+// of a run is run again before the student hears anything.
+fn Grader.next_run(self, job: Job) -> Run? {
+  test = try @folders[job.student].attempts[job.index].next_test(@suite)
+  Run { job, test, version: @suite.current(test), ends_at: @now + test.seconds }
+}
+
+fn Grader.fill_machines(edit self) {
+  if @machines.all(it => it is not none) { return }
+  var jobs = @queue()
+  for machine in 0..machine_count {
+    if @machines[machine] is not none { continue }
+    regrading = @machines.count(it => it?.job.kind == :regrade)
+    job = jobs.remove(@policy.choose(jobs, @turns, regrading) else return)
+    @machines[machine] = @next_run(job)
+    if job.kind == :first_run {
+      @turn_count += 1
+      @turns[job.student] = Turn { at: @now, number: @turn_count }
+    }
+  }
+}
