@@ -24,6 +24,8 @@ pub table Test | stay: Int | points: u8 | seconds: u8 {
 
 pub Test is Json
 
+pub const full_run_seconds = Test.all.sum(test => Int(test.seconds))
+
 // All that matters about a program is what it answers in each test.
 pub data Program { answers: [Int; test_count] }
 
@@ -31,4 +33,4 @@ pub fn Program.answer(self, test: Test) -> Int { @answers[Int(test)] }
 
 expect Test.all.size == test_count
 expect Test.all.sum(test => Int(test.points)) == 100
-expect Test.all.sum(test => Int(test.seconds)) == 60
+expect full_run_seconds == 60

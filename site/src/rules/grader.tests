@@ -1,10 +1,6 @@
 import ./deadline { closing, midnight }
-import ./queue { RerunShare }
-import ./samples { correct, has_no_cap, rounds_down }
-
-pub fn pass_time(edit grader: Grader, seconds: Int) {
-  for _ in 0..seconds { _ = grader.tick() }
-}
+import ./samples { correct, rounds_down }
+import ./steps { Step, after_steps, deserved_points, pass_time }
 
 fn reported_at(grader: Grader, student: Student, index: Size) -> Int? {
   :reported(report) = grader.folders[student].attempts[index].stage else return none
@@ -55,54 +51,6 @@ test "a rerun takes only as long as the replaced test, and each change of grade 
   pass_time(edit grader, 10)
   expect grader.is_idle()
   expect grader.changes.map(it => (it.student, it.before, it.after)) == [(0, 85, 100), (1, 100, 85)]
-}
-
-type Few = Int where 0 <= it < 3
-
-pub type Step =
-  | submit(student: Few, program: Few, extra: Few)
-  | wait(u8)
-  | skip(student: Few, from_end: Few)
-  | replace(Test, program: Few)
-  | set_policy(is_fair: Bool, skips: Bool, share: RerunShare, limited: Few)
-
-// A grader that has taken these steps, from a few minutes before midnight on.
-pub fn after_steps(steps: [Step]) -> Grader {
-  programs = [correct, rounds_down, has_no_cap]
-  var grader = Grader(Suite(rounds_down))
-  pass_time(edit grader, midnight - 255)
-  for step in steps {
-    match step {
-      :submit(student, program, extra) => for _ in 0..=extra * 4 {
-        grader.submit(student, programs[program])
-      }
-      :wait(seconds) => pass_time(edit grader, seconds)
-      :skip(student, from_end) =>
-        _ = grader.skip(student, max(0, grader.folders[student].attempts.size - 1 - from_end))
-      :replace(test, program) => _ = grader.replace_test(test, programs[program].answer(test))
-      :set_policy(is_fair, skips_superseded, rerun_share, limited) => {
-        var policy = Policy { is_fair, skips_superseded, rerun_share }
-        policy.is_limited[limited] = true
-        grader.set_policy(policy)
-      }
-    }
-
-    expect grader.queue().is_empty() or grader.machines.all(it => it is not none)
-  }
-
-  grader
-}
-
-// The grade that the spec asks for, from nothing but what was submitted, and when.
-pub fn deserved_points(folder: Folder, suite: Suite) -> Int? {
-  var on_time: Int? = none, late: Int? = none
-  for attempt in folder.attempts {
-    passes = Test.all.filter(test => attempt.program.answer(test) == suite.current(test).expected)
-    points = passes.sum(test => Int(test.points))
-    if attempt.submitted_at <= 14_400 { on_time = points } else { late = max(0, points - 20) }
-  }
-
-  [on_time, late].filter_map(it => it).max()
 }
 
 test "whatever is done to the queue, everyone ends with the grade they deserve" (

@@ -21,11 +21,12 @@ pub type Person {
 
 pub fn Person.new(take rng: Rng) -> Person {
   roll = rng.float()
-  habit: Habit = if roll < 0.05 { :flooding } else if roll < 0.5 { :anxious } else { :patient }
-  skill = if habit == :flooding { 0.12 } else { 0.35 + 0.55 * rng.float() }
+  habit: Habit = if roll < 0.06 { :flooding } else if roll < 0.5 { :anxious } else { :patient }
+  skill = if habit == :flooding { 0.06 } else { 0.25 + 0.55 * rng.float() }
 
   // The square root makes a start steadily likelier as the evening goes on.
-  start = (rng.float().sqrt() * F64(midnight + 2 * minute)).to_int_clamped(1, closing)
+  latest = if habit == :flooding { midnight - hour } else { midnight + 2 * minute }
+  start = (rng.float().sqrt() * F64(latest)).to_int_clamped(1, latest)
   program = first_draft(edit rng, skill)
   Person { program, next_submission: start, habit, skill, rng }
 }
@@ -36,8 +37,8 @@ pub fn Person.submit(edit self, now: Int, is_limited: Bool) -> Program {
   @next_submission = none
   pause = match @habit {
     :patient => return handed_in
-    :flooding if not is_limited => @rng.between(minute, 3 * minute)
-    :flooding | :anxious => @rng.between(8 * minute, 30 * minute)
+    :flooding if not is_limited => @pause(2 * minute, now)
+    :flooding | :anxious => @pause(11 * minute, now)
   }
 
   if now + pause <= midnight + minute {
@@ -77,11 +78,16 @@ fn Person.try_to_fix(edit self, test: Test) {
   if @rng.chance(@skill) { @program.answers[Int(test)] = right_answer(test) }
 }
 
-// People hurry as midnight nears. After it, only a bad grade is worth the penalty.
+// After midnight, only a bad grade is worth the penalty.
 fn Person.plan_revision(edit self, now: Int, failures: Int) -> Int? {
   is_worth_it = if now <= midnight { failures >= 1 } else { failures >= 3 }
   if not is_worth_it or @rng.chance(0.15) { return none }
-  usual = 4 * minute + max(0, midnight - now) * 5 * minute / hour
-  at = now + @rng.between(usual / 2, usual * 3 / 2)
+  at = now + @pause(6 * minute, now)
   if at <= closing { at } else { none }
+}
+
+// People hurry as midnight nears. Two hours before it, they take twice as long.
+fn Person.pause(edit self, at_midnight: Int, now: Int) -> Int {
+  usual = at_midnight + at_midnight * max(0, midnight - now) / (2 * hour)
+  @rng.between(usual / 2, usual * 3 / 2)
 }

@@ -1,0 +1,41 @@
+import ./steps { Step, after_steps }
+import ./samples { correct }
+
+// Runs the grader dry, and returns the machine, student, attempt and end of each job.
+fn what_happens(take grader: Grader) -> List<(Int, Int, Int, Int)> {
+  var ended = List<(Int, Int, Int, Int)>()
+  while not grader.is_idle() {
+    before = copy grader.machines
+    _ = grader.tick()
+    for machine, state in before {
+      if state is some(run) and grader.machines[machine]?.job != run.job {
+        ended.push((machine, run.job.student, run.job.index, grader.now))
+      }
+    }
+  }
+
+  ended.sorted()
+}
+
+test "the plan is just what the grader goes on to do" (steps: List<Step>) {
+  set_time_limit(120s)
+  grader = after_steps(steps)
+  planned: List<(Int, Int, Int, Int)> = Plan.of(grader)
+    .slots()
+    .map(slot => (Int(slot.machine), Int(slot.job.student), Int(slot.job.index), slot.ends_at))
+  expect planned.sorted() == what_happens(grader)
+}
+
+test "a newcomer waits just as long as the plan says" (steps: List<Step>) {
+  set_time_limit(120s)
+  var grader = after_steps(steps)
+  promised = grader.now + Plan.of(grader).newcomer_wait
+  grader.submit(299, correct)
+  while grader.grade(299).points is none { _ = grader.tick() }
+  expect grader.now == promised
+}
+
+test "a newcomer goes ahead of someone whose turn came in the same second" {
+  grader = after_steps([:submit(0, 0, 0), :wait(1), :submit(0, 0, 0), :submit(0, 0, 1)])
+  expect Plan.of(grader).newcomer_wait == 59 + 60
+}

@@ -1,0 +1,60 @@
+// Things that can happen to a grader, for tests to generate.
+import ./assignment { Test }
+import ./deadline { midnight }
+import ./folder { Folder }
+import ./grader { Grader }
+import ./queue { Policy, RerunShare }
+import ./samples { correct, has_no_cap, rounds_down }
+import ./suite { Suite }
+
+pub fn pass_time(edit grader: Grader, seconds: Int) {
+  for _ in 0..seconds { _ = grader.tick() }
+}
+
+type Few = Int where 0 <= it < 3
+
+pub type Step =
+  | submit(student: Few, program: Few, extra: Few)
+  | wait(u8)
+  | skip(student: Few, from_end: Few)
+  | replace(Test, program: Few)
+  | set_policy(is_fair: Bool, skips: Bool, share: RerunShare, limited: Few)
+
+// A grader that has taken these steps, from a few minutes before midnight on.
+pub fn after_steps(steps: [Step]) -> Grader {
+  programs = [correct, rounds_down, has_no_cap]
+  var grader = Grader(Suite(rounds_down))
+  pass_time(edit grader, midnight - 255)
+  for step in steps {
+    match step {
+      :submit(student, program, extra) => for _ in 0..=extra * 4 {
+        grader.submit(student, programs[program])
+      }
+      :wait(seconds) => pass_time(edit grader, seconds)
+      :skip(student, from_end) =>
+        _ = grader.skip(student, max(0, grader.folders[student].attempts.size - 1 - from_end))
+      :replace(test, program) => _ = grader.replace_test(test, programs[program].answer(test))
+      :set_policy(is_fair, skips_superseded, rerun_share, limited) => {
+        var policy = Policy { is_fair, skips_superseded, rerun_share }
+        policy.is_limited[limited] = true
+        grader.set_policy(policy)
+      }
+    }
+
+    expect grader.queue().is_empty() or grader.machines.all(it => it is not none)
+  }
+
+  grader
+}
+
+// The grade that the spec asks for, from nothing but what was submitted, and when.
+pub fn deserved_points(folder: Folder, suite: Suite) -> Int? {
+  var on_time: Int? = none, late: Int? = none
+  for attempt in folder.attempts {
+    passes = Test.all.filter(test => attempt.program.answer(test) == suite.current(test).expected)
+    points = passes.sum(test => Int(test.points))
+    if attempt.submitted_at <= 14_400 { on_time = points } else { late = max(0, points - 20) }
+  }
+
+  [on_time, late].filter_map(it => it).max()
+}

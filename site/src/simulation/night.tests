@@ -1,0 +1,43 @@
+import ../rules/deadline { midnight }
+import ../rules/steps { deserved_points }
+
+const busy_shift: List<Decision> = [
+  Decision { at: 9000, choice: :skip_superseded(true) },
+  Decision { at: 9500, choice: :limit(List.filled_by(100, student => student), true) },
+  Decision { at: 10_000, choice: :replace(:part_hour, 9) },
+  Decision { at: 12_000, choice: :take_turns(false) },
+]
+
+test "students submit more often in each hour up to midnight, and waits grow" {
+  set_time_limit(120s)
+  night = Night.replay(1, [], midnight)
+  times = night.grader.folders.flat_map(folder => folder.attempts.map(it => it.submitted_at))
+  for h in 1..4 {
+    expect times.count(at => at / hour == h) > times.count(at => at / hour == h - 1)
+  }
+
+  expect night.waits.size == 241
+  expect night.waits[60] < night.waits[180] < night.waits[240]
+}
+
+test "a whole night ends with everyone's deserved grade, and it's final" {
+  set_time_limit(120s)
+  grader = Night.replay(1, busy_shift, Int.max_value()).grader
+  for student, folder in grader.folders {
+    expect grader.grade(student).points == deserved_points(folder, Suite(with_bugs([])))
+    expect grader.grade(student).status == :final
+  }
+}
+
+test "a replay is the same as the night that was lived in small steps" {
+  set_time_limit(120s)
+  var night = Night(1)
+  for decision in busy_shift[..3] {
+    while night.now() < decision.at { night.run_until(min(night.now() + 7, decision.at)) }
+    expect night.decide(decision.choice)
+    expect not night.decide(decision.choice)
+  }
+
+  replayed = Night.replay(1, busy_shift, 10_000)
+  expect replayed.grader == night.grader and replayed.decisions == night.decisions
+}
