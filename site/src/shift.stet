@@ -1,0 +1,39 @@
+// The page's state: the night, and the clock that moves it on.
+import ./rules/assignment { class_size }
+import ./rules/plan { Plan }
+import ./simulation/night { Night, shift_start }
+
+const first_seed = 5
+const beat = 100ms
+
+pub table Speed | label: Str | seconds_a_beat: Int {
+  slow          | "10×"      | 1
+  normal        | "60×"      | 6
+  fast          | "300×"     | 30
+}
+
+pub var night = Night.replay(first_seed, [], shift_start)
+pub var is_playing = false
+pub var speed = Speed.normal
+
+pub live now = @night.now()
+pub live plan = Plan.of(@night.grader)
+pub live grades = List.filled_by(class_size, student => @night.grader.grade(student))
+
+task keep_time {
+  run while @is_playing
+
+  loop {
+    await sleep(beat)
+    advance(@speed.seconds_a_beat)
+  }
+}
+
+pub fn advance(seconds: Int) {
+  @night.run_until(@now + seconds)
+  if @night.is_over() { @is_playing = false }
+}
+
+pub fn play_or_pause() { @is_playing = not @is_playing and not @night.is_over() }
+
+pub fn set_speed(chosen: Speed) { @speed = chosen }

@@ -1,0 +1,45 @@
+import icons { Icon }
+import ../rules/deadline { midnight, minute }
+import ../shift { Speed }
+import ./wording { clock, countdown }
+
+pub view TopBar() {
+  <header class="top-bar">
+    <hgroup>
+      <h1><Icon name={icons.moon_star}/>"Deadline Night"</h1>
+      <p>"CS 101 · Assignment 4 · due at midnight"</p>
+    </hgroup>
+    <div class="time" class.urgent={midnight - 15 * minute <= shift.now <= midnight}>
+      <strong id="clock">{clock(shift.now)}</strong>
+      <span id="countdown">{countdown(shift.now)}</span>
+    </div>
+    <Transport/>
+  </header>
+}
+
+view Transport() {
+  live is_over = shift.night.is_over()
+
+  <div class="transport">
+    <button class="primary play" disabled={@is_over} on.click={shift.play_or_pause()}>
+      <Icon name={if shift.is_playing { icons.pause } else { icons.play }}/>
+      if shift.is_playing { "Pause" } else { "Play" }
+    </button>
+    <button
+      class="icon"
+      aria-label="Forward 10 minutes"
+      data-tip="Forward 10 minutes"
+      disabled={@is_over}
+      on.click={shift.advance(10 * minute)}
+    >
+      <Icon name={icons.fast_forward}/>
+    </button>
+    <div class="segmented" role="group" aria-label="Speed">
+      for speed in Speed.all {
+        <button aria-pressed={speed == shift.speed} on.click={shift.set_speed(speed)}>
+          {speed.label}
+        </button>
+      }
+    </div>
+  </div>
+}
