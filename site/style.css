@@ -12,7 +12,7 @@
   --accent: #26334e;
   --border: #26324a;
   --new-work: #62aef7;
-  --superseded: #6b7c9c;
+  --superseded: #7787a6;
   --limited: #f28ba8;
   --rerun: #f5b544;
   --audit: #b79df5;
@@ -50,3 +50,34 @@
 
 .panel h2 { margin: 0; font-size: 1rem }
 .panel p { margin: 0 }
+
+.hint { color: var(--muted-foreground); font-size: 0.8125rem }
+
+.look-newest { --look: var(--new-work) }
+.look-superseded { --look: var(--superseded) }
+.look-limited { --look: var(--limited) }
+.look-regrade { --look: var(--rerun) }
+.look-audit { --look: var(--audit) }
+
+.legend {
+  display: flex;
+  flex-wrap: wrap;
+  gap: 0.125rem 0.75rem;
+  margin: 0;
+  padding: 0;
+  color: var(--muted-foreground);
+  font-size: 0.75rem;
+  list-style: none;
+}
+
+.legend li { margin: 0 }
+
+.legend li::before, .keyed::before {
+  content: "";
+  display: inline-block;
+  width: 0.5625rem;
+  height: 0.5625rem;
+  margin-right: 0.3125rem;
+  border-radius: 2px;
+  background: var(--look);
+}

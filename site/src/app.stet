@@ -1,5 +1,6 @@
 import widgets/tooltips { Tooltips }
 import ./views/figures { Figures }
+import ./views/machines { Machines }
 import ./views/top_bar { TopBar }
 
 view Page() {
@@ -7,6 +8,7 @@ view Page() {
     <TopBar/>
     <main class="console">
       <Figures/>
+      <Machines/>
     </main>
     <Tooltips/>
   </div>
