@@ -29,6 +29,12 @@
   padding: 0.75rem clamp(0.625rem, 2vw, 1.5rem) 3rem;
 }
 
+.deck { display: grid; grid-template-columns: minmax(0, 1fr) 24rem; gap: 0.75rem }
+
+@media (max-width: 62rem) {
+  .deck { grid-template-columns: minmax(0, 1fr) }
+}
+
 .panel {
   display: grid;
   grid-template-columns: minmax(0, 1fr);

@@ -1,4 +1,5 @@
 import widgets/tooltips { Tooltips }
+import ./views/controls { Controls }
 import ./views/figures { Figures }
 import ./views/machines { Machines }
 import ./views/top_bar { TopBar }
@@ -8,7 +9,10 @@ view Page() {
     <TopBar/>
     <main class="console">
       <Figures/>
-      <Machines/>
+      <div class="deck">
+        <Machines/>
+        <Controls/>
+      </div>
     </main>
     <Tooltips/>
   </div>

@@ -2,18 +2,18 @@ import test_tabs { css, open_tab, wait }
 
 with test_tabs
 
-test "the clock waits at 10 pm, and then runs at the chosen speed until it's paused" {
+test "the clock waits at 10:30 pm, and then runs at the chosen speed until it's paused" {
   tab = open_tab("/")
   wait(2s)
-  expect tab.texts(css(".time > *")) == ["10:00 pm", "2 h to the deadline"]
+  expect tab.texts(css(".time > *")) == ["10:30 pm", "1 h 30 min to the deadline"]
   tab.click("Play")
   wait(2050ms)
-  expect tab.texts(css("#clock")) == ["10:02 pm"]
+  expect tab.texts(css("#clock")) == ["10:32 pm"]
   tab.click("300×")
   wait(1s)
   tab.click("Pause")
   wait(5s)
-  expect tab.texts(css(".time > *")) == ["10:07 pm", "1 h 53 min to the deadline"]
+  expect tab.texts(css(".time > *")) == ["10:37 pm", "1 h 23 min to the deadline"]
 }
 
 test "the night ends when every grade is final" {

@@ -1,7 +1,8 @@
 // The page's state: the night, and the clock that moves it on.
-import ./rules/assignment { class_size }
+import ./rules/assignment { everyone }
+import ./rules/flooding { unlimited_flooders }
 import ./rules/plan { Plan }
-import ./simulation/night { Night, shift_start }
+import ./simulation/night { Choice, Night, shift_start }
 
 const first_seed = 5
 const beat = 100ms
@@ -18,7 +19,8 @@ pub var speed = Speed.normal
 
 pub live now = @night.now()
 pub live plan = Plan.of(@night.grader)
-pub live grades = List.filled_by(class_size, student => @night.grader.grade(student))
+pub live grades = everyone.map(student => @night.grader.grade(student))
+pub live flooders = unlimited_flooders(@night.grader)
 
 task keep_time {
   run while @is_playing
@@ -37,3 +39,5 @@ pub fn advance(seconds: Int) {
 pub fn play_or_pause() { @is_playing = not @is_playing and not @night.is_over() }
 
 pub fn set_speed(chosen: Speed) { @speed = chosen }
+
+pub fn decide(choice: Choice) { _ = @night.decide(choice) }

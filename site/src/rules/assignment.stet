@@ -10,6 +10,8 @@ pub const test_count = 8
 
 pub type Student = Int where 0 <= it < class_size
 
+pub const everyone = List.filled_by<Student>(class_size, student => student)
+
 // Each test calls `fee(stay)`, is worth `points`, and keeps a machine busy for `seconds`.
 pub table Test | stay: Int | points: u8 | seconds: u8 {
   quick_stop   | 5         | 10         | 5

@@ -11,8 +11,8 @@ import ../rules/suite { Suite, Version }
 import ./person { Person }
 import ./programs { with_bugs }
 
-// The assistant comes on duty at 10 pm.
-pub const shift_start = 2 * hour
+// The assistant comes on duty at 10:30 pm, when a queue has begun to form.
+pub const shift_start = 2 * hour + 30 * minute
 
 // The staff's own program has one of these bugs, so one test expects the wrong answer.
 const possible_faults: [Test; 4] = [:exact_hours, :part_hour, :overnight, :free_limit]

@@ -7,7 +7,7 @@ pub fn forward(tab: BrowserTab, minutes: Int) {
   for _ in 0..minutes / 10 { tab.click("Forward 10 minutes") }
 }
 
-// The page, some tens of minutes after 10 pm.
+// The page, some tens of minutes after 10:30 pm.
 pub fn open_after(minutes: Int) -> BrowserTab {
   tab = open_tab("/")
   forward(tab, minutes)

@@ -5,8 +5,8 @@ with test_tabs
 
 test "the figures agree with a count of the folders" {
   set_time_limit(120s)
-  tab = open_after(130)
-  var grader = night_after(130).grader
+  tab = open_after(100)
+  var grader = night_after(100).grader
   var queued = List<(Int, Int)>(), total = 0, late = 0
   for student, folder in grader.folders {
     for index, attempt in folder.attempts {

@@ -5,8 +5,8 @@ with test_tabs
 
 test "each machine shows whose work it has, and its lane shows who really comes next" {
   set_time_limit(120s)
-  tab = open_after(60)
-  var grader = night_after(60).grader
+  tab = open_after(30)
+  var grader = night_after(30).grader
   owners = grader.machines.filter_map(it => it?.job.student)
   expect tab.texts(css(".owner")) == owners.map(student => name_of(student))
 

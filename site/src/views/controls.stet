@@ -1,0 +1,72 @@
+// The assistant's say in how the machines are shared.
+import ../rules/assignment { everyone }
+import ../rules/flooding { flood_size, flood_window }
+import ../shift
+import ./wording { span }
+
+pub view Controls() {
+  live policy = shift.night.grader.policy
+
+  <section class="panel controls">
+    <h2>"Your controls"</h2>
+    <Switch label="Fair turns" is_on={@policy.is_fair} on.flip={shift.decide(:take_turns(value))}>
+      if @policy.is_fair {
+        "After a run, a student goes to the back of the line."
+      } else {
+        "First come, first served, however much one sends."
+      }
+    </Switch>
+    <Switch
+      label="Skip superseded attempts"
+      is_on={@policy.skips_superseded}
+      on.flip={shift.decide(:skip_superseded(value))}
+    >
+      "A student's last on-time attempt always runs."
+    </Switch>
+    <Limits/>
+  </section>
+}
+
+view Switch(label: Str, is_on: Bool, children: view(), on.flip: Bool) {
+  <label class="control">
+    <span><b>{label}</b><small>children()</small></span>
+    <input
+      type="checkbox"
+      role="switch"
+      aria-label={label}
+      checked={is_on}
+      on.change={on.flip(checked)}
+    />
+  </label>
+}
+
+view Limits() {
+  live limited = everyone.filter(student => shift.night.grader.policy.is_limited[student])
+
+  <div class="control">
+    <span>
+      <b id="flooding">"{shift.flooders.size} flooding the queue"</b>
+      <small>"That's {flood_size} or more attempts in {span(flood_window)}."</small>
+    </span>
+    <button
+      class="small"
+      disabled={shift.flooders.is_empty()}
+      on.click={shift.decide(:limit(shift.flooders, true))}
+    >
+      "Limit them"
+    </button>
+  </div>
+  <div class="control">
+    <span>
+      <b id="limited">"{@limited.size} limited"</b>
+      <small>"They go last, and soon ease off."</small>
+    </span>
+    <button
+      class="small"
+      disabled={@limited.is_empty()}
+      on.click={shift.decide(:limit(@limited, false))}
+    >
+      "Lift limits"
+    </button>
+  </div>
+}
