@@ -1,4 +1,5 @@
 import widgets/tooltips { Tooltips }
+import ./views/chart { Chart }
 import ./views/controls { Controls }
 import ./views/figures { Figures }
 import ./views/machines { Machines }
@@ -12,6 +13,7 @@ view Page() {
       <div class="deck">
         <Machines/>
         <Controls/>
+        <Chart/>
       </div>
     </main>
     <Tooltips/>

@@ -14,6 +14,7 @@ pub table Speed | label: Str | seconds_a_beat: Int {
 }
 
 pub var night = Night.replay(first_seed, [], shift_start)
+pub var unattended = Night.unattended(first_seed)
 pub var is_playing = false
 pub var speed = Speed.normal
 

@@ -75,6 +75,8 @@ pub fn Night.unattended(seed: u32) -> Night { Night.replay(seed, [], Int.max_val
 
 pub fn Night.now(self) -> Int { @grader.now }
 
+pub fn Night.peak_wait(self) -> Int { @waits.max() else 0 }
+
 // A night that's over goes on again if a test is replaced.
 pub fn Night.is_over(self) -> Bool { @now() > closing and @grader.is_idle() }
 

@@ -1,0 +1,105 @@
+// The night so far: the wait for a result above, and the submissions that cause it below. Each
+// drawing is in the units of its data and is stretched to fit, so the labels are HTML.
+import ../rules/assignment { full_run_seconds }
+import ../rules/deadline { hour, midnight, minute }
+import ../rules/grader { Grader }
+import ../rules/queue { machine_count }
+import ../shift
+import ./wording { clock, clock_hour, span }
+
+const bar_width = 5 * minute
+const capacity = machine_count * bar_width / full_run_seconds
+const wait_step = 10 * minute
+
+live end = max(shift.now, shift.unattended.now()).ceil_div(hour) * hour
+
+fn percent(at: Int, of: Int) -> F64 { F64(at) * 100.0 / F64(of) }
+
+pub view Chart() {
+  <section class="panel">
+    <header>
+      <h2>"Waits through the night"</h2>
+      <ul class="legend">
+        <li class="key-wait">"Wait for a result"</li>
+        <li class="key-unattended">"With nobody on duty"</li>
+        <li class="key-arrivals">"Submissions in {span(bar_width)}"</li>
+      </ul>
+    </header>
+    <div class="chart">
+      <Waits/>
+      <Arrivals/>
+      <span class="deadline" style.left="{percent(midnight, @end)}%">"Deadline"</span>
+      <span class="now" style.left="{percent(shift.now, @end)}%"></span>
+      <div class="hours" aria-hidden="true">
+        for at in 0..@end by hour {
+          <span style.left="{percent(at, @end)}%">{clock_hour(at)}</span>
+        }
+      </div>
+    </div>
+  </section>
+}
+
+// Up is negative in SVG.
+fn line_through(waits: [Int]) -> Text {
+  List.filled_by(waits.size, i => "{i * minute},{-waits[i]}").join(" ")
+}
+
+view Waits() {
+  live peak = shift.night.peak_wait()
+  live unattended_peak = shift.unattended.peak_wait()
+  live top = max(@peak, @unattended_peak).ceil_div(wait_step) * wait_step
+  live line = line_through(shift.night.waits)
+
+  <div class="plot waits">
+    <svg
+      viewBox="0 {-@top} {@end} {@top}"
+      preserveAspectRatio="none"
+      role="img"
+      aria-label="The longest wait so far is {span(@peak)}, against {span(@unattended_peak)} unattended."
+    >
+      <line class="rule" x1="0" x2={@end} y1={-@top / 2} y2={-@top / 2}/>
+      <polyline class="unattended" points={line_through(shift.unattended.waits)}/>
+      <polygon class="under-wait" points="0,0 {@line} {shift.now / minute * minute},0"/>
+      <polyline class="wait" points={@line}/>
+    </svg>
+    <span class="axis top">"{@top / minute} min"</span>
+    <span class="axis middle">"{@top / minute / 2} min"</span>
+  </div>
+}
+
+fn count_arrivals(grader: Grader) -> List<Int> {
+  var counts = List.filled(grader.now / bar_width + 1, 0)
+  for folder in grader.folders {
+    for attempt in folder.attempts { counts[attempt.submitted_at / bar_width] += 1 }
+  }
+
+  counts
+}
+
+view Arrivals() {
+  live counts = count_arrivals(shift.night.grader)
+  live usual_top = count_arrivals(shift.unattended.grader).max() else 0
+  live top = max(@usual_top, @counts.max() else 0)
+
+  <div class="plot arrivals">
+    <svg
+      viewBox="0 {-@top} {@end} {@top}"
+      preserveAspectRatio="none"
+      role="img"
+      aria-label="Submissions in each {span(bar_width)}. The machines can keep up with {capacity}."
+    >
+      for i, count in @counts key i {
+        <rect
+          x={i * bar_width}
+          y={-count}
+          width={bar_width * 4 / 5}
+          height={count}
+          data-tip="{count} submitted from {clock(i * bar_width)}"
+        />
+      }
+      <line class="capacity" x1="0" x2={@end} y1={-capacity} y2={-capacity}/>
+    </svg>
+    <span class="axis" style.top="{100.0 - percent(capacity, @top)}%">"{capacity}"</span>
+    <span class="note" style.bottom="{percent(capacity, @top)}%">"Machines' limit"</span>
+  </div>
+}

@@ -1,0 +1,34 @@
+import test_tabs { BrowserTab, css }
+import ../simulation/night { Decision, Night, shift_start }
+import ./console { forward, night_after, open_after, text_of }
+
+with test_tabs
+
+// The wait at each minute, as a line has it.
+fn read_line(tab: BrowserTab, selector: Str) -> List<Int> {
+  var waits = List<Int>()
+  for point in (tab.attribute(css(selector), "points") else "").split(' ') {
+    (x, y) = point.cut(',')
+    expect x.to_int() == waits.size * 60
+    waits.push(-((y else "").to_int() else 0))
+  }
+
+  waits
+}
+
+test "the chart draws this night's waits and submissions, against the unattended night" {
+  set_time_limit(120s)
+  tab = open_after(0)
+  tab.click("Skip superseded attempts")
+  forward(tab, 60)
+  night = night_after(60, decisions: [Decision { at: shift_start, choice: :skip_superseded(true) }])
+  (mine, unattended) = (read_line(tab, ".wait"), read_line(tab, ".unattended"))
+  expect mine == night.waits and unattended == Night.unattended(5).waits
+  expect mine[210] < unattended[210] and span(mine[210]) == text_of(tab, "#wait .value")
+  expect text_of(tab, ".axis") == "30 min | 15 min | 30"
+  expect tab.attribute(css(".waits svg"), "viewBox") == "0 -1800 21600 1800"
+
+  // This bar is for the five minutes from 11 pm.
+  sent = night.grader.folders.sum(it => it.attempts.count(a => 10_800 <= a.submitted_at < 11_100))
+  expect tab.attribute(css(`rect[x="10800"]`), "height") == "{sent}"
+}
