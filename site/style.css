@@ -65,6 +65,11 @@
 .look-regrade { --look: var(--rerun) }
 .look-audit { --look: var(--audit) }
 
+.grade-missing { --look: var(--accent) }
+.grade-waiting { --look: var(--new-work) }
+.grade-obsolete { --look: var(--rerun) }
+.grade-provisional, .grade-final { --look: var(--good) }
+
 .legend {
   display: flex;
   flex-wrap: wrap;

@@ -1,8 +1,11 @@
 import widgets/tooltips { Tooltips }
+import ./dialogs
 import ./views/chart { Chart }
 import ./views/controls { Controls }
 import ./views/figures { Figures }
 import ./views/machines { Machines }
+import ./views/seats { Seats }
+import ./views/student_sheet { StudentSheet }
 import ./views/top_bar { TopBar }
 
 view Page() {
@@ -14,8 +17,13 @@ view Page() {
         <Machines/>
         <Controls/>
         <Chart/>
+        <Seats/>
       </div>
     </main>
+    match dialogs.subject {
+      some(:student(student)) => <StudentSheet student={student}/>
+      none => {}
+    }
     <Tooltips/>
   </div>
 }

@@ -1,4 +1,5 @@
 // The page's state: the night, and the clock that moves it on.
+import ./dialogs
 import ./rules/assignment { everyone }
 import ./rules/flooding { unlimited_flooders }
 import ./rules/plan { Plan }
@@ -24,7 +25,7 @@ pub live grades = everyone.map(student => @night.grader.grade(student))
 pub live flooders = unlimited_flooders(@night.grader)
 
 task keep_time {
-  run while @is_playing
+  run while @is_playing and dialogs.subject is none
 
   loop {
     await sleep(beat)

@@ -35,8 +35,16 @@ pub fn Grader.queue(self) -> List<Job> {
   jobs
 }
 
+pub fn Grader.run_of(self, student: Student, index: Size) -> Run? {
+  for machine in @machines {
+    if machine is some(run) and run.job.student == student and run.job.index == index { return run }
+  }
+
+  none
+}
+
 pub fn Grader.is_running(self, student: Student, index: Size) -> Bool {
-  @machines.any(it => it is some(run) and run.job.student == student and run.job.index == index)
+  @run_of(student, index) is not none
 }
 
 // A machine is never left free while there's work, so this means that all of it is done.

@@ -1,6 +1,6 @@
 // When and where each job will run, if nothing else is submitted or changed. This sorts the queue
 // once, which is far quicker than running a copy of the grader. A test holds the two together.
-import ./assignment { full_run_seconds }
+import ./assignment { Student, full_run_seconds }
 import ./grader { Grader, Run }
 import ./queue { Job, Kind, Lane, Rank, machine_count }
 
@@ -49,6 +49,10 @@ pub fn Plan.of(grader: Grader) -> Plan {
 }
 
 pub fn Plan.slots(self) -> List<Slot> { @running + @queued }
+
+pub fn Plan.slot_of(self, student: Student, index: Size) -> Slot? {
+  @slots().first_where(slot => slot.job.student == student and slot.job.index == index)
+}
 
 // How many jobs of this kind haven't ended.
 pub fn Plan.count(self, kind: Kind) -> Int {

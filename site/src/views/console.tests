@@ -20,3 +20,7 @@ pub fn night_after(minutes: Int, decisions: List<Decision> = []) -> Night {
 }
 
 pub fn text_of(tab: BrowserTab, selector: Str) -> Text { tab.texts(css(selector)).join(" | ") }
+
+pub fn open_student(tab: BrowserTab, student: Int) {
+  tab.click(css(".seat:nth-child({student + 1})"))
+}

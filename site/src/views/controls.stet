@@ -27,7 +27,7 @@ pub view Controls() {
   </section>
 }
 
-view Switch(label: Str, is_on: Bool, children: view(), on.flip: Bool) {
+pub view Switch(label: Str, is_on: Bool, children: view(), on.flip: Bool) {
   <label class="control">
     <span><b>{label}</b><small>children()</small></span>
     <input

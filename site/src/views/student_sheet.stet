@@ -1,0 +1,101 @@
+// One student's night, newest attempt first.
+import avatar { Avatar }
+import icons { Icon }
+import widgets/dialog
+import ../dialogs
+import ../rules/assignment { Student, test_count }
+import ../rules/attempt { Attempt, late_penalty }
+import ../shift
+import ../simulation/names { name_of }
+import ./controls { Switch }
+import ./results { Results }
+import ./statuses { describe_grade }
+import ./wording { clock, exact_clock, span }
+
+pub view StudentSheet(student: Student) {
+  live grade = shift.grades[student]
+  live count = shift.night.grader.folders[student].attempts.size
+
+  <dialog.Sheet
+    class="student"
+    side={:right}
+    aria-label={name_of(student)}
+    on.close={dialogs.close()}
+  >
+    <div class="stack">
+      <header>
+        <Avatar name={name_of(student)}/>
+        <hgroup>
+          <h2>{name_of(student)}</h2>
+          <p class="keyed grade-{@grade.status.name}">{describe_grade(@grade)}</p>
+        </hgroup>
+        <button class="icon ghost" aria-label="Close" on.click={dialogs.close()}>
+          <Icon name={icons.x}/>
+        </button>
+      </header>
+      <Switch
+        label="Limit this student"
+        is_on={shift.night.grader.policy.is_limited[student]}
+        on.flip={shift.decide(:limit([student], value))}
+      >
+        "Their attempts are still taken, but run after other people's."
+      </Switch>
+      if @count == 0 { <p class="empty">"They haven't submitted anything yet."</p> }
+      <ol>
+        for back in 1..=@count key @count - back {
+          <AttemptRow student={student} index={@count - back}/>
+        }
+      </ol>
+    </div>
+  </dialog.Sheet>
+}
+
+view AttemptRow(student: Student, index: Size) {
+  folder = shift.night.grader.folders[student]
+  attempt = folder.attempts.get(index) else return
+  run = shift.night.grader.run_of(student, index)
+
+  <li class="attempt">
+    <div>
+      <b>"Attempt {index + 1}"</b>
+      <span class="hint">{exact_clock(attempt.submitted_at)}</span>
+      if attempt.is_late() {
+        <span class="badge danger">"Late, −{late_penalty}"</span>
+      } else if not folder.is_superseded(index) {
+        <span class="badge success">"Last on time"</span>
+      }
+    </div>
+    <div>
+      <Results attempt={attempt} running={run?.test}/>
+      if attempt.stage is :reported(_) {
+        <b class="score">"{attempt.score()} points"</b>
+      } else if attempt.stage is :waiting and run is none and folder.is_superseded(index) {
+        <SkipButton student={student} index={index}/>
+      }
+    </div>
+    <p class="hint">{progress(attempt, shift.plan.slot_of(student, index)?.ends_at)}</p>
+  </li>
+}
+
+fn progress(attempt: Attempt, due_at: Int?) -> Text {
+  match (attempt.stage, due_at) {
+    (:skipped, _) => "Skipped for a newer attempt."
+    (:waiting, some(at)) => "Result due at {clock(at)}."
+    (:waiting, none) => panic("the plan has every attempt that's waiting")
+    (:reported(report), _) => {
+      rerun = if due_at is some(at) { " Rerun due at {clock(at)}." } else { "" }
+      wait = span(report.at - attempt.submitted_at)
+      "Told after {wait} that {report.passed.count(it => it)} of {test_count} passed.{rerun}"
+    }
+  }
+}
+
+pub view SkipButton(student: Student, index: Size) {
+  <button
+    class="small"
+    aria-label="Skip attempt {index + 1} by {name_of(student)}"
+    on.click={shift.decide(:skip(student, u16(index)))}
+  >
+    "Skip"
+  </button>
+}

@@ -1,0 +1,54 @@
+import test_tabs { css, wait }
+import ../simulation/programs { with_bugs }
+import ./console { night_after, open_after, open_student, text_of }
+
+with test_tabs
+
+test "the class is counted by status" {
+  tab = open_after(0)
+  folders = night_after(0).grader.folders
+  missing = folders.count(it => it.attempts.is_empty())
+  waiting = folders.count(it => it.attempts.last()?.stage == :waiting)
+  expect text_of(tab, "#class li b") == "{missing} | {waiting} | 0 | {300 - missing - waiting} | 0"
+  expect tab.count(css(".seat.grade-waiting")) == waiting
+
+  open_student(tab, folders.find_where(it => it.attempts.is_empty()) else 0)
+  expect tab.is_visible("They haven't submitted anything yet.")
+}
+
+test "a last on-time attempt has no Skip button, even with a late one after it" {
+  set_time_limit(120s)
+  tab = open_after(100)
+  folders = night_after(100).grader.folders
+  student = folders.find_where(it => it.attempts.size > 30 and it.attempts.any(a => a.is_late()))
+    else panic("a flooder ran past midnight")
+  on_time = folders[student].attempts.count(it => it.submitted_at <= 14_400)
+  open_student(tab, student)
+  expect text_of(tab, ".attempt .badge") == "Late, −20 | Last on time"
+  expect not tab.is_visible("Skip attempt {on_time} by {name_of(student)}")
+
+  tab.click("Skip attempt {on_time - 1} by {name_of(student)}")
+  expect tab.texts(css(".attempt p"))[2] == "Skipped for a newer attempt."
+  tab.click("Limit this student")
+  tab.click("Close")
+  expect text_of(tab, "#submitted dd").ends_with(" 1 skipped") and tab.is_visible("1 limited")
+}
+
+test "a sheet shows what the student was told, and the clock holds while it's open" {
+  tab = open_after(0)
+
+  // This student's only attempt is right, was run at once, and fails just the faulty test.
+  student = night_after(0).grader.folders.find_where(it => {
+    it.attempts is [only] and only.submitted_at < 5400 and only.program == with_bugs([])
+  }) else panic("someone got it right first time")
+
+  tab.click("Play")
+  open_student(tab, student)
+  expect text_of(tab, "dialog hgroup p") == "85 points · Provisional"
+  expect text_of(tab, ".attempt p") == "Told after 1 min that 7 of 8 passed."
+  expect tab.texts(css(".attempt i")).join("") == "✓✓✓✓✕✓✓✓"
+  wait(3s)
+  tab.press("escape")
+  wait(1050ms)
+  expect text_of(tab, "#clock") == "10:31 pm"
+}
