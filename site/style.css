@@ -2,15 +2,15 @@
 
 @palette { color: #f5b544; gray: cool }
 
-/* It's always night here. Each color means the same thing wherever it's used. */
+/* The page is dark, except on paper. Each color means the same thing wherever it's used. */
 :root {
-  --background: #0b101c;
-  --card: #121a2a;
-  --popover: #172136;
-  --muted: #1a2439;
-  --secondary: #202c44;
-  --accent: #26334e;
-  --border: #26324a;
+  --background: light-dark(#fff, #0b101c);
+  --card: light-dark(#fff, #121a2a);
+  --popover: light-dark(#fff, #172136);
+  --muted: light-dark(#f5f7fa, #1a2439);
+  --secondary: light-dark(#eef1f6, #202c44);
+  --accent: light-dark(#e8ebf1, #26334e);
+  --border: light-dark(#dde2ea, #26324a);
   --new-work: #62aef7;
   --superseded: #7787a6;
   --limited: #f28ba8;

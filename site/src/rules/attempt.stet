@@ -59,7 +59,16 @@ pub fn Attempt.next_test(self, suite: Suite) -> Test? {
   Test.all.first_where(test => not @has_current(test, suite))
 }
 
-pub fn Attempt.is_current(self, suite: Suite) -> Bool { @next_test(suite) is none }
+// This is asked of every attempt each time that a machine comes free, so it's a bare loop.
+pub fn Attempt.is_current(self, suite: Suite) -> Bool {
+  claim result == (@next_test(suite) is none)
+
+  for i, version in suite.versions {
+    if @outcomes[i] is not some(outcome) or outcome.version != version { return false }
+  }
+
+  true
+}
 
 // The machine time that it takes to bring every result up to date.
 pub fn Attempt.seconds_needed(self, suite: Suite) -> Int {

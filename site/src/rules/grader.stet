@@ -5,8 +5,8 @@ import ./grade { Grade, grade }
 import ./queue { Job, Policy, Turn, all_jobs, machine_count }
 import ./suite { Suite, Version }
 
-// The test that a machine is running.
-pub data Run { job: Job, test: Test, version: Version, ends_at: Int }
+// A job that a machine took at `started_at`, and the test that it's running until `ends_at`.
+pub data Run { job: Job, started_at: Int, test: Test, version: Version, ends_at: Int }
 
 pub data GradeChange { student: Student, test: Test, at: Int, before: Int, after: Int }
 
@@ -89,7 +89,7 @@ pub fn Grader.tick(edit self) -> List<Job> {
     run = copy @machines[machine] else continue
     if run.ends_at > @now { continue }
     @store_result(run)
-    @machines[machine] = @next_run(run.job)
+    @machines[machine] = @next_run(run.job, run.started_at)
     if @machines[machine] is none {
       @folders[run.job.student].report(run.job.index, @now)
       finished.push(run.job)
@@ -111,9 +111,9 @@ fn Grader.store_result(edit self, run: Run) {
 
 // A job keeps its machine until every result is current, so a test that's replaced in the middle
 // of a run is run again before the student hears anything.
-fn Grader.next_run(self, job: Job) -> Run? {
+fn Grader.next_run(self, job: Job, started_at: Int) -> Run? {
   test = try @folders[job.student].attempts[job.index].next_test(@suite)
-  Run { job, test, version: @suite.current(test), ends_at: @now + test.seconds }
+  Run { job, started_at, test, version: @suite.current(test), ends_at: @now + test.seconds }
 }
 
 fn Grader.fill_machines(edit self) {
@@ -123,7 +123,7 @@ fn Grader.fill_machines(edit self) {
     if @machines[machine] is not none { continue }
     regrading = @machines.count(it => it?.job.kind == :regrade)
     job = jobs.remove(@policy.choose(jobs, @turns, regrading) else return)
-    @machines[machine] = @next_run(job)
+    @machines[machine] = @next_run(job, @now)
     if job.kind == :first_run {
       @turn_count += 1
       @turns[job.student] = Turn { at: @now, number: @turn_count }

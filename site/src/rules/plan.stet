@@ -7,7 +7,7 @@ import ./queue { Job, Kind, Lane, Rank, machine_count }
 pub data Slot { job: Job, machine: Size, starts_at: Int, ends_at: Int }
 
 pub data Plan {
-  // What's left of the jobs that are on the machines.
+  // The jobs that are on the machines.
   running: List<Slot>,
 
   // The rest, in the order that they'll start.
@@ -67,7 +67,8 @@ fn running_slots(grader: Grader) -> List<Slot> {
   var slots = List<Slot>()
   for machine, state in grader.machines {
     run = state else continue
-    slots.push(Slot { job: run.job, machine, starts_at: grader.now, ends_at: end_of(run, grader) })
+    ends_at = end_of(run, grader)
+    slots.push(Slot { job: run.job, machine, starts_at: run.started_at, ends_at })
   }
 
   slots

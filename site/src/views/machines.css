@@ -5,17 +5,24 @@
 
 .lane {
   position: relative;
-  overflow: hidden;
+  overflow: clip;
+  contain: strict;
   border-left: 2px solid var(--foreground);
   border-radius: 0 0.375rem 0.375rem 0;
   background: linear-gradient(to left, var(--border) 1px, var(--background) 1px) 0 0 / 33.34% 100%;
 }
+
+.belt { position: absolute; inset: 0; will-change: translate }
 
 .block {
   position: absolute;
   inset-block: 3px;
   display: grid;
   place-content: center;
+  min-width: 0;
+  height: auto;
+  min-height: 0;
+  padding: 0;
   overflow: hidden;
   border-right: 2px solid transparent;
   border-radius: 4px 6px 6px 4px / 4px;
@@ -37,7 +44,7 @@
 
 /* This lasts one beat of the clock, so that the blocks glide. */
 @media (prefers-reduced-motion: no-preference) {
-  .block { transition: left 100ms linear, width 100ms linear }
+  .belt { transition: translate 100ms linear }
 }
 
 @media (max-width: 36rem) {

@@ -1,4 +1,5 @@
 // Each machine, with the work that's planned for it sliding in from the right.
+import ../dialogs
 import ../rules/deadline { minute }
 import ../rules/plan { Slot }
 import ../rules/queue { machine_count }
@@ -27,9 +28,11 @@ pub view Machines() {
       for machine in 0..machine_count {
         <Machine machine={machine}/>
         <div class="lane" aria-hidden="true">
-          for slot in @shown if slot.machine == machine key (slot.job.student, slot.job.index) {
-            <Block slot={slot}/>
-          }
+          <div class="belt" style.translate="{percent_of_lane(-shift.now)}%">
+            for slot in @shown if slot.machine == machine key (slot.job.student, slot.job.index) {
+              <Block slot={slot}/>
+            }
+          </div>
         </div>
       }
       <div class="scale" aria-hidden="true">
@@ -65,12 +68,14 @@ view Machine(machine: Size) {
 view Block(slot: Slot) {
   look = look_of(slot.job, shift.night.grader.policy)
 
-  <span
-    class="block look-{look.name}"
-    style.left="{percent_of_lane(slot.starts_at - shift.now)}%"
+  <button
+    class="plain block look-{look.name}"
+    tabindex="-1"
+    style.left="{percent_of_lane(slot.starts_at)}%"
     style.width="{percent_of_lane(slot.ends_at - slot.starts_at)}%"
     data-tip="{name_of(slot.job.student)}, attempt {slot.job.index + 1} · {look.label}"
+    on.click={dialogs.open(:student(slot.job.student))}
   >
     if slot.ends_at - slot.starts_at >= minute / 2 { <span>{initials_of(slot.job.student)}</span> }
-  </span>
+  </button>
 }

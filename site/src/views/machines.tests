@@ -18,6 +18,7 @@ test "each machine shows whose work it has, and its lane shows who really comes 
   }
 
   expect tab.texts(css(".lane:nth-child(2) .block"))[1..] == seen
+  expect (tab.attribute(css(".lane:nth-child(2) .belt"), "style") else "").contains("-1200%")
   unstarted = grader.queue().size
   while not grader.is_idle() { _ = grader.tick() }
   expect text_of(tab, "#backlog")

@@ -9,7 +9,6 @@
   padding: 0;
   border-radius: 50%;
   background: var(--look);
-  transition: background-color 200ms;
 }
 
 .seat.grade-provisional, .seat.grade-final {
