@@ -1,11 +1,14 @@
+import widgets/toasts { ToastList }
 import widgets/tooltips { Tooltips }
 import ./dialogs
 import ./views/chart { Chart }
 import ./views/controls { Controls }
 import ./views/figures { Figures }
 import ./views/machines { Machines }
+import ./views/records { Records }
 import ./views/seats { Seats }
 import ./views/student_sheet { StudentSheet }
+import ./views/test_dialog { TestDialog }
 import ./views/top_bar { TopBar }
 
 view Page() {
@@ -19,11 +22,14 @@ view Page() {
         <Chart/>
         <Seats/>
       </div>
+      <Records/>
     </main>
     match dialogs.subject {
       some(:student(student)) => <StudentSheet student={student}/>
+      some(:test(test)) => <TestDialog test={test}/>
       none => {}
     }
+    <ToastList/>
     <Tooltips/>
   </div>
 }

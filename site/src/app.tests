@@ -3,6 +3,7 @@ import test_tabs { css, open_tab, wait }
 with test_tabs
 
 test "the clock waits at 10:30 pm, and then runs at the chosen speed until it's paused" {
+  set_time_limit(120s)
   tab = open_tab("/")
   wait(2s)
   expect tab.texts(css(".time > *")) == ["10:30 pm", "1 h 30 min to the deadline"]

@@ -77,6 +77,11 @@ pub fn Night.now(self) -> Int { @grader.now }
 
 pub fn Night.peak_wait(self) -> Int { @waits.max() else 0 }
 
+// The complaints about a test's current version, of which a student makes at most one.
+pub fn Night.disputes(self, test: Test) -> List<Complaint> {
+  @complaints.filter(it => it.test == test and it.version == @grader.suite.current(test))
+}
+
 // A night that's over goes on again if a test is replaced.
 pub fn Night.is_over(self) -> Bool { @now() > closing and @grader.is_idle() }
 
@@ -106,8 +111,17 @@ pub fn Night.decide(edit self, choice: Choice) -> Bool {
     }
   }
 
-  if is_done { @decisions.push(Decision { at: @now(), choice }) }
+  if is_done { @note(choice) }
   is_done
+}
+
+// A slider that's dragged makes several choices in one second, and only the last has any effect.
+fn Night.note(edit self, choice: Choice) {
+  if choice is :share_with_reruns(_) and @decisions.last() is some(last) and last.at == @now() {
+    if last.choice is :share_with_reruns(_) { @decisions.pop() }
+  }
+
+  @decisions.push(Decision { at: @now(), choice })
 }
 
 fn Night.change_policy(edit self, take policy: Policy) -> Bool {
@@ -130,6 +144,7 @@ fn Night.deliver(edit self, job: Job) {
   :reported(report) = attempt.stage else panic("a first run ends with a report")
   for test in @people[student].hear(report, attempt.program, @grader.suite) {
     (version, answer) = (@grader.suite.current(test), attempt.program.answer(test))
+    if @disputes(test).any(complaint => complaint.student == student) { continue }
     @complaints.push(Complaint { student, at: report.at, test, version, answer })
   }
 

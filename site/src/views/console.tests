@@ -1,6 +1,8 @@
 // Steps that the page tests share.
 import test_tabs { BrowserTab, css, open_tab }
 import ../rules/deadline { minute }
+import ../rules/grader { Grader }
+import ../rules/samples { correct }
 import ../simulation/night { Decision, Night, shift_start }
 
 pub fn forward(tab: BrowserTab, minutes: Int) {
@@ -23,4 +25,26 @@ pub fn text_of(tab: BrowserTab, selector: Str) -> Text { tab.texts(css(selector)
 
 pub fn open_student(tab: BrowserTab, student: Int) {
   tab.click(css(".seat:nth-child({student + 1})"))
+}
+
+// The cells of a row of the table that's showing, counting from 1.
+pub fn row_of(tab: BrowserTab, number: Int) -> Text {
+  text_of(tab, "#records tbody tr:nth-child({number}) > *")
+}
+
+pub fn replace_test(tab: BrowserTab, name: Str, expected: Int) {
+  tab.click("Tests")
+  tab.click("Review {name}")
+  tab.type(css(".answer input"), "{expected}")
+  tab.click("Replace and rerun")
+}
+
+// Has someone with nothing in the queue submit, and times how long their result takes.
+pub fn measure_wait(take grader: Grader) -> Int {
+  newcomer = grader.folders.find_where(it => it.attempts.all(a => a.stage is :reported(_)))
+    else panic("somebody has nothing waiting")
+  start = grader.now
+  grader.submit(newcomer, correct)
+  while grader.folders[newcomer].attempts.last()?.stage == :waiting { _ = grader.tick() }
+  grader.now - start
 }

@@ -6,3 +6,4 @@
 .control small { color: var(--muted-foreground); font-size: 0.75rem; font-weight: 400 }
 .control button, .control input { flex: none }
 .control button { min-width: 5.75rem }
+.control input[type=range] { width: 5.75rem }

@@ -1,6 +1,7 @@
 // The assistant's say in how the machines are shared.
 import ../rules/assignment { everyone }
 import ../rules/flooding { flood_size, flood_window }
+import ../rules/queue { RerunShare, machine_count }
 import ../shift
 import ./wording { span }
 
@@ -24,6 +25,7 @@ pub view Controls() {
       "A student's last on-time attempt always runs."
     </Switch>
     <Limits/>
+    <RerunSlider share={@policy.rerun_share}/>
   </section>
 }
 
@@ -69,4 +71,21 @@ view Limits() {
       "Lift limits"
     </button>
   </div>
+}
+
+view RerunSlider(share: RerunShare) {
+  <label class="control">
+    <span>
+      <b>"Machines for regrades"</b>
+      <small>"They go before new work on {share} of the {machine_count}."</small>
+    </span>
+    <input
+      type="range"
+      aria-label="Machines for regrades"
+      min="0"
+      max={machine_count - 1}
+      value={share}
+      on.input={shift.decide(:share_with_reruns(value))}
+    />
+  </label>
 }

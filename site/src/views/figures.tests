@@ -1,12 +1,12 @@
 import test_tabs
-import ./console { night_after, open_after, text_of }
+import ./console { measure_wait, night_after, open_after, text_of }
 
 with test_tabs
 
 test "the figures agree with a count of the folders" {
   set_time_limit(120s)
   tab = open_after(100)
-  var grader = night_after(100).grader
+  grader = night_after(100).grader
   var queued = List<(Int, Int)>(), total = 0, late = 0
   for student, folder in grader.folders {
     for index, attempt in folder.attempts {
@@ -24,11 +24,5 @@ test "the figures agree with a count of the folders" {
   expect text_of(tab, "#oldest dd") == "{span(grader.now - since)} | {name_of(unluckiest)}"
   expect text_of(tab, "#submitted dd") == "{total.with_commas()} | {late} late, 0 skipped"
   expect text_of(tab, "#final dd") == "0 | none before 12:30 am"
-
-  // Someone who has nothing waiting tries it out.
-  newcomer = grader.folders.find_where(it => it.attempts.all(a => a.stage is :reported(_))) else 0
-  start = grader.now
-  grader.submit(newcomer, copy grader.folders[newcomer].attempts[0].program)
-  while grader.grade(newcomer).status == :waiting { _ = grader.tick() }
-  expect text_of(tab, "#wait .value") == span(grader.now - start)
+  expect text_of(tab, "#wait .value") == span(measure_wait(grader))
 }

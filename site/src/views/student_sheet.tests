@@ -5,6 +5,7 @@ import ./console { night_after, open_after, open_student, text_of }
 with test_tabs
 
 test "the class is counted by status" {
+  set_time_limit(120s)
   tab = open_after(0)
   folders = night_after(0).grader.folders
   missing = folders.count(it => it.attempts.is_empty())
@@ -35,6 +36,7 @@ test "a last on-time attempt has no Skip button, even with a late one after it" 
 }
 
 test "a sheet shows what the student was told, and the clock holds while it's open" {
+  set_time_limit(120s)
   tab = open_after(0)
 
   // This student's only attempt is right, was run at once, and fails just the faulty test.

@@ -1,0 +1,77 @@
+import test_tabs { css, role }
+import ./console { forward, measure_wait, night_after, open_after, replace_test, row_of, text_of }
+
+with test_tabs
+
+test "the faulty test stands out in the table" {
+  set_time_limit(120s)
+  tab = open_after(0)
+  night = night_after(0)
+  firsts = night.grader.folders
+    .filter_map(it => it.attempts.first())
+    .filter(it => it.outcome(:part_hour) is not none)
+  percent = firsts.count(it => it.program.answer(:part_hour) == 6) * 100 / firsts.size
+  disputing = Set.of(night.complaints.map(it => it.student)).size
+  expect percent < 40 and disputing > 0
+  expect row_of(tab, 5) == "part_hour | fee(121) == 6 | 1 | 15 | {percent}% | {disputing} | Review"
+  expect row_of(tab, 4).ends_with("% | 0 | Review")
+}
+
+test "a blank, senseless or unchanged answer replaces nothing, and nor does leaving" {
+  set_time_limit(120s)
+  tab = open_after(0)
+  tab.click("Review part_hour")
+  for typed in ["", "nine", "-3", "8.5", "99999999999999999999", "6"] {
+    tab.type(css(".answer input"), "9")
+    tab.type(css(".answer input"), typed)
+    expect tab.is_disabled("Replace and rerun")
+    tab.press("enter")
+    expect tab.is_visible("part_hour, version 1")
+  }
+
+  expect tab.is_visible("That's what it expects already.")
+  tab.type(css(".answer input"), "9")
+  tab.click("Leave it")
+  expect row_of(tab, 5).starts_with("part_hour | fee(121) == 6 | 1 |")
+  tab.click("Review overnight")
+  expect tab.value(css(".answer input")) == ""
+}
+
+test "a replacement does what its preview says" {
+  set_time_limit(120s)
+  tab = open_after(0)
+  folders = night_after(0).grader.folders
+  stored = folders.sum(it => it.attempts.count(a => a.outcome(:part_hour) is not none))
+  reported = folders.sum(it => it.attempts.count(a => a.stage is :reported(_)))
+  newest = folders.count(it => it.attempts.last()?.stage is some(:reported(_)))
+
+  tab.click("Review part_hour")
+  tab.type(css(".answer input"), "9")
+  expect text_of(tab, ".cost h3") == "{stored} stored results would be obsolete"
+  expect text_of(tab, ".cost b") == "{newest} | {reported - newest} | {stored - reported} | 0"
+  expect text_of(tab, ".cost p").starts_with(
+    "That's {span(stored * 10)} of machine time, where rerunning every test would take "
+      + span(stored * 60)
+  )
+
+  tab.click("Replace and rerun")
+  expect not tab.is_visible(role(:dialog)) and tab.is_visible("Version 2 of part_hour is in force.")
+  expect row_of(tab, 5) == "part_hour | fee(121) == 9 | 2 | 15 | Not run yet | 0 | Review"
+  expect tab.count(css(".seat.grade-obsolete")) == newest
+  forward(tab, 10)
+  expect tab.count(css(".seat.grade-obsolete")) == 0
+}
+
+test "giving regrades more machines makes new work wait longer" {
+  set_time_limit(120s)
+  tab = open_after(20)
+  replace_test(tab, "part_hour", 9)
+  tab.type("Machines for regrades", "0")
+  expect text_of(tab, "#wait .value") == "8 min"
+
+  var night = night_after(20)
+  expect night.decide(:replace(:part_hour, 9)) and night.decide(:share_with_reruns(5))
+  tab.type("Machines for regrades", "5")
+  expect measure_wait(night.grader) > 600
+  expect text_of(tab, "#wait .value") == span(measure_wait(night.grader))
+}
