@@ -9,7 +9,7 @@
   --popover: light-dark(#fff, #172136);
   --muted: light-dark(#f5f7fa, #1a2439);
   --secondary: light-dark(#eef1f6, #202c44);
-  --accent: light-dark(#e8ebf1, #26334e);
+  --accent: light-dark(#e8ebf1, #232f49);
   --border: light-dark(#dde2ea, #26324a);
   --new-work: #62aef7;
   --superseded: #7787a6;

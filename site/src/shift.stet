@@ -2,6 +2,7 @@
 import ./dialogs
 import ./rules/assignment { everyone }
 import ./rules/flooding { unlimited_flooders }
+import ./rules/misled { find_misled }
 import ./rules/plan { Plan }
 import ./simulation/night { Choice, Night, shift_start }
 
@@ -22,6 +23,7 @@ pub var speed = Speed.normal
 pub live now = @night.now()
 pub live plan = Plan.of(@night.grader)
 pub live grades = everyone.map(student => @night.grader.grade(student))
+pub live misled = find_misled(@night.grader)
 pub live flooders = unlimited_flooders(@night.grader)
 
 task keep_time {

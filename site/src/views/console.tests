@@ -33,7 +33,7 @@ pub fn row_of(tab: BrowserTab, number: Int) -> Text {
 }
 
 pub fn replace_test(tab: BrowserTab, name: Str, expected: Int) {
-  tab.click("Tests")
+  open_records(tab, "Tests")
   tab.click("Review {name}")
   tab.type(css(".answer input"), "{expected}")
   tab.click("Replace and rerun")
@@ -48,3 +48,5 @@ pub fn measure_wait(take grader: Grader) -> Int {
   while grader.folders[newcomer].attempts.last()?.stage == :waiting { _ = grader.tick() }
   grader.now - start
 }
+
+pub fn open_records(tab: BrowserTab, label: Str) { tab.click(css("[role=tab] span", text: label)) }

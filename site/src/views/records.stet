@@ -1,12 +1,25 @@
 // The tables under the console.
 import widgets/tabs
+import ../shift
+import ./tables/change_table { ChangeTable }
+import ./tables/misled_table { MisledTable }
 import ./tables/test_table { TestTable }
 
 pub table Tab | label: Str {
   tests       | "Tests"
+  changes     | "Changed grades"
+  misled      | "Misled"
 }
 
 var selected = Tab.tests
+
+fn count_for(tab: Tab) -> Int {
+  match tab {
+    :changes => shift.night.grader.changes.size
+    :misled => shift.misled.size
+    else => 0
+  }
+}
 
 pub view Records() {
   <section class="panel" id="records" aria-label="Records">
@@ -17,11 +30,16 @@ pub view Records() {
       selected={@selected}
       on.select={@selected = value}
     >
-      view label(tab) { {tab.label} }
+      view label(tab) {
+        <span>{tab.label}</span>
+        if count_for(tab) > 0 { <span class="badge warning">"{count_for(tab)}"</span> }
+      }
     </tabs.Tabs>
     <tabs.Panel id="tables" class="stack">
       match @selected {
         :tests => <TestTable/>
+        :changes => <ChangeTable/>
+        :misled => <MisledTable/>
       }
     </tabs.Panel>
   </section>

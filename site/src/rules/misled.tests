@@ -1,0 +1,30 @@
+import ./samples { correct, rounds_down }
+import ./steps { pass_time }
+
+test "the misled are those who heard a wrong verdict by midnight, on any attempt" {
+  var grader = Grader(Suite(rounds_down))
+  for student, program in [correct, rounds_down, correct] { grader.submit(student, program) }
+  pass_time(edit grader, midnight - 60)
+  grader.submit(3, correct)
+  pass_time(edit grader, 1)
+
+  // These two are on time, but their results come a second too late to mislead anyone.
+  grader.submit(2, rounds_down)
+  grader.submit(4, correct)
+  pass_time(edit grader, 100)
+  expect find_misled(grader).is_empty()
+
+  _ = grader.replace_test(:part_hour, 9)
+  pass_time(edit grader, 10)
+  expect find_misled(grader).map(it => (it.student, it.told_at, it.told_passed, it.upshot)) == [
+    (0, 60, false, :passes),
+    (1, 60, true, :kept_a_bug),
+    (2, 60, false, :broke_working_code),
+    (3, midnight, false, :passes),
+  ]
+
+  // If the first version was right after all, nobody was misled.
+  _ = grader.replace_test(:part_hour, 6)
+  pass_time(edit grader, 10)
+  expect find_misled(grader).is_empty()
+}

@@ -1,0 +1,65 @@
+import test_tabs { css }
+import ../rules/assignment { everyone }
+import ../rules/attempt { Attempt }
+import ../simulation/names { name_of }
+import ../simulation/night { Decision, shift_start }
+import ./console { forward, night_after, open_after, open_records, replace_test, row_of, text_of }
+import ./wording { clock }
+
+with test_tabs
+
+fn answers(attempt: Attempt, fee: Int) -> Bool { attempt.program.answer(:part_hour) == fee }
+
+test "until a test is replaced, no grade has changed and nobody is misled" {
+  set_time_limit(120s)
+  tab = open_after(0)
+  open_records(tab, "Changed grades")
+  expect tab.is_visible("No rerun has changed a grade.")
+  open_records(tab, "Misled")
+  expect tab.is_visible("Nobody is known to have been misled.")
+}
+
+test "after a correction, the lists say whose grade changed and who was misled" {
+  set_time_limit(180s)
+  tab = open_after(0)
+  tab.click("Skip superseded attempts")
+  replace_test(tab, "part_hour", 9)
+  open_records(tab, "Misled")
+  expect text_of(tab, "#records .hint").contains("The list may grow")
+  while not tab.is_disabled("Play") { forward(tab, 10) }
+  expect not text_of(tab, "#records .hint").contains("The list may grow")
+
+  // Every program answers 6 or 9, so each report from before the correction was wrong.
+  early = night_after(0).grader.folders
+  told = everyone.filter(student => early[student].attempts.first()?.stage is some(:reported(_)))
+  first = told.min_by(student => name_of(student)) else panic("somebody was told")
+  :reported(report) = early[first].attempts[0].stage else panic("they were told")
+  verdict = if report.passed[4] { "Wrong code passed" } else { "Right code failed" }
+  grader = night_after(300, decisions: [
+    Decision { at: shift_start, choice: :skip_superseded(true) },
+    Decision { at: shift_start, choice: :replace(:part_hour, 9) },
+  ]).grader
+  last = grader.folders[first].attempts.last_where(it => it.submitted_at <= 14_400)
+  upshot = if last is some(attempt) and answers(attempt, 9) { "Passes" } else { "Fails" }
+  expect text_of(tab, "[aria-selected=true] .badge") == "{told.size}"
+  expect row_of(tab, 1)
+    == "{name_of(first)} | part_hour | {verdict} | {clock(report.at)} | {upshot}"
+
+  // Regrades begin with the oldest attempt that counts.
+  open_records(tab, "Changed grades")
+  oldest = told.min_by(student => early[student].attempts.last()?.submitted_at else 0) else 0
+  regraded = early[oldest].attempts.last() else panic("they submitted")
+  (after, change) = if answers(regraded, 9) {
+    (regraded.score() + 15, "+15")
+  } else {
+    (regraded.score() - 15, "−15")
+  }
+
+  expect row_of(tab, 1)
+    == "{name_of(oldest)} | part_hour | 10:30 pm | {regraded.score()} | {after} "
+      + "| {change} | {after} points · Final"
+
+  rises = grader.changes.count(it => early[it.student].attempts.last() is some(a) and answers(a, 9))
+  expect text_of(tab, "#records .hint")
+    == "A regrade has raised a grade {rises} times, and lowered one {grader.changes.size - rises} times."
+}

@@ -1,0 +1,87 @@
+import fields
+import extra/data_table { DataTable, column }
+import ../../rules/assignment { Student }
+import ../../rules/misled { Misled, Upshot }
+import ../../shift
+import ../../simulation/names { name_of }
+import ../wording { clock }
+import ./parts { StudentLink, first_page }
+
+pub data MisledRow {
+  student: Student,
+  name: Text,
+  test: Text,
+  told: Text,
+  told_at: Int,
+  upshot: Upshot,
+  outcome: Text,
+}
+
+pub MisledRow is fields.Fields
+
+const columns = [
+  column("name", "Student"),
+  column("test", "Test"),
+  column("told", "First told that", filter: true),
+  column("told_at", "At", searchable: false),
+  column("outcome", "Last on-time attempt", filter: true),
+]
+
+table describe(upshot: Upshot) -> Str {
+  :not_known_yet      => "Not known yet"
+  :passes             => "Passes"
+  :broke_working_code => "Fails, though an earlier one worked"
+  :kept_a_bug         => "Fails"
+}
+
+fn row_for(misled: Misled) -> MisledRow {
+  MisledRow {
+    student: misled.student,
+    name: name_of(misled.student),
+    test: misled.test.name,
+    told: if misled.told_passed { "Wrong code passed" } else { "Right code failed" },
+    told_at: misled.told_at,
+    upshot: misled.upshot,
+    outcome: describe(misled.upshot),
+  }
+}
+
+pub view MisledTable() {
+  var query = first_page
+
+  live rows = shift.misled.map(row_for)
+  live table = data_table.table(
+    @rows,
+    row => "{row.student} {row.test}",
+    columns,
+    @query,
+    default_sort: "name",
+    on.query: @query = value,
+  )
+  live to_come = shift.plan.count(:regrade) + shift.plan.count(:audit)
+
+  <p class="hint">
+    "By midnight, these students had been given a result that the test now contradicts."
+    if @to_come > 0 {
+      " The list may grow, with {@to_come.with_noun("rerun", "reruns")} still to come."
+    }
+  </p>
+  <DataTable table={@table} label="Misled students" empty="Nobody is known to have been misled.">
+    view cell(row, field) {
+      match field {
+        "name" => <StudentLink student={row.student}/>
+        "told_at" => "{clock(row.told_at)}"
+        "outcome" => {
+          <span
+            class="status"
+            class.success={row.upshot == :passes}
+            class.danger={row.upshot is :broke_working_code | :kept_a_bug}
+          >
+            {row.outcome}
+          </span>
+        }
+        else => "{@table.cell_text(row, field)}"
+      }
+    }
+  </DataTable>
+}
