@@ -3,10 +3,14 @@ import widgets/tabs
 import ../shift
 import ./tables/change_table { ChangeTable }
 import ./tables/misled_table { MisledTable }
+import ./tables/queue_table { QueueTable }
+import ./tables/student_table { StudentTable }
 import ./tables/test_table { TestTable }
 
 pub table Tab | label: Str {
   tests       | "Tests"
+  queue       | "Queue"
+  students    | "Students"
   changes     | "Changed grades"
   misled      | "Misled"
 }
@@ -38,6 +42,8 @@ pub view Records() {
     <tabs.Panel id="tables" class="stack">
       match @selected {
         :tests => <TestTable/>
+        :queue => <QueueTable/>
+        :students => <StudentTable/>
         :changes => <ChangeTable/>
         :misled => <MisledTable/>
       }

@@ -1,0 +1,79 @@
+import fields
+import extra/data_table { DataTable, column }
+import ../../rules/grader { Grader }
+import ../../rules/plan { Slot }
+import ../../rules/assignment { Student }
+import ../../shift
+import ../../simulation/names { name_of }
+import ../job_looks { Look, look_of }
+import ../student_sheet { SkipButton }
+import ../wording { clock, exact_clock }
+import ./parts { StudentLink, first_page }
+
+pub data QueueRow {
+  place: Int,
+  student: Student,
+  name: Text,
+  index: Size,
+  look: Look,
+  kind: Text,
+  submitted_at: Int,
+  ends_at: Int,
+  can_skip: Bool,
+}
+
+pub QueueRow is fields.Fields
+
+const columns = [
+  column("name", "Student"),
+  column("index", "Attempt", searchable: false),
+  column("kind", "Kind", filter: true),
+  column("submitted_at", "Submitted", searchable: false),
+  column("place", "Place in line"),
+  column("ends_at", "Result due", searchable: false),
+  data_table.actions_column("Skip", width: 80),
+]
+
+fn row_for(place: Int, slot: Slot, grader: Grader) -> QueueRow {
+  look = look_of(slot.job, grader.policy)
+  QueueRow {
+    place,
+    student: slot.job.student,
+    name: name_of(slot.job.student),
+    index: slot.job.index,
+    look,
+    kind: look.label,
+    submitted_at: slot.job.submitted_at,
+    ends_at: slot.ends_at,
+    can_skip: slot.job.kind == :first_run and slot.job.is_superseded,
+  }
+}
+
+pub view QueueTable() {
+  var query = first_page
+
+  live slots = shift.plan.queued
+  live rows = List.filled_by(@slots.size, i => row_for(i + 1, @slots[i], shift.night.grader))
+  live table = data_table.table(
+    @rows,
+    row => "{row.student} {row.index}",
+    columns,
+    @query,
+    on.query: @query = value,
+  )
+
+  <p class="hint">"This is the order that jobs will start in, if nothing else comes in."</p>
+  <DataTable table={@table} label="Queue" empty="The queue is empty.">
+    view cell(row, field) {
+      match field {
+        "name" => <StudentLink student={row.student}/>
+        "index" => "{row.index + 1}"
+        "kind" => <span class="keyed look-{row.look.name}">{row.kind}</span>
+        "submitted_at" => "{exact_clock(row.submitted_at)}"
+        "ends_at" => "{clock(row.ends_at)}"
+        "actions" => if row.can_skip { <SkipButton student={row.student} index={row.index}/> }
+        else => "{@table.cell_text(row, field)}"
+      }
+    }
+  </DataTable>
+}

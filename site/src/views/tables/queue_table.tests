@@ -1,0 +1,25 @@
+import test_tabs { css }
+import ../console { night_after, open_after, open_records, row_of, text_of }
+
+with test_tabs
+
+test "the queue's first row is the job that runs next, and only superseded rows can be skipped" {
+  set_time_limit(120s)
+  tab = open_after(20)
+  open_records(tab, "Queue")
+  var grader = night_after(20).grader
+  jobs = grader.queue()
+  while grader.queue().size == jobs.size { _ = grader.tick() }
+  next = jobs.first_where(job => grader.is_running(job.student, job.index)) else panic("one began")
+  expect row_of(tab, 1).starts_with("{name_of(next.student)} | {next.index + 1} | ")
+  expect row_of(tab, 1).contains("{exact_clock(next.submitted_at)} | 1 | {clock(grader.now + 60)}")
+
+  hers = jobs.filter(job => name_of(job.student) == "Maya Petrov")
+  tab.type(css("#records input[type=search]"), "Maya Petrov")
+  expect tab.count(css("#records tbody tr")) == hers.size
+  expect tab.count(css("#records button", text: "Skip")) == hers.size - 1
+  tab.click("Skip attempt {hers[0].index + 1} by Maya Petrov")
+  expect row_of(tab, 1).starts_with("Maya Petrov | {hers[1].index + 1} | Superseded")
+  expect row_of(tab, hers.size - 1).contains("Newest attempt")
+  expect text_of(tab, "#queued .value") == "{jobs.size - 1}"
+}

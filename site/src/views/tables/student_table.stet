@@ -1,0 +1,100 @@
+import browser
+import csv
+import fields
+import extra/data_table { DataTable, column }
+import ../../rules/assignment { Student, everyone }
+import ../../rules/flooding { is_flooding }
+import ../../rules/grade { Status }
+import ../../rules/grader { Grader }
+import ../../shift
+import ../../simulation/names { name_of }
+import ../statuses { status_label }
+import ./parts { StudentLink, first_page }
+
+pub data StudentRow {
+  student: Student,
+  name: Text,
+  attempts: Int,
+  points: Int?,
+  status: Status,
+  standing: Text,
+  is_flooding: Bool,
+  is_limited: Bool,
+}
+
+pub StudentRow is fields.Fields
+
+const columns = [
+  column("name", "Student"),
+  column("attempts", "Attempts"),
+  column("points", "Points"),
+  column("standing", "Grade", filter: true),
+  column("is_flooding", "Flooding", filter: true),
+  column("is_limited", "Limited", filter: true),
+]
+
+fn row_for(student: Student, grader: Grader) -> StudentRow {
+  grade = grader.grade(student)
+  StudentRow {
+    student,
+    name: name_of(student),
+    attempts: grader.folders[student].attempts.size,
+    points: grade.points,
+    status: grade.status,
+    standing: status_label(grade.status),
+    is_flooding: is_flooding(grader.folders[student], grader.now),
+    is_limited: grader.policy.is_limited[student],
+  }
+}
+
+fn spreadsheet_of(rows: [StudentRow]) -> Text {
+  var writer = csv.Writer.for_people(',')
+  writer.write_row(["Student", "Points", "Grade"])
+  for row in rows {
+    writer.write_row([row.name, row.points.map(points => "{points}") else "", row.standing])
+  }
+
+  writer.take_text()
+}
+
+pub view StudentTable() {
+  var query = first_page
+
+  live rows = everyone.map(student => row_for(student, shift.night.grader))
+  live table = data_table.table(
+    @rows,
+    row => "{row.student}",
+    columns,
+    @query,
+    default_sort: "-attempts",
+    on.query: @query = value,
+  )
+
+  <p class="hint">
+    "A grade is the better of the last on-time attempt and the last late one, after its penalty."
+  </p>
+  <DataTable table={@table} label="Students">
+    view buttons() {
+      <button on.click={Files.download(File([spreadsheet_of(@rows)], "grades.csv"))}>
+        "Download all grades"
+      </button>
+    }
+    view cell(row, field) {
+      match field {
+        "name" => <StudentLink student={row.student}/>
+        "standing" => <span class="keyed grade-{row.status.name}">{row.standing}</span>
+        "is_flooding" => if row.is_flooding { <span class="badge warning">"Flooding"</span> }
+        "is_limited" => {
+          <input
+            type="checkbox"
+            role="switch"
+            aria-label="Limit {row.name}"
+            checked={row.is_limited}
+            on.change={shift.decide(:limit([row.student], checked))}
+          />
+        }
+        else => "{@table.cell_text(row, field)}"
+      }
+    }
+  </DataTable>
+}
