@@ -1,3 +1,4 @@
+import widgets/dialog { ConfirmDialog }
 import widgets/toasts { ToastList }
 import widgets/tooltips { Tooltips }
 import ./dialogs
@@ -29,6 +30,7 @@ view Page() {
       some(:test(test)) => <TestDialog test={test}/>
       none => {}
     }
+    <ConfirmDialog/>
     <ToastList/>
     <Tooltips/>
   </div>

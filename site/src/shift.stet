@@ -1,10 +1,12 @@
 // The page's state: the night, and the clock that moves it on.
+import json { Json }
+import storage
 import ./dialogs
 import ./rules/assignment { everyone }
 import ./rules/flooding { unlimited_flooders }
 import ./rules/misled { find_misled }
 import ./rules/plan { Plan }
-import ./simulation/night { Choice, Night, shift_start }
+import ./simulation/night { Choice, Decision, Night, shift_start }
 
 const first_seed = 5
 const beat = 100ms
@@ -15,8 +17,15 @@ pub table Speed | label: Str | seconds_a_beat: Int {
   fast          | "300×"     | 30
 }
 
-pub var night = Night.replay(first_seed, [], shift_start)
-pub var unattended = Night.unattended(first_seed)
+// This is all that it takes to play the night back after a reload.
+data Bookmark { seed: u32 = first_seed, decisions: List<Decision> = [], now: Int = shift_start }
+Bookmark is Json
+
+// Each tab has a night of its own, so two of them can't overwrite each other's.
+live bookmark = storage.slot("night", Bookmark {}, area: :session)
+
+pub var night = resume(@bookmark.value)
+pub var unattended = Night.unattended(@bookmark.value.seed)
 pub var is_playing = false
 pub var speed = Speed.normal
 
@@ -35,13 +44,36 @@ task keep_time {
   }
 }
 
+fn resume(from: Bookmark) -> Night {
+  Night.replay(from.seed, from.decisions, max(shift_start, from.now))
+}
+
+fn save() { @bookmark.set(Bookmark { seed: @night.seed, decisions: @night.decisions, now: @now }) }
+
 pub fn advance(seconds: Int) {
   @night.run_until(@now + seconds)
   if @night.is_over() { @is_playing = false }
+  save()
 }
 
 pub fn play_or_pause() { @is_playing = not @is_playing and not @night.is_over() }
 
 pub fn set_speed(chosen: Speed) { @speed = chosen }
 
-pub fn decide(choice: Choice) { _ = @night.decide(choice) }
+pub fn decide(choice: Choice) {
+  if @night.decide(choice) { save() }
+}
+
+// Returns to an earlier time, with just the first `kept` decisions made.
+pub fn go_back(to: Int, kept: Size) {
+  @night = resume(Bookmark { seed: @night.seed, decisions: @night.decisions[..kept], now: to })
+  @is_playing = false
+  save()
+}
+
+pub fn start_over(seed: u32) {
+  if seed != @night.seed { @unattended = Night.unattended(seed) }
+  @night = resume(Bookmark { seed })
+  @is_playing = false
+  save()
+}

@@ -42,3 +42,15 @@ rect:hover { fill: var(--new-work) }
 .deadline, .now { inset-block: 0 1.25rem; border-left: 1px solid }
 .deadline { padding-left: 0.3125rem; color: var(--bad) }
 .now { color: var(--foreground) }
+
+.flag {
+  position: absolute;
+  top: 0;
+  width: 0.5625rem;
+  height: 0.5625rem;
+  background: var(--foreground);
+  translate: -50% -50%;
+  rotate: 45deg;
+}
+
+.flag.replacement { top: 0.875rem; background: var(--rerun) }

@@ -5,6 +5,7 @@ import ../rules/deadline { hour, midnight, minute }
 import ../rules/grader { Grader }
 import ../rules/queue { machine_count }
 import ../shift
+import ./decisions { describe_choice }
 import ./wording { clock, clock_hour, span }
 
 const bar_width = 5 * minute
@@ -30,6 +31,14 @@ pub view Chart() {
       <Arrivals/>
       <span class="deadline" style.left="{percent(midnight, @end)}%">"Deadline"</span>
       <span class="now" style.left="{percent(shift.now, @end)}%"></span>
+      for i, decision in shift.night.decisions key i {
+        <i
+          class="flag"
+          class.replacement={decision.choice is :replace(_, _)}
+          style.left="{percent(decision.at, @end)}%"
+          data-tip="{clock(decision.at)}: {describe_choice(decision.choice)}"
+        ></i>
+      }
       <div class="hours" aria-hidden="true">
         for at in 0..@end by hour {
           <span style.left="{percent(at, @end)}%">{clock_hour(at)}</span>

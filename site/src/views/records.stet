@@ -1,6 +1,7 @@
 // The tables under the console.
 import widgets/tabs
 import ../shift
+import ./decisions { Decisions }
 import ./tables/change_table { ChangeTable }
 import ./tables/misled_table { MisledTable }
 import ./tables/queue_table { QueueTable }
@@ -13,6 +14,7 @@ pub table Tab | label: Str {
   students    | "Students"
   changes     | "Changed grades"
   misled      | "Misled"
+  decisions | "Your decisions"
 }
 
 var selected = Tab.tests
@@ -46,6 +48,7 @@ pub view Records() {
         :students => <StudentTable/>
         :changes => <ChangeTable/>
         :misled => <MisledTable/>
+        :decisions => <Decisions/>
       }
     </tabs.Panel>
   </section>

@@ -1,6 +1,8 @@
 import icons { Icon }
 import ../rules/deadline { midnight, minute }
 import ../shift { Speed }
+import ../simulation/night { shift_start }
+import ./decisions { step_back }
 import ./wording { clock, countdown }
 
 pub view TopBar() {
@@ -21,6 +23,15 @@ view Transport() {
   live is_over = shift.night.is_over()
 
   <div class="transport">
+    <button
+      class="icon"
+      aria-label="Back 10 minutes"
+      data-tip="Back 10 minutes"
+      disabled={shift.now == shift_start}
+      on.click={step_back()}
+    >
+      <Icon name={icons.rewind}/>
+    </button>
     <button class="primary play" disabled={@is_over} on.click={shift.play_or_pause()}>
       <Icon name={if shift.is_playing { icons.pause } else { icons.play }}/>
       if shift.is_playing { "Pause" } else { "Play" }

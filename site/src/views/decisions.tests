@@ -1,0 +1,82 @@
+import test_tabs { BrowserTab, css, open_tab, wait }
+import ./console { forward, open_after, open_records, row_of, text_of }
+
+with test_tabs
+
+fn state_of(tab: BrowserTab) -> Text { text_of(tab, "#clock, .figures dd, .owner, #class li") }
+
+test "going back undoes the later decisions, and restores the night exactly" {
+  set_time_limit(120s)
+  tab = open_after(10)
+  untouched = state_of(tab)
+  tab.click("Skip superseded attempts")
+  skipping = state_of(tab)
+  forward(tab, 10)
+  tab.click("Fair turns")
+  expect tab.count(css(".flag")) == 2
+
+  tab.click("Back 10 minutes")
+  expect tab.is_visible("Back at 10:40 pm, with 1 decision undone.")
+  expect state_of(tab) == skipping and tab.is_checked("Fair turns")
+
+  open_records(tab, "Your decisions")
+  tab.click("Play")
+  tab.click("Go back to before this")
+  wait(1s)
+  expect state_of(tab) == untouched and tab.is_visible("You haven't stepped in yet.")
+}
+
+test "dragging the slider is one decision" {
+  set_time_limit(120s)
+  tab = open_after(0)
+  open_records(tab, "Your decisions")
+  for share in 3..=5 { tab.type("Machines for regrades", "{share}") }
+  expect tab.count(css("#decisions li")) == 1
+  expect tab.has_text(css("#decisions"), "Gave regrades 5 machines")
+}
+
+test "a reload picks the night up where it was" {
+  set_time_limit(120s)
+  tab = open_after(10)
+  tab.click("Limit them")
+  tab.click("Play")
+  wait(1250ms)
+  tab.click("Skip superseded attempts")
+  before = state_of(tab)
+  tab.reload()
+  expect state_of(tab) == before and tab.is_enabled("Lift limits")
+}
+
+test "a saved night that makes no sense does no harm" {
+  set_time_limit(120s)
+  tab = open_tab("/")
+  fresh = state_of(tab)
+  for saved in [
+    "not JSON",
+    `{"now":-5}`,
+    `{"decisions":[{"at":9000,"choice":{"skip":{"student":300,"index":0}}}]}`,
+    `{"decisions":[{"at":9000,"choice":{"skip":{"student":3,"index":65535}}}]}`,
+  ] {
+    tab.store(:session, "night", saved)
+    tab.reload()
+    expect state_of(tab) == fresh
+  }
+}
+
+test "starting over asks first, and a new class has another faulty test" {
+  set_time_limit(120s)
+  tab = open_after(10)
+  forecast = tab.attribute(css(".unattended"), "points")
+  tab.click("Limit them")
+  open_records(tab, "Your decisions")
+  tab.click("Try a new class")
+  tab.press("escape")
+  expect text_of(tab, "#clock") == "10:40 pm"
+
+  tab.click("Try a new class")
+  tab.click("Start over")
+  expect text_of(tab, "#clock, #limited") == "10:30 pm | 0 limited"
+  expect tab.attribute(css(".unattended"), "points") != forecast
+  open_records(tab, "Tests")
+  expect row_of(tab, 5).contains("fee(121) == 9") and row_of(tab, 7).contains("fee(1500) == 20")
+}
