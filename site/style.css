@@ -20,6 +20,9 @@
   --bad: #ff7b72;
 }
 
+/* This keeps whatever is scrolled to, or focused, out from under the top bar. */
+html { scroll-padding-top: 7.5rem }
+
 .console {
   display: grid;
   grid-template-columns: minmax(0, 1fr);

@@ -2,6 +2,7 @@ import widgets/dialog { ConfirmDialog }
 import widgets/toasts { ToastList }
 import widgets/tooltips { Tooltips }
 import ./dialogs
+import ./views/briefing { Briefing }
 import ./views/chart { Chart }
 import ./views/controls { Controls }
 import ./views/figures { Figures }
@@ -16,6 +17,7 @@ view Page() {
   <div class="dark">
     <TopBar/>
     <main class="console">
+      <Briefing/>
       <Figures/>
       <div class="deck">
         <Machines/>

@@ -6,6 +6,7 @@ import ./rules/assignment { everyone }
 import ./rules/flooding { unlimited_flooders }
 import ./rules/misled { find_misled }
 import ./rules/plan { Plan }
+import ./simulation/advice { discovery, disputed_test }
 import ./simulation/night { Choice, Decision, Night, shift_start }
 
 const first_seed = 5
@@ -48,11 +49,15 @@ fn resume(from: Bookmark) -> Night {
   Night.replay(from.seed, from.decisions, max(shift_start, from.now))
 }
 
-fn save() { @bookmark.set(Bookmark { seed: @night.seed, decisions: @night.decisions, now: @now }) }
+fn save() {
+  @bookmark.set(Bookmark { seed: @night.seed, decisions: @night.decisions, now: @now })
+}
 
 pub fn advance(seconds: Int) {
+  passes_discovery = @now < discovery <= @now + seconds
   @night.run_until(@now + seconds)
-  if @night.is_over() { @is_playing = false }
+  has_bad_news = passes_discovery and disputed_test(@night) is not none
+  if has_bad_news or @night.is_over() { @is_playing = false }
   save()
 }
 

@@ -54,6 +54,11 @@ pub fn Plan.slot_of(self, student: Student, index: Size) -> Slot? {
   @slots().first_where(slot => slot.job.student == student and slot.job.index == index)
 }
 
+// The first runs that haven't started.
+pub fn Plan.waiting_attempts(self) -> List<Job> {
+  @queued.map(slot => slot.job).filter(job => job.kind == :first_run)
+}
+
 // How many jobs of this kind haven't ended.
 pub fn Plan.count(self, kind: Kind) -> Int {
   @running.count(slot => slot.job.kind == kind) + @queued.count(slot => slot.job.kind == kind)

@@ -6,7 +6,7 @@ import ../simulation/names { name_of }
 import ./wording { clock, span }
 
 pub view Figures() {
-  live waiting = shift.plan.queued.map(slot => slot.job).filter(job => job.kind == :first_run)
+  live waiting = shift.plan.waiting_attempts()
   live students = Set.of(@waiting.map(job => job.student)).size
   live folders = shift.night.grader.folders
   live late = @folders.sum(folder => folder.attempts.count(it => it.is_late()))

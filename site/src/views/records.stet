@@ -14,10 +14,15 @@ pub table Tab | label: Str {
   students    | "Students"
   changes     | "Changed grades"
   misled      | "Misled"
-  decisions | "Your decisions"
+  decisions   | "Your decisions"
 }
 
 var selected = Tab.tests
+
+pub fn show(tab: Tab) {
+  @selected = tab
+  Window.scroll_into_view("records")
+}
 
 fn count_for(tab: Tab) -> Int {
   match tab {

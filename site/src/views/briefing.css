@@ -1,0 +1,24 @@
+.briefing {
+  --tone: var(--new-work);
+
+  display: flex;
+  align-items: center;
+  justify-content: space-between;
+  gap: 0.5rem 1rem;
+  padding: 0.5rem 0.5rem 0.5rem 1rem;
+  border: 1px solid color-mix(in srgb, var(--tone) 40%, var(--background));
+  border-radius: 0.75rem;
+  background: color-mix(in srgb, var(--tone) 13%, var(--background));
+}
+
+.alarm { --tone: var(--bad) }
+
+p { margin: 0 }
+b { font-variant-numeric: tabular-nums }
+button { flex: none; background: var(--tone); color: var(--background); font-weight: 600 }
+button:hover { filter: brightness(1.1) }
+
+/* The height is steady, so that the controls below don't move when the news changes. */
+@media (max-width: 40rem) {
+  .briefing { flex-direction: column; align-items: stretch; min-height: 8.5rem; padding: 0.75rem }
+}

@@ -1,0 +1,43 @@
+import test_tabs { css, wait }
+import ./console { forward, night_after, open_after, replace_test, text_of }
+
+with test_tabs
+
+test "following the briefing takes the assistant through the night" {
+  set_time_limit(180s)
+  tab = open_after(0)
+  tab.click("300×")
+  tab.click("Start the shift")
+  wait(2050ms)
+  superseded = night_after(10).grader.queue().count(job => job.is_superseded)
+  expect text_of(tab, ".briefing b") == "{superseded} attempts in the queue are superseded."
+  tab.click("Start skipping")
+  tab.click("Limit the flood")
+  expect tab.is_checked("Skip superseded attempts") and tab.is_visible("0 flooding the queue")
+
+  // The clock stops by itself when the faulty test comes to light, and only then.
+  wait(6s)
+  expect text_of(tab, "#clock") == "11:00 pm"
+  expect text_of(tab, ".briefing b").ends_with(" students say that part_hour is wrong.")
+  tab.click("Play")
+  wait(250ms)
+  tab.click("Pause")
+
+  tab.click("Review the test")
+  tab.type(css(".answer input"), "9")
+  tab.press("enter")
+  expect text_of(tab, ".briefing b")
+    .starts_with("{tab.count(css(".seat.grade-obsolete"))} regrades")
+  forward(tab, 20)
+  if tab.is_visible("Limit the flood") { tab.click("Limit the flood") }
+  tab.click("See who was misled")
+  expect tab.is_visible(css("[aria-selected=true] span", text: "Misled"))
+}
+
+test "a mistaken replacement is soon disputed in its turn" {
+  set_time_limit(120s)
+  tab = open_after(0)
+  replace_test(tab, "daily_cap", 21)
+  forward(tab, 10)
+  expect text_of(tab, ".briefing b").ends_with(" students say that daily_cap is wrong.")
+}
