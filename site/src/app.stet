@@ -5,6 +5,7 @@ import ./dialogs
 import ./views/briefing { Briefing }
 import ./views/chart { Chart }
 import ./views/controls { Controls }
+import ./views/ending { Ending }
 import ./views/figures { Figures }
 import ./views/machines { Machines }
 import ./views/records { Records }
@@ -12,12 +13,13 @@ import ./views/seats { Seats }
 import ./views/student_sheet { StudentSheet }
 import ./views/test_dialog { TestDialog }
 import ./views/top_bar { TopBar }
+import ./shift
 
 view Page() {
   <div class="dark">
     <TopBar/>
     <main class="console">
-      <Briefing/>
+      if shift.night.is_over() { <Ending/> } else { <Briefing/> }
       <Figures/>
       <div class="deck">
         <Machines/>

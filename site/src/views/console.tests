@@ -9,6 +9,10 @@ pub fn forward(tab: BrowserTab, minutes: Int) {
   for _ in 0..minutes / 10 { tab.click("Forward 10 minutes") }
 }
 
+pub fn finish(tab: BrowserTab) {
+  while not tab.is_disabled("Play") { forward(tab, 10) }
+}
+
 // The page, some tens of minutes after 10:30 pm.
 pub fn open_after(minutes: Int) -> BrowserTab {
   tab = open_tab("/")

@@ -3,7 +3,7 @@ import ../rules/assignment { everyone }
 import ../rules/attempt { Attempt }
 import ../simulation/names { name_of }
 import ../simulation/night { Decision, shift_start }
-import ./console { forward, night_after, open_after, open_records, replace_test, row_of, text_of }
+import ./console { finish, night_after, open_after, open_records, replace_test, row_of, text_of }
 import ./wording { clock }
 
 with test_tabs
@@ -26,7 +26,7 @@ test "after a correction, the lists say whose grade changed and who was misled" 
   replace_test(tab, "part_hour", 9)
   open_records(tab, "Misled")
   expect text_of(tab, "#records .hint").contains("The list may grow")
-  while not tab.is_disabled("Play") { forward(tab, 10) }
+  finish(tab)
   expect not text_of(tab, "#records .hint").contains("The list may grow")
 
   // Every program answers 6 or 9, so each report from before the correction was wrong.
