@@ -8,7 +8,7 @@ pub const late_penalty = 20
 // A result remembers which version of the test gave it.
 pub data Outcome { version: Version, passed: Bool }
 
-// What the student was first told. Reruns leave it alone, so that it shows who was misled.
+// What the student was told. It's never rewritten, so that it shows who was misled.
 pub data Report { at: Int, passed: [Bool; test_count] }
 
 pub type Stage = waiting | skipped | reported(Report)
@@ -17,6 +17,9 @@ pub type Attempt {
   pub readonly submitted_at: Int,
   pub readonly program: Program,
   pub readonly stage: Stage = :waiting,
+
+  // What they were told after each regrade.
+  pub readonly corrections: List<Report> = [],
   outcomes: [Outcome?; test_count] = [none; test_count],
 }
   // A stored result is what the version that it names says about this program.
@@ -24,6 +27,9 @@ pub type Attempt {
     if @outcomes[i] is some(outcome) {
       outcome.passed == (@program.answers[i] == outcome.version.expected)
     }
+  }
+  claim every correction in @corrections {
+    @stage is :reported(first) and first.at <= correction.at
   }
 
 pub fn Attempt.new(submitted_at: Int, program: Program) -> Attempt {
@@ -92,12 +98,23 @@ pub fn Attempt.record(edit self, test: Test, version: Version) {
   @outcomes[Int(test)] = Outcome { version, passed: @program.answer(test) == version.expected }
 }
 
-// Notes what the student is told, if this is the first time that they hear of the attempt.
+// Notes that the student is told the results as they stand.
 pub fn Attempt.report(edit self, now: Int) {
-  if @stage is not :waiting { return }
+  require if @stage is :reported(first) { first.at <= now } else { @stage is :waiting }
+
   var passed = [false; test_count]
   for test in Test.all { passed[Int(test)] = @passed(test) }
-  @stage = :reported(Report { at: now, passed })
+  report = Report { at: now, passed }
+  if @stage is :waiting { @stage = :reported(report) } else { @corrections.push(report) }
 }
 
-pub fn Attempt.skip(edit self) { @stage = :skipped }
+// All that the student has been told of this attempt, oldest first.
+pub fn Attempt.reports(self) -> List<Report> {
+  if @stage is :reported(first) { [first] + @corrections } else { [] }
+}
+
+pub fn Attempt.skip(edit self) {
+  require @stage is :waiting
+
+  @stage = :skipped
+}

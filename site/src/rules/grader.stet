@@ -81,7 +81,7 @@ pub fn Grader.replace_test(edit self, test: Test, expected: Int) -> Bool {
   true
 }
 
-// Lets a second pass, and returns the first runs that ended in it.
+// Lets a second pass, and returns the jobs whose results were sent to a student in it.
 pub fn Grader.tick(edit self) -> List<Job> {
   @now += 1
   var finished = List<Job>()
@@ -91,13 +91,13 @@ pub fn Grader.tick(edit self) -> List<Job> {
     @store_result(run)
     @machines[machine] = @next_run(run.job, run.started_at)
     if @machines[machine] is none {
-      @folders[run.job.student].report(run.job.index, @now)
+      if run.job.kind != :audit { @folders[run.job.student].report(run.job.index, @now) }
       finished.push(run.job)
     }
   }
 
   if not finished.is_empty() { @fill_machines() }
-  finished.filter(job => job.kind == :first_run)
+  finished.filter(job => job.kind != :audit)
 }
 
 fn Grader.store_result(edit self, run: Run) {

@@ -1,7 +1,7 @@
 // Who was misled before the deadline. It goes by stored results alone, so the list grows as reruns
 // come in, and is whole once there are none left to do.
 import ./assignment { Student, Test }
-import ./attempt { Attempt }
+import ./attempt { Attempt, Report }
 import ./deadline { midnight }
 import ./folder { Folder }
 import ./grader { Grader }
@@ -14,11 +14,15 @@ pub type Upshot = not_known_yet | passes | broke_working_code | kept_a_bug
 // `told_at` and `told_passed` are from the first report that was wrong.
 pub data Misled { student: Student, test: Test, told_at: Int, told_passed: Bool, upshot: Upshot }
 
+// The first report, by midnight, that the attempt's current result contradicts.
+fn misleading_report(attempt: Attempt, test: Test, suite: Suite) -> Report? {
+  if not attempt.has_current(test, suite) { return none }
+  passes = attempt.passed(test)
+  attempt.reports().first_where(it => it.at <= midnight and it.passed[Int(test)] != passes)
+}
+
 fn was_misleading(attempt: Attempt, test: Test, suite: Suite) -> Bool {
-  attempt.stage is :reported(report)
-    and report.at <= midnight
-    and attempt.has_current(test, suite)
-    and attempt.passed(test) != report.passed[Int(test)]
+  misleading_report(attempt, test, suite) is not none
 }
 
 // No report is called misleading unless it was, and none that was is missed once its reruns are
@@ -28,9 +32,9 @@ pub proof fn reruns_find_the_misleading(folder: Folder, index: Size, test: Test,
 
   spec attempt = folder.attempts[index]
   spec deserves_to_pass = attempt.program.answer(test) == suite.current(test).expected
-  spec was_told_otherwise = attempt.stage is :reported(report)
-    and report.at <= midnight
-    and report.passed[Int(test)] != deserves_to_pass
+  spec was_told_otherwise = any report in attempt.reports() {
+    report.at <= midnight and report.passed[Int(test)] != deserves_to_pass
+  }
 
   claim if was_misleading(attempt, test, suite) { was_told_otherwise }
   claim if was_told_otherwise and work_needed(folder, index, suite) is none {
@@ -51,8 +55,7 @@ pub fn find_misled(grader: Grader) -> List<Misled> {
 }
 
 fn misled_by(test: Test, student: Student, folder: Folder, suite: Suite) -> Misled? {
-  first = try folder.attempts.first_where(attempt => was_misleading(attempt, test, suite))
-  :reported(report) = first.stage else panic("only a report can mislead")
+  report = copy try folder.attempts.filter_map(it => misleading_report(it, test, suite)).first()
   upshot = upshot_for(folder, test, suite)
   Misled { student, test, told_at: report.at, told_passed: report.passed[Int(test)], upshot }
 }

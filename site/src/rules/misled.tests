@@ -28,3 +28,15 @@ test "the misled are those who heard a wrong verdict by midnight, on any attempt
   pass_time(edit grader, 10)
   expect find_misled(grader).is_empty()
 }
+
+test "a regrade under a mistaken replacement misleads too" {
+  var grader = Grader(Suite(correct))
+  grader.submit(0, correct)
+  for expected in [6, 9] {
+    pass_time(edit grader, 100)
+    _ = grader.replace_test(:part_hour, expected)
+  }
+
+  pass_time(edit grader, 10)
+  expect find_misled(grader).map(it => (it.told_at, it.told_passed)) == [(110, false)]
+}

@@ -141,7 +141,7 @@ fn Night.submit(edit self, student: Student) {
 fn Night.deliver(edit self, job: Job) {
   student = job.student
   attempt = @grader.folders[student].attempts[job.index]
-  :reported(report) = attempt.stage else panic("a first run ends with a report")
+  report = copy attempt.reports().last() else panic("the grader has just reported it")
   for test in @people[student].hear(report, attempt.program, @grader.suite) {
     (version, answer) = (@grader.suite.current(test), attempt.program.answer(test))
     if @disputes(test).any(complaint => complaint.student == student) { continue }

@@ -41,3 +41,10 @@ test "a replay is the same as the night that was lived in small steps" {
   replayed = Night.replay(1, busy_shift, 10_000)
   expect replayed.grader == night.grader and replayed.decisions == night.decisions
 }
+
+test "some students whose grades fall in a regrade fix their code before midnight" {
+  set_time_limit(120s)
+  grader = Night.replay(1, busy_shift[..3], midnight).grader
+  expect grader.changes.count(it => it.before == 100 and grader.grade(it.student).points == 100)
+    >= 5
+}

@@ -1,6 +1,7 @@
 import test_tabs { css }
 import ../rules/assignment { everyone }
 import ../rules/attempt { Attempt }
+import ../rules/steps { deserved_points }
 import ../simulation/names { name_of }
 import ../simulation/night { Decision, shift_start }
 import ./console { finish, night_after, open_after, open_records, replace_test, row_of, text_of }
@@ -49,6 +50,7 @@ test "after a correction, the lists say whose grade changed and who was misled" 
   open_records(tab, "Changed grades")
   oldest = told.min_by(student => early[student].attempts.last()?.submitted_at else 0) else 0
   regraded = early[oldest].attempts.last() else panic("they submitted")
+  in_the_end = deserved_points(grader.folders[oldest], grader.suite) else 0
   (after, change) = if answers(regraded, 9) {
     (regraded.score() + 15, "+15")
   } else {
@@ -57,7 +59,7 @@ test "after a correction, the lists say whose grade changed and who was misled" 
 
   expect row_of(tab, 1)
     == "{name_of(oldest)} | part_hour | 10:30 pm | {regraded.score()} | {after} "
-      + "| {change} | {after} points · Final"
+      + "| {change} | {in_the_end} points · Final"
 
   rises = grader.changes.count(it => early[it.student].attempts.last() is some(a) and answers(a, 9))
   expect text_of(tab, "#records .hint")
