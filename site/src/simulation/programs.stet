@@ -22,6 +22,9 @@ pub table usual_mistake(test: Test) -> Int {
   :whole_week  => 143
 }
 
+// Any other bug. It fails a faulty test as well as a sound one.
+fn odd_mistake(test: Test) -> Int { right_answer(test) + 1 }
+
 pub fn with_bugs(bugs: [Test]) -> Program {
   var answers = [0; test_count]
   for test in Test.all {
@@ -33,12 +36,18 @@ pub fn with_bugs(bugs: [Test]) -> Program {
 
 // The later tests are harder. `skill` is from 0 to 1.
 pub fn first_draft(edit rng: Rng, skill: F64) -> Program {
-  var bugs = List<Test>()
+  var draft = with_bugs([])
   for position, test in Test.all {
-    if rng.chance((1.0 - skill) * (0.25 + 0.07 * F64(position))) { bugs.push(test) }
+    risk = (1.0 - skill) * (0.25 + 0.07 * F64(position))
+    roll = rng.float()
+    if roll < risk / 2.0 {
+      draft.answers[position] = odd_mistake(test)
+    } else if roll < risk {
+      draft.answers[position] = usual_mistake(test)
+    }
   }
 
-  with_bugs(bugs)
+  draft
 }
 
 expect with_bugs([]).answers == [0, 0, 3, 6, 9, 20, 23, 140]

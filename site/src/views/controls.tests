@@ -23,10 +23,10 @@ test "without fair turns, a newcomer waits behind the whole queue" {
   tab = open_after(20)
 
   // Six machines do six attempts a minute, and the newcomer's own takes one more.
-  expect text_of(tab, "#queued dd") == "70 | from 42 students"
-  expect text_of(tab, "#wait .value") == "8 min"
+  expect text_of(tab, "#queued dd") == "83 | from 45 students"
+  expect text_of(tab, "#wait .value") == "9 min"
   tab.click("Fair turns")
-  expect text_of(tab, "#wait .value") == "13 min"
+  expect text_of(tab, "#wait .value") == "15 min"
 }
 
 test "limiting moves the flooders to the back without dropping anything, and can be lifted" {
@@ -39,7 +39,7 @@ test "limiting moves the flooders to the back without dropping anything, and can
 
   tab.click("Limit them")
   expect text_of(tab, "#flooding, #limited") == "0 flooding the queue | {flooders} limited"
-  expect tab.is_disabled("Limit them") and text_of(tab, "#queued .value") == "70"
+  expect tab.is_disabled("Limit them") and text_of(tab, "#queued .value") == "83"
   expect tab.count(css(".block.look-limited:last-child")) == 6
   expect tab.count(css(".block + .block.look-limited + .block:not(.look-limited)")) == 0
 

@@ -4,8 +4,15 @@ import ../rules/steps { deserved_points }
 import ../rules/suite { Suite }
 import ../simulation/night { Night }
 import ./console { finish, open_after, replace_test, text_of }
+import ../rules/attempt { Attempt }
 
 with test_tabs
+
+fn was_misjudged_by_midnight(attempt: Attempt) -> Bool {
+  attempt.stage is :reported(report)
+    and report.at <= 14_400
+    and attempt.program.answer(:part_hour) is 6 | 9
+}
 
 test "a faulty test that's replaced after the end reopens every grade, and then mends it" {
   set_time_limit(240s)
@@ -26,14 +33,14 @@ test "a faulty test that's replaced after the end reopens every grade, and then 
     on_time += 1
   }
 
-  waits = "25 min | {span(waited / on_time)}"
+  waits = "{span(night.waits.max() else 0)} | {span(waited / on_time)}"
   unattended = "{waits} | {wrong} | {clock(night.now())}"
   expect text_of(tab, ".mine") == unattended
 
   replace_test(tab, "part_hour", 9)
   expect text_of(tab, "#final .value") == "0" and tab.count(css(".seat.grade-obsolete")) == 300
   finish(tab)
-  told = night.grader.folders.count(it => it.attempts[0].stage is :reported(r) and r.at <= 14_400)
+  told = night.grader.folders.count(folder => folder.attempts.any(was_misjudged_by_midnight))
   expect text_of(tab, ".ending h2") == "Every grade is final, and right. Get some sleep."
   expect text_of(tab, ".ending hgroup p")
     == "{wrong} grades changed, and {told} students were misled before the deadline."

@@ -11,6 +11,11 @@ with test_tabs
 
 fn answers(attempt: Attempt, fee: Int) -> Bool { attempt.program.answer(:part_hour) == fee }
 
+// The faulty version passes a 6 and fails a 9. It's right to fail anything else.
+fn was_misjudged(attempt: Attempt) -> Bool {
+  attempt.stage is :reported(_) and (answers(attempt, 6) or answers(attempt, 9))
+}
+
 test "until a test is replaced, no grade has changed and nobody is misled" {
   set_time_limit(120s)
   tab = open_after(0)
@@ -30,11 +35,11 @@ test "after a correction, the lists say whose grade changed and who was misled" 
   finish(tab)
   expect not text_of(tab, "#records .hint").contains("The list may grow")
 
-  // Every program answers 6 or 9, so each report from before the correction was wrong.
   early = night_after(0).grader.folders
-  told = everyone.filter(student => early[student].attempts.first()?.stage is some(:reported(_)))
+  told = everyone.filter(student => early[student].attempts.any(was_misjudged))
   first = told.min_by(student => name_of(student)) else panic("somebody was told")
-  :reported(report) = early[first].attempts[0].stage else panic("they were told")
+  some(:reported(report)) =
+    early[first].attempts.first_where(was_misjudged)?.stage else panic("they were told")
   verdict = if report.passed[4] { "Wrong code passed" } else { "Right code failed" }
   grader = night_after(300, decisions: [
     Decision { at: shift_start, choice: :skip_superseded(true) },
@@ -48,7 +53,8 @@ test "after a correction, the lists say whose grade changed and who was misled" 
 
   // Regrades begin with the oldest attempt that counts.
   open_records(tab, "Changed grades")
-  oldest = told.min_by(student => early[student].attempts.last()?.submitted_at else 0) else 0
+  changed = told.filter(it => early[it].attempts.last() is some(newest) and was_misjudged(newest))
+  oldest = changed.min_by(student => early[student].attempts.last()?.submitted_at else 0) else 0
   regraded = early[oldest].attempts.last() else panic("they submitted")
   in_the_end = deserved_points(grader.folders[oldest], grader.suite) else 0
   (after, change) = if answers(regraded, 9) {

@@ -67,7 +67,7 @@ test "giving regrades more machines makes new work wait longer" {
   tab = open_after(20)
   replace_test(tab, "part_hour", 9)
   tab.type("Machines for regrades", "0")
-  expect text_of(tab, "#wait .value") == "8 min"
+  expect text_of(tab, "#wait .value") == "9 min"
 
   var night = night_after(20)
   expect night.decide(:replace(:part_hour, 9)) and night.decide(:share_with_reruns(5))
