@@ -1,4 +1,5 @@
 import widgets/dialog { ConfirmDialog }
+import widgets/shortcuts
 import widgets/toasts { ToastList }
 import widgets/tooltips { Tooltips }
 import ./dialogs
@@ -7,6 +8,8 @@ import ./views/chart { Chart }
 import ./views/controls { Controls }
 import ./views/ending { Ending }
 import ./views/figures { Figures }
+import ./views/help { Help }
+import ./views/keys
 import ./views/machines { Machines }
 import ./views/records { Records }
 import ./views/seats { Seats }
@@ -16,7 +19,12 @@ import ./views/top_bar { TopBar }
 import ./shift
 
 view Page() {
-  <div class="dark">
+  var listener = shortcuts.Listener()
+
+  <div
+    class="dark"
+    on.keydown={if @listener.press(event, keys.commands) is some(id) { keys.perform(id) }}
+  >
     <TopBar/>
     <main class="console">
       if shift.night.is_over() { <Ending/> } else { <Briefing/> }
@@ -32,6 +40,7 @@ view Page() {
     match dialogs.subject {
       some(:student(student)) => <StudentSheet student={student}/>
       some(:test(test)) => <TestDialog test={test}/>
+      some(:help) => <Help/>
       none => {}
     }
     <ConfirmDialog/>

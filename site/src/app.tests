@@ -1,4 +1,5 @@
 import test_tabs { css, open_tab, wait }
+import ./views/console { open_records }
 
 with test_tabs
 
@@ -23,4 +24,21 @@ test "the night ends when every grade is final" {
   while not tab.is_disabled("Play") { tab.click("Forward 10 minutes") }
   expect tab.texts(css("#final dd")) == ["300", "of 300"]
   expect tab.texts(css("#queued dd")) == ["0", "from 0 students"]
+}
+
+test "the keys move the clock, but not while someone is typing or reading a dialog" {
+  set_time_limit(120s)
+  tab = open_tab("/")
+  for key in ["j", "l", "l", "j", "k"] { tab.press(key) }
+  wait(1050ms)
+  tab.press("k")
+  expect tab.texts(css("#clock")) == ["10:41 pm"]
+
+  tab.press("?")
+  expect tab.is_visible("Three things hold, whatever you do")
+  tab.press("l")
+  tab.click("Close")
+  open_records(tab, "Students")
+  tab.press_in(css("#records input[type=search]"), "l")
+  expect tab.texts(css("#clock")) == ["10:41 pm"]
 }

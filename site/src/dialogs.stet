@@ -1,7 +1,7 @@
 // Which dialog is open. The clock holds still while one is, so that it can be read.
 import ./rules/assignment { Student, Test }
 
-pub type Subject = student(Student) | test(Test)
+pub type Subject = student(Student) | test(Test) | help
 
 pub var subject: Subject? = none
 

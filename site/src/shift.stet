@@ -3,6 +3,7 @@ import json { Json }
 import storage
 import ./dialogs
 import ./rules/assignment { everyone }
+import ./rules/deadline { minute }
 import ./rules/flooding { unlimited_flooders }
 import ./rules/misled { find_misled }
 import ./rules/plan { Plan }
@@ -11,6 +12,9 @@ import ./simulation/night { Choice, Decision, Night, shift_start }
 
 const first_seed = 5
 const beat = 100ms
+
+// How far Back and Forward move the clock.
+pub const stride = 10 * minute
 
 pub table Speed | label: Str | seconds_a_beat: Int {
   slow          | "10×"      | 1

@@ -2,7 +2,6 @@
 import widgets/dialog
 import widgets/toasts
 import ../rules/assignment { Student }
-import ../rules/deadline { minute }
 import ../shift
 import ../simulation/names { name_of }
 import ../simulation/night { Choice, shift_start }
@@ -27,7 +26,7 @@ fn name_or_count(students: [Student]) -> Text {
 }
 
 pub fn step_back() {
-  to = max(shift_start, shift.now - 10 * minute)
+  to = max(shift_start, shift.now - shift.stride)
   go_back(to, shift.night.decisions.count(decision => decision.at <= to))
 }
 

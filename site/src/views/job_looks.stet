@@ -1,12 +1,12 @@
 // How each sort of job is named and colored. The colors are style.css's `look-` classes.
 import ../rules/queue { Job, Policy }
 
-pub table Look | label: Str {
-  newest       | "Newest attempt"
-  superseded   | "Superseded"
-  limited      | "Limited"
-  regrade      | "Regrade"
-  audit        | "Audit"
+pub table Look | label: Str       | meaning: Str {
+  newest       | "Newest attempt" | "A student's latest on-time work, or their latest late work."
+  superseded   | "Superseded"     | "Its student has sent a newer one, so it can be skipped."
+  limited      | "Limited"        | "Its student is limited, so it waits for everyone else's."
+  regrade      | "Regrade"        | "A replaced test, rerun on an attempt that counts."
+  audit        | "Audit"          | "A replaced test, rerun on an older attempt to see if it misled."
 }
 
 pub fn look_of(job: Job, policy: Policy) -> Look {

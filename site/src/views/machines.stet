@@ -21,7 +21,9 @@ pub view Machines() {
     <header>
       <h2>"Machines, and what's planned for them"</h2>
       <ul class="legend">
-        for look in Look.all { <li class="look-{look.name}">{look.label}</li> }
+        for look in Look.all {
+          <li class="look-{look.name}" data-tip={look.meaning}>{look.label}</li>
+        }
       </ul>
     </header>
     <div class="board">

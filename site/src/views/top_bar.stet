@@ -4,6 +4,7 @@ import ../shift { Speed }
 import ../simulation/night { shift_start }
 import ./decisions { step_back }
 import ./wording { clock, countdown }
+import ../dialogs
 
 pub view TopBar() {
   <header class="top-bar">
@@ -41,7 +42,7 @@ view Transport() {
       aria-label="Forward 10 minutes"
       data-tip="Forward 10 minutes"
       disabled={@is_over}
-      on.click={shift.advance(10 * minute)}
+      on.click={shift.advance(shift.stride)}
     >
       <Icon name={icons.fast_forward}/>
     </button>
@@ -52,5 +53,13 @@ view Transport() {
         </button>
       }
     </div>
+    <button
+      class="icon ghost"
+      aria-label="How it works"
+      data-tip="How it works"
+      on.click={dialogs.open(:help)}
+    >
+      <Icon name={icons.info}/>
+    </button>
   </div>
 }
