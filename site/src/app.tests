@@ -1,5 +1,5 @@
 import test_tabs { css, open_tab, wait }
-import ./views/console { open_records }
+import ./views/console { finish, open_records }
 
 with test_tabs
 
@@ -21,7 +21,8 @@ test "the clock waits at 10:30 pm, and then runs at the chosen speed until it's 
 test "the night ends when every grade is final" {
   set_time_limit(120s)
   tab = open_tab("/")
-  while not tab.is_disabled("Play") { tab.click("Forward 10 minutes") }
+  finish(tab)
+  expect tab.texts(css("#wait dd")) == ["–", "nobody can submit"]
   expect tab.texts(css("#final dd")) == ["300", "of 300"]
   expect tab.texts(css("#queued dd")) == ["0", "from 0 students"]
 }
@@ -41,4 +42,21 @@ test "the keys move the clock, but not while someone is typing or reading a dial
   open_records(tab, "Students")
   tab.press_in(css("#records input[type=search]"), "l")
   expect tab.texts(css("#clock")) == ["10:41 pm"]
+}
+
+test "every table fits a small phone" {
+  set_time_limit(120s)
+  tab = open_tab("/")
+  tab.resize(360, 740)
+  for label in ["Tests", "Queue", "Students", "Changed grades", "Misled", "Your decisions"] {
+    open_records(tab, label)
+    expect not tab.overflows_horizontally(css("html"))
+  }
+}
+
+test "clicking about at random breaks nothing" {
+  set_time_limit(240s)
+  tab = open_tab("/")
+  tab.run_random_steps(60)
+  expect tab.count(css("#clock")) == 1
 }

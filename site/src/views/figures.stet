@@ -13,9 +13,13 @@ pub view Figures() {
   live skipped = @folders.sum(folder => folder.attempts.count(it => it.stage is :skipped))
 
   <dl class="figures">
-    <Figure id="wait" label="Wait for a result" value={span(shift.plan.newcomer_wait)}>
-      "for someone who submits now"
-    </Figure>
+    if shift.now <= closing {
+      <Figure id="wait" label="Wait for a result" value={span(shift.plan.newcomer_wait)}>
+        "for someone who joins now"
+      </Figure>
+    } else {
+      <Figure id="wait" label="Wait for a result" value="–">"nobody can submit"</Figure>
+    }
     <Figure id="queued" label="Attempts in the queue" value="{@waiting.size}">
       "from {@students.with_noun("student", "students")}"
     </Figure>

@@ -21,3 +21,7 @@
 .legend { display: grid; grid-template-columns: repeat(3, auto); gap: 0.125rem 0.25rem }
 .legend b { color: var(--foreground); font-variant-numeric: tabular-nums }
 .legend li:not(.grade-final)::before { border-radius: 50% }
+
+@media (36rem < width <= 62rem) {
+  .seats { grid-template-columns: repeat(50, minmax(0, 1fr)) }
+}

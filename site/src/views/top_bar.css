@@ -30,5 +30,6 @@ hgroup p { margin: 0; font-size: 0.8125rem }
   .time { justify-items: end }
   .time strong { font-size: 1.375rem }
   .transport { grid-column: 1 / -1 }
-  .play { flex: 1 }
+  .play { flex: 1; min-width: 0 }
+  .segmented button { padding-inline: 0.375rem }
 }

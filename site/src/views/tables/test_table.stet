@@ -20,9 +20,9 @@ const columns = [
   column("test", "Test"),
   column("check", "Expects", sortable: false),
   column("version", "Version"),
-  column("points", "Points"),
-  column("pass_percent", "First attempts that pass"),
-  column("disputes", "Students disputing it"),
+  column("points", "Points", cell_class: "wide-only"),
+  column("pass_percent", "Pass first time"),
+  column("disputes", "Disputes"),
   data_table.actions_column("Review", width: 100),
 ]
 
