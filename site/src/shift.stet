@@ -1,6 +1,7 @@
 // The page's state: the night, and the clock that moves it on.
 import json { Json }
 import storage
+import widgets/toasts
 import ./dialogs
 import ./rules/assignment { everyone }
 import ./rules/deadline { minute }
@@ -60,8 +61,12 @@ fn save() {
 pub fn advance(seconds: Int) {
   passes_discovery = @now < discovery <= @now + seconds
   @night.run_until(@now + seconds)
-  has_bad_news = passes_discovery and disputed_test(@night) is not none
-  if has_bad_news or @night.is_over() { @is_playing = false }
+  if @is_playing and passes_discovery and disputed_test(@night) is some(test) {
+    @is_playing = false
+    toasts.show("The clock has stopped, because students are disputing {test.name}.")
+  }
+
+  if @night.is_over() { @is_playing = false }
   save()
 }
 

@@ -21,7 +21,7 @@ fn misleading_report(attempt: Attempt, test: Test, suite: Suite) -> Report? {
   attempt.reports().first_where(it => it.at <= midnight and it.passed[Int(test)] != passes)
 }
 
-fn was_misleading(attempt: Attempt, test: Test, suite: Suite) -> Bool {
+pub fn was_misleading(attempt: Attempt, test: Test, suite: Suite) -> Bool {
   misleading_report(attempt, test, suite) is not none
 }
 

@@ -26,7 +26,11 @@ pub view Briefing() {
         <News title="{left.with_noun("regrade", "regrades")} to go, ending at {clock(until)}.">
           "They're in amber below. Only obsolete results are run again."
         </News>
-        <button on.click={records.show(:changes)}>"See changed grades"</button>
+        if shift.is_playing {
+          <button on.click={records.show(:changes)}>"See changed grades"</button>
+        } else {
+          <button on.click={shift.play_or_pause()}>"Let them run"</button>
+        }
       }
       :skip(superseded) => {
         <News title="{superseded} attempts in the queue are superseded.">

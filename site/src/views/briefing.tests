@@ -18,6 +18,7 @@ test "following the briefing takes the assistant through the night" {
   // The clock stops by itself when the faulty test comes to light, and only then.
   wait(6s)
   expect text_of(tab, "#clock") == "11:00 pm"
+  expect tab.is_visible("The clock has stopped, because students are disputing part_hour.")
   expect text_of(tab, ".briefing b").ends_with(" students say that part_hour is wrong.")
   tab.click("Play")
   wait(250ms)
@@ -28,6 +29,10 @@ test "following the briefing takes the assistant through the night" {
   tab.press("enter")
   expect text_of(tab, ".briefing b")
     .starts_with("{tab.count(css(".seat.grade-obsolete"))} regrades")
+  tab.click("Let them run")
+  tab.click("See changed grades")
+  expect tab.is_visible(css("[aria-selected=true] span", text: "Changed grades"))
+  tab.click("Pause")
   forward(tab, 20)
   if tab.is_visible("Limit the flood") { tab.click("Limit the flood") }
   tab.click("See who was misled")

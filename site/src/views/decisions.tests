@@ -54,13 +54,18 @@ test "a saved night that makes no sense does no harm" {
   for saved in [
     "not JSON",
     `{"now":-5}`,
-    `{"decisions":[{"at":9000,"choice":{"skip":{"student":300,"index":0}}}]}`,
-    `{"decisions":[{"at":9000,"choice":{"skip":{"student":3,"index":65535}}}]}`,
+    `{"decisions":[{"at":9000,"choice":{"skip":[300,0]}}]}`,
+    `{"decisions":[{"at":9000,"choice":{"skip":[3,65535]}}]}`,
   ] {
     tab.store(:session, "night", saved)
     tab.reload()
     expect state_of(tab) == fresh
   }
+
+  // This shows that those were refused for what they say, and not for how they're written.
+  tab.store(:session, "night", `{"decisions":[{"at":9000,"choice":{"limit":[[3],true]}}]}`)
+  tab.reload()
+  expect tab.is_visible("1 limited")
 }
 
 test "starting over asks first, and a new class has another faulty test" {

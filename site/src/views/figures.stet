@@ -15,7 +15,7 @@ pub view Figures() {
   <dl class="figures">
     if shift.now <= closing {
       <Figure id="wait" label="Wait for a result" value={span(shift.plan.newcomer_wait)}>
-        "for someone who joins now"
+        "for a newcomer"
       </Figure>
     } else {
       <Figure id="wait" label="Wait for a result" value="–">"nobody can submit"</Figure>

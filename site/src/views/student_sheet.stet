@@ -3,8 +3,9 @@ import avatar { Avatar }
 import icons { Icon }
 import widgets/dialog
 import ../dialogs
-import ../rules/assignment { Student, test_count }
+import ../rules/assignment { Student, Test, test_count }
 import ../rules/attempt { Attempt, late_penalty }
+import ../rules/misled { was_misleading }
 import ../shift
 import ../simulation/names { name_of }
 import ./controls { Switch }
@@ -74,6 +75,10 @@ view AttemptRow(student: Student, index: Size) {
       }
     </div>
     <p class="hint">{progress(attempt, shift.plan.slot_of(student, index)?.ends_at)}</p>
+    for test in Test.all if was_misleading(attempt, test, shift.night.grader.suite) {
+      verdict = if attempt.passed(test) { "failed" } else { "passed" }
+      <p class="misled">"They were wrongly told that {test.name} {verdict}."</p>
+    }
   </li>
 }
 

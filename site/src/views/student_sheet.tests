@@ -1,6 +1,6 @@
 import test_tabs { css, wait }
 import ../simulation/programs { with_bugs }
-import ./console { night_after, open_after, open_student, text_of }
+import ./console { forward, night_after, open_after, open_student, replace_test, text_of }
 
 with test_tabs
 
@@ -53,4 +53,15 @@ test "a sheet shows what the student was told, and the clock holds while it's op
   tab.press("escape")
   wait(1050ms)
   expect text_of(tab, "#clock") == "10:31 pm"
+
+  tab.click("Pause")
+  replace_test(tab, "part_hour", 9)
+  open_student(tab, student)
+  expect text_of(tab, "dialog hgroup p") == "85 points · Needs a rerun"
+  expect tab.texts(css(".attempt i")).join("") == "✓✓✓✓↻✓✓✓"
+  tab.press("escape")
+  forward(tab, 10)
+  open_student(tab, student)
+  expect text_of(tab, "dialog hgroup p, .score") == "100 points · Provisional | 100 points"
+  expect text_of(tab, ".misled") == "They were wrongly told that part_hour failed."
 }

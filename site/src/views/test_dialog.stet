@@ -11,22 +11,29 @@ import ../simulation/names { name_of }
 import ../simulation/night { Complaint }
 import ./wording { clock, span }
 
-type Dollars = Int where it >= 0, "Give a whole number of dollars, from 0 up."
+fn read_dollars(typed: Str) -> Int? {
+  amount = try (typed.trim().strip_prefix("$") else typed.trim()).to_int()
+  if amount >= 0 { amount } else { none }
+}
+
+expect read_dollars(" $9 ") == 9 and read_dollars("0") == 0 and read_dollars("$") is none
 
 fn source_of(test: Test, expected: Int) -> Text {
-  "def test_{test.name}():  # A stay of {span(test.stay * 60)}\n"
+  "def test_{test.name}():\n"
+    + "    # A stay of {span(test.stay * 60)}\n"
     + "    assert fee({test.stay}) == {expected}\n"
 }
 
 pub view TestDialog(test: Test) {
-  var typed: Dollars? = none
+  var typed = ""
 
+  live dollars = read_dollars(@typed)
   live version = shift.night.grader.suite.current(test)
-  live impact = if @typed is some(fee) { Impact.of(shift.night.grader, test, fee) } else { none }
+  live impact = if @dollars is some(fee) { Impact.of(shift.night.grader, test, fee) } else { none }
   live source = source_of(test, @version.expected)
 
   fn replace_test() {
-    expected = @typed else return
+    expected = @dollars else return
     if @impact is none { return }
     shift.decide(:replace(test, expected))
     toasts.show("Version {@version.number} of {test.name} is in force.", kind: :success)
@@ -41,7 +48,7 @@ pub view TestDialog(test: Test) {
         "So what should {test.stay} minutes cost, in dollars?"
         <input inputmode="numeric" autocomplete="off" autofocus value={edit @typed}/>
       </label>
-      if @impact is some(impact) and @typed is some(fee) {
+      if @impact is some(impact) and @dollars is some(fee) {
         <diff_view.Diff
           path="test_fee.py"
           before={@source}
@@ -50,8 +57,12 @@ pub view TestDialog(test: Test) {
         />
         <Cost impact={impact}/>
       } else {
+        if @dollars is not none {
+          <p role="status">"That's what it expects already."</p>
+        } else if not @typed.is_blank() {
+          <p role="status" class="danger">"Give a whole number of dollars, from 0 up."</p>
+        }
         <code_view.Code text={@source} title="test_fee.py"/>
-        if @typed is not none { <p role="status">"That's what it expects already."</p> }
         <Forum complaints={shift.night.disputes(test)}/>
       }
       <footer>

@@ -25,6 +25,8 @@ test "a blank, senseless or unchanged answer replaces nothing, and nor does leav
     tab.type(css(".answer input"), "9")
     tab.type(css(".answer input"), typed)
     expect tab.is_disabled("Replace and rerun")
+    is_senseless = typed is not "" | "6"
+    expect tab.is_visible("Give a whole number of dollars, from 0 up.") == is_senseless
     tab.press("enter")
     expect tab.is_visible("part_hour, version 1")
   }
