@@ -101,6 +101,10 @@ pub fn Attempt.record(edit self, test: Test, version: Version) {
 // Notes that the student is told the results as they stand.
 pub fn Attempt.report(edit self, now: Int) {
   require if @stage is :reported(first) { first.at <= now } else { @stage is :waiting }
+  claim @reports().size == (old self).reports().size + 1
+  claim @reports().last() is some(told)
+    and told.at == now
+    and every test: Test { told.passed[Int(test)] == @passed(test) }
 
   var passed = [false; test_count]
   for test in Test.all { passed[Int(test)] = @passed(test) }

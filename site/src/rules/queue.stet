@@ -65,6 +65,13 @@ pub fn work_needed(folder: Folder, index: Size, suite: Suite) -> Kind? {
 
 // All the work that's left, by student and then by age.
 pub fn all_jobs(folders: [Folder], suite: Suite) -> List<Job> {
+  claim every student in 0..folders.size {
+    every index in 0..folders[student].attempts.size {
+      work_needed(folders[student], index, suite) is none
+        or any job in result { job.student == student and job.index == index }
+    }
+  }
+
   var jobs = List<Job>()
   for student, folder in folders {
     for index, attempt in folder.attempts {
