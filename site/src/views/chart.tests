@@ -28,6 +28,12 @@ test "the chart draws this night's waits and submissions, against the unattended
   expect text_of(tab, ".axis") == "30 min | 15 min | 30"
   expect tab.attribute(css(".waits svg"), "viewBox") == "0 -1800 21600 1800"
 
+  // The chart runs from 8 pm to 2 am, and it's now 11:30.
+  chart = tab.bounding_box(css(".chart"))
+  for (mark, hours) in [(".deadline", 4.0), (".now", 3.5)] {
+    expect (tab.bounding_box(css(mark)).x - chart.x - chart.width * hours / 6.0).abs() < 1.0
+  }
+
   // This bar is for the five minutes from 11 pm.
   sent = night.grader.folders.sum(it => it.attempts.count(a => 10_800 <= a.submitted_at < 11_100))
   expect tab.attribute(css(`rect[x="10800"]`), "height") == "{sent}"

@@ -6,7 +6,7 @@ pub table Look | label: Str       | meaning: Str {
   superseded   | "Superseded"     | "Its student has sent a newer one, so it can be skipped."
   limited      | "Limited"        | "Its student is limited, so it waits for everyone else's."
   regrade      | "Regrade"        | "A replaced test, rerun on an attempt that counts."
-  audit        | "Audit"          | "A replaced test, rerun on an older attempt to see if it misled."
+  audit        | "Audit"          | "A rerun of an older attempt, to see if its report misled."
 }
 
 pub fn look_of(job: Job, policy: Policy) -> Look {

@@ -1,5 +1,6 @@
 import test_tabs { css }
-import ./console { night_after, open_after, text_of }
+import ../rules/assignment { everyone }
+import ./console { night_after, open_after, replace_test, text_of }
 
 with test_tabs
 
@@ -24,4 +25,24 @@ test "each machine shows whose work it has, and its lane shows who really comes 
   expect text_of(tab, "#backlog")
     == "{unstarted} more jobs are planned after these. "
       + "If nothing else comes in, the machines finish at {clock(grader.now)}."
+}
+
+test "regrades are drawn to scale among the new work, and end when the page says" {
+  set_time_limit(120s)
+  tab = open_after(0)
+  var grader = night_after(0).grader
+  _ = grader.replace_test(:part_hour, 9)
+  regrades = everyone.count(student => grader.grade(student).status == :obsolete)
+  while everyone.any(student => grader.grade(student).status == :obsolete) { _ = grader.tick() }
+
+  replace_test(tab, "part_hour", 9)
+  expect text_of(tab, ".briefing b") == "{regrades} regrades to go, ending at {clock(grader.now)}."
+  expect tab.count(css(".block.look-regrade")) == regrades
+
+  // A lane is 15 minutes long, and each of these takes 10 seconds.
+  lane = tab.bounding_box(css(".lane:nth-child(2)"))
+  for block in tab.bounding_boxes(css(".block.look-regrade")) {
+    expect (block.width - lane.width / 90.0).abs() < 0.1
+    expect lane.x < block.x < lane.x + lane.width
+  }
 }
