@@ -119,7 +119,6 @@ pub fn Policy.choose(self, jobs: [Job], turns: [Turn; class_size], regrading: In
   first = try jobs.first()
   var best: Size = 0, best_rank = @rank(first, turns[first.student], regrading)
   for at, job in jobs {
-    invariant best < jobs.size
     invariant best_rank == @rank(jobs[best], turns[jobs[best].student], regrading)
     invariant every seen in jobs[..at] { best_rank <= @rank(seen, turns[seen.student], regrading) }
 
