@@ -1,4 +1,5 @@
 import ../rules/deadline { midnight }
+import ../rules/referee { Referee }
 import ../rules/steps { deserved_points }
 
 const busy_shift: List<Decision> = [
@@ -47,4 +48,19 @@ test "some students whose grades fall in a regrade fix their code before midnigh
   grader = Night.replay(1, busy_shift[..3], midnight).grader
   expect grader.changes.count(it => it.before == 100 and grader.grade(it.student).points == 100)
     >= 5
+}
+
+test "on a night of skipping, nobody has two turns while another student waits for one" {
+  set_time_limit(120s)
+  var night = Night.replay(5, [], shift_start), referee = Referee()
+  expect night.decide(:skip_superseded(true))
+  while not night.is_over() {
+    referee.watch(night.grader)
+    night.run_until(night.now() + 1)
+  }
+
+  expect referee.fouls.first() == none
+
+  // Six machines start 540 runs between 10:30 pm and midnight.
+  expect referee.turns.size > 540
 }

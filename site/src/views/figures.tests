@@ -1,5 +1,6 @@
 import test_tabs
-import ./console { measure_wait, night_after, open_after, text_of }
+import ../simulation/night { Decision, shift_start }
+import ./console { forward, measure_wait, night_after, open_after, text_of }
 
 with test_tabs
 
@@ -24,5 +25,27 @@ test "the figures agree with a count of the folders" {
   expect text_of(tab, "#oldest dd") == "{span(grader.now - since)} | {name_of(unluckiest)}"
   expect text_of(tab, "#submitted dd") == "{total.with_commas()} | {late} late, 0 skipped"
   expect text_of(tab, "#final dd") == "0 | none before 12:30 am"
+  expect text_of(tab, "#wait .value") == span(measure_wait(grader))
+}
+
+test "the longest wait counts from the earliest attempt whose place was taken" {
+  set_time_limit(120s)
+  tab = open_after(0)
+  tab.click("Skip superseded attempts")
+  forward(tab, 90)
+  grader = night_after(90, [Decision { at: shift_start, choice: :skip_superseded(true) }]).grader
+
+  // All that each student has sent since their last attempt that got a machine.
+  var unanswered = List<(Int, Int, Bool)>()
+  for student, folder in grader.folders {
+    for index, attempt in reverse folder.attempts {
+      if attempt.stage is :reported(_) or grader.is_running(student, index) { break }
+      unanswered.push((attempt.submitted_at, student, attempt.stage is :skipped))
+    }
+  }
+
+  (since, unluckiest, was_skipped) = unanswered.sorted()[0]
+  expect was_skipped
+  expect text_of(tab, "#oldest dd") == "{span(grader.now - since)} | {name_of(unluckiest)}"
   expect text_of(tab, "#wait .value") == span(measure_wait(grader))
 }

@@ -1,0 +1,101 @@
+// Skipping costs a student nothing in line.
+import ./assignment { Student }
+import ./deadline { hour, midnight, minute }
+import ./grader { Grader }
+import ./plan { Plan }
+import ./queue { Policy }
+import ./samples { correct }
+import ./steps { pass_time }
+import ./suite { Suite }
+
+const eleven = 3 * hour
+const skipping = Policy { skips_superseded: true }
+
+// Her number is above the others', so she wins no tie by it.
+const ann: Student = 100
+
+fn grader_with(policy: Policy) -> Grader {
+  var grader = Grader(Suite(correct))
+  grader.set_policy(policy)
+  grader
+}
+
+fn submit_at(edit grader: Grader, at: Int, student: Student) {
+  pass_time(edit grader, at - grader.now)
+  grader.submit(student, correct)
+}
+
+fn six_others_submit(edit grader: Grader, at: Int) {
+  for _ in 0..6 {
+    other = grader.folders.find_where(it => it.attempts.is_empty()) else panic("the class is large")
+    submit_at(edit grader, at, other)
+  }
+}
+
+// Six others take the machines at `start`. Ann submits 10 s later, six more at 20 s, and Ann again
+// at 30 s.
+fn ann_in_a_crowd(policy: Policy, start: Int) -> Grader {
+  var grader = grader_with(policy)
+  six_others_submit(edit grader, start)
+  submit_at(edit grader, start + 10, ann)
+  six_others_submit(edit grader, start + 20)
+  submit_at(edit grader, start + 30, ann)
+  grader
+}
+
+// When each of the student's attempts is reported if no more come in, or none if it's skipped.
+fn report_times(take grader: Grader, student: Student) -> List<Int?> {
+  while not grader.is_idle() { _ = grader.tick() }
+  grader.folders[student].attempts.map(attempt => match attempt.stage {
+    :reported(report) => some(report.at)
+    :skipped => none
+    :waiting => panic("the machines have stopped with work to do")
+  })
+}
+
+test "an attempt stands where the first of those skipped for it stood" {
+  var grader = ann_in_a_crowd(Policy { ..skipping, is_fair: each(true, false) }, eleven)
+  submit_at(edit grader, eleven + 40, ann)
+  expect report_times(grader, ann) == [none, none, eleven + 2 * minute]
+}
+
+test "the plan has an attempt in the place that it took, with its own time of submission" {
+  var grader = ann_in_a_crowd(skipping, eleven)
+  submit_at(edit grader, eleven + 40, ann)
+  pass_time(edit grader, 10)
+  plan = Plan.of(grader)
+  first = plan.queued[0]
+  expect first.job.student == ann and first.job.index == 2
+  expect first.job.submitted_at == eleven + 40 and first.ends_at == eleven + 2 * minute
+}
+
+test "a skip by hand passes the place on too" {
+  var grader = ann_in_a_crowd(Policy { is_fair: each(true, false) }, eleven)
+  pass_time(edit grader, 10)
+  expect grader.skip(ann, 0)
+  expect report_times(grader, ann) == [none, eleven + 2 * minute]
+}
+
+test "a limited student goes behind the others, whatever place they took" {
+  var policy = skipping
+  policy.is_limited[ann] = true
+  var grader = ann_in_a_crowd(policy, eleven)
+  submit_at(edit grader, eleven + 40, ann)
+  expect report_times(grader, ann) == [none, none, eleven + 3 * minute]
+}
+
+test "a place is used up once its student gets a machine" {
+  var grader = ann_in_a_crowd(skipping, eleven)
+  submit_at(edit grader, eleven + 40, ann)
+  six_others_submit(edit grader, eleven + 70)
+  submit_at(edit grader, eleven + 80, ann)
+  expect grader.is_running(ann, 2)
+  expect report_times(grader, ann) == [none, none, eleven + 2 * minute, eleven + 4 * minute]
+}
+
+test "the last on-time attempt takes the place, and a late one is still late" {
+  var grader = ann_in_a_crowd(skipping, midnight - 30)
+  submit_at(edit grader, midnight + 1, ann)
+  expect grader.folders[ann].attempts.map(it => it.is_late()) == [false, false, true]
+  expect report_times(grader, ann) == [none, midnight + 90, midnight + 150]
+}
