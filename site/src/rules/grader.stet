@@ -2,7 +2,7 @@
 import ./assignment { Program, Student, Test, class_size }
 import ./folder { Folder }
 import ./grade { Grade, grade }
-import ./queue { Job, Policy, Turn, all_jobs, machine_count }
+import ./queue { Job, Policy, Turn, all_jobs, came_during_wait, machine_count }
 import ./suite { Suite, Version }
 
 // A job that a machine took at `started_at`, and the test that it's running until `ends_at`.
@@ -33,6 +33,33 @@ pub fn Grader.queue(self) -> List<Job> {
   var jobs = all_jobs(@folders, @suite)
   jobs.retain(job => not @is_running(job.student, job.index))
   jobs
+}
+
+// With fair turns, a free machine never takes a second turn for someone ahead of a student who
+// isn't limited. That student's wait began with attempt `first`, even if it has been skipped, along
+// with all the others before attempt `index`.
+pub proof fn nobody_is_passed_twice(
+  grader: Grader,
+  student: Student,
+  first: Size,
+  index: Size,
+  regrading: Int,
+) {
+  spec attempts = grader.folders[student].attempts
+
+  require grader.policy.is_fair and not grader.policy.is_limited[student]
+  require first <= index < attempts.size
+  require every i in first..index { attempts[i].stage is :skipped }
+  require attempts[index].stage is :waiting and not grader.is_running(student, index)
+
+  spec turns = grader.turns
+  spec since = attempts[first].submitted_at
+  claim if grader.queue() returns jobs {
+    grader.policy.choose(jobs, turns, regrading) is some(at)
+      and if jobs[at].kind == :first_run {
+        not came_during_wait(turns[jobs[at].student], since, turns[student])
+      }
+  }
 }
 
 pub fn Grader.run_of(self, student: Student, index: Size) -> Run? {

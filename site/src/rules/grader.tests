@@ -59,7 +59,7 @@ test "whatever is done to the queue, everyone ends with the grade they deserve" 
   set_time_limit(120s)
   var grader = after_steps(steps)
   while grader.now <= closing or not grader.is_idle() { _ = grader.tick() }
-  for student in 0..3 {
+  for student in 0..class_size {
     points = deserved_points(grader.folders[student], grader.suite)
     expect grader.grade(student).points == points
     expect grader.grade(student).status == if points is none { :missing } else { :final }

@@ -135,7 +135,11 @@ spec fn jumps_ahead(policy: Policy, job: Job, other: Job, turns: [Turn; class_si
   job.kind == :first_run
     and other.kind == :first_run
     and not policy.is_limited[other.student]
-    and turns[job.student].at >= other.submitted_at
-    and turns[job.student].at >= turns[other.student].at
-    and turns[job.student].number > turns[other.student].number
+    and came_during_wait(turns[job.student], other.submitted_at, turns[other.student])
+}
+
+// Whether `turn` came while a student was waiting, who has had work in the queue from `since` on,
+// and whose own last turn was `own`.
+pub spec fn came_during_wait(turn: Turn, since: Int, own: Turn) -> Bool {
+  turn.at >= since and turn.at >= own.at and turn.number > own.number
 }

@@ -4,8 +4,9 @@ import ./deadline { hour, midnight, minute }
 import ./grader { Grader }
 import ./plan { Plan }
 import ./queue { Policy }
+import ./referee { Referee }
 import ./samples { correct }
-import ./steps { pass_time }
+import ./steps { Step, after_steps, pass_time, watch_steps }
 import ./suite { Suite }
 
 const eleven = 3 * hour
@@ -98,4 +99,44 @@ test "the last on-time attempt takes the place, and a late one is still late" {
   submit_at(edit grader, midnight + 1, ann)
   expect grader.folders[ann].attempts.map(it => it.is_late()) == [false, false, true]
   expect report_times(grader, ann) == [none, midnight + 90, midnight + 150]
+}
+
+// These steps, once the machines are busy and a line has formed.
+fn on_a_busy_night(is_fair: Bool, skips: Bool, steps: [Step]) -> List<Step> {
+  opening: List<Step> = [:set_policy(is_fair, skips, 2, none), :crowd(2, 1)]
+  opening + steps
+}
+
+test "whatever is skipped, nobody has two turns while another student waits for one" (
+  skips: Bool,
+  steps: List<Step>,
+) {
+  set_time_limit(120s)
+  var referee = Referee()
+  _ = watch_steps(on_a_busy_night(true, skips, steps), grader => referee.watch(grader))
+  expect referee.fouls == []
+}
+
+// When the student next hears of an attempt from `first` on, if no more come in.
+fn next_result(take grader: Grader, student: Student, first: Size) -> Int {
+  while not grader.tick().any(job => job.student == student and job.index >= first) {}
+  grader.now
+}
+
+test "a skip, by hand or by the switch, doesn't move its student's next result" (
+  is_fair: Bool,
+  skips: Bool,
+  steps: List<Step>,
+  pick: u8,
+) {
+  set_time_limit(120s)
+  var grader = after_steps(on_a_busy_night(is_fair, skips, steps))
+  waiting = grader.queue().filter(job => job.kind == :first_run)
+  if waiting.is_empty() { return }
+  job = waiting[Int(pick) % waiting.size]
+  without_a_skip = next_result(grader, job.student, job.index)
+
+  grader.submit(job.student, correct)
+  _ = grader.skip(job.student, job.index)
+  expect next_result(grader, job.student, job.index) == without_a_skip
 }

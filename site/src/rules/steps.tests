@@ -11,17 +11,30 @@ pub fn pass_time(edit grader: Grader, seconds: Int) {
   for _ in 0..seconds { _ = grader.tick() }
 }
 
+fn watch_time(edit grader: Grader, seconds: Int, watch: fn(Grader)) {
+  for _ in 0..seconds {
+    _ = grader.tick()
+    watch(grader)
+  }
+}
+
 type Few = Int where 0 <= it < 3
 
 pub type Step =
   | submit(student: Few, program: Few, extra: Few)
+  | crowd(size: Few, seconds_apart: Few)  // Other students submit, so that a line forms.
   | wait(u8)
   | skip(student: Few, from_end: Few)
   | replace(Test, program: Few)
-  | set_policy(is_fair: Bool, skips: Bool, share: RerunShare, limited: Few)
+  | set_policy(is_fair: Bool, skips: Bool, share: RerunShare, limited: Few?)
 
 // A grader that has taken these steps, from a few minutes before midnight on.
 pub fn after_steps(steps: [Step]) -> Grader {
+  watch_steps(steps, _ => {})
+}
+
+// The same, but `watch` is shown the grader after each second, submission and decision.
+pub fn watch_steps(steps: [Step], watch: fn(Grader)) -> Grader {
   programs = [correct, rounds_down, has_no_cap]
   var grader = Grader(Suite(rounds_down))
   pass_time(edit grader, midnight - 255)
@@ -29,18 +42,25 @@ pub fn after_steps(steps: [Step]) -> Grader {
     match step {
       :submit(student, program, extra) => for _ in 0..=extra * 4 {
         grader.submit(student, programs[program])
+        watch(grader)
       }
-      :wait(seconds) => pass_time(edit grader, seconds)
+      :crowd(size, seconds_apart) => for other in 3..9 + size * 6 {
+        grader.submit(other, correct)
+        watch(grader)
+        watch_time(edit grader, seconds_apart, watch)
+      }
+      :wait(seconds) => watch_time(edit grader, seconds, watch)
       :skip(student, from_end) =>
         _ = grader.skip(student, max(0, grader.folders[student].attempts.size - 1 - from_end))
       :replace(test, program) => _ = grader.replace_test(test, programs[program].answer(test))
       :set_policy(is_fair, skips_superseded, rerun_share, limited) => {
         var policy = Policy { is_fair, skips_superseded, rerun_share }
-        policy.is_limited[limited] = true
+        if limited is some(student) { policy.is_limited[student] = true }
         grader.set_policy(policy)
       }
     }
 
+    watch(grader)
     expect grader.queue().is_empty() or grader.machines.all(it => it is not none)
   }
 
