@@ -30,12 +30,14 @@ These are proved, for every input, in site/src/rules.
 Three smaller things are proved too.
 
 - The test that's picked to run next is never one whose result is still current.
-- With fair turns on, the job that's picked never gives a student a second turn ahead of someone who isn't limited and has been waiting since their first. Keeping the record of turns is only tested.
+- With fair turns on, the job that's picked never gives a student a second turn ahead of someone who isn't limited and has been waiting since their first, however many of that person's attempts were skipped meanwhile. Keeping the record of turns, and starting the job that's picked, are only tested.
 - A report counts as misleading only if it came by midnight and the current test contradicts it, and every such attempt is recognized once it has no reruns left. Gathering those into the list of students is only tested.
 
 ## What's only tested
 
 - That the machines get through all the work. Generated runs of submissions, skips, limits and replacements have to end with every grade final, and equal to a plain model's.
+- That a skip leaves its student's next result when it was, with fair turns on or off.
+- That the machines really do take fair turns. A referee watches them through generated runs, and through a whole night of skipping.
 - That the plan, and the wait that's quoted for a newcomer, are just what the grader goes on to do.
 - The list of changed grades, the preview of a replacement, and how the students behave.
 - All that's drawn, and saving and rewinding. Page tests use the controls and read back the figures, lists and charts.
@@ -44,6 +46,7 @@ Three smaller things are proved too.
 
 - 12:00:00 is on time. Late work is taken until 12:30 am and loses 20 points. A grade is the better of the last on-time attempt and the last late one, so none is final before 12:30.
 - An attempt is superseded only by a newer one on the same side of midnight. One that's already on a machine is left to finish.
+- Skipping costs a student nothing in line, whether it's by the switch or by hand. The next attempt that isn't skipped stands where the first of the skipped ones stood, and "Longest in the queue" counts from then. It keeps its own time of submission, which is what's shown and what decides lateness. A limited student keeps that place too, among limited work and once the limit is lifted. A rerun takes no skipped attempt's place.
 - A limit refuses nothing, since that could make someone late. It puts their attempts behind other new work and regrades, so on a busy night they may hear nothing until after midnight. A flooder who is limited submits less often.
 - A rerun is of the replaced test alone. A *regrade* is a rerun of an attempt that counts, and its student is told the result. An *audit* is a rerun of an older attempt that was reported by midnight. Audits only use idle machines, so the list of the misled may not be whole until the night ends.
 - Changed grades has a row each time that a regrade moves a grade. Someone whose newer attempt was already waiting isn't regraded, and so appears only under Misled.

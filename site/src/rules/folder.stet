@@ -52,6 +52,18 @@ pub fn Folder.is_superseded(self, index: Size) -> Bool {
   has_successor(@attempts, index)
 }
 
+// The earliest attempt whose place in line this one has taken, or else its own index. A skipped
+// attempt leaves its place to the next, however many are skipped in a row.
+pub fn Folder.place_taken_by(self, index: Size) -> Size {
+  require index < @attempts.size
+  claim result <= index and every i in result..index { @attempts[i].stage is :skipped }
+  claim result == 0 or @attempts[result - 1].stage is not :skipped
+
+  var first = index
+  while first > 0 and @attempts[first - 1].stage is :skipped { first -= 1 }
+  first
+}
+
 pub fn Folder.submit(edit self, now: Int, program: Program) {
   require @attempts.is_empty() or @attempts[@attempts.size - 1].submitted_at <= now
   claim @attempts == old @attempts + [Attempt(now, program)]

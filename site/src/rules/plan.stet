@@ -59,6 +59,9 @@ pub fn Plan.waiting_attempts(self) -> List<Job> {
   @queued.map(slot => slot.job).filter(job => job.kind == :first_run)
 }
 
+// The waiting attempt whose place in line has been held the longest.
+pub fn Plan.longest_waiting(self) -> Job? { @waiting_attempts().min_by(job => job.in_line_since) }
+
 // How many jobs of this kind haven't ended.
 pub fn Plan.count(self, kind: Kind) -> Int {
   @running.count(slot => slot.job.kind == kind) + @queued.count(slot => slot.job.kind == kind)

@@ -19,6 +19,10 @@ pub data Job {
   submitted_at: Int,
   seconds: Int,
   is_superseded: Bool,
+
+  // The time that orders the line. It's `submitted_at`, except that a first run has the time of the
+  // earliest attempt that was skipped for it.
+  in_line_since: Int,
 }
 
 // New work always has first call on at least one machine.
@@ -72,10 +76,15 @@ pub fn all_jobs(folders: [Folder], suite: Suite) -> List<Job> {
     }
   }
 
+  claim every job in result {
+    job.student < folders.size and is_true_to(job, folders[job.student], suite)
+  }
+
   var jobs = List<Job>()
   for student, folder in folders {
     for index, attempt in folder.attempts {
       kind = work_needed(folder, index, suite) else continue
+      place = if kind == :first_run { folder.place_taken_by(index) } else { index }
       jobs.push(Job {
         student,
         index,
@@ -83,11 +92,23 @@ pub fn all_jobs(folders: [Folder], suite: Suite) -> List<Job> {
         submitted_at: attempt.submitted_at,
         seconds: attempt.seconds_needed(suite),
         is_superseded: folder.is_superseded(index),
+        in_line_since: folder.attempts[place].submitted_at,
       })
     }
   }
 
   jobs
+}
+
+// A job has its attempt's own time of submission, whatever place it takes, and a rerun takes none.
+spec fn is_true_to(job: Job, folder: Folder, suite: Suite) -> Bool {
+  job.index < folder.attempts.size
+    and work_needed(folder, job.index, suite) == job.kind
+    and job.submitted_at == folder.attempts[job.index].submitted_at
+    and job.in_line_since == match job.kind {
+      :first_run => folder.attempts[folder.place_taken_by(job.index)].submitted_at
+      :regrade | :audit => job.submitted_at
+    }
 }
 
 // `regrading` is how many machines are on regrades already.
@@ -103,7 +124,7 @@ pub fn Policy.lane(self, job: Job, regrading: Int) -> Lane {
 // their other attempts. A rerun is no fault of theirs, so it takes no account of turns.
 pub fn Policy.rank(self, job: Job, last_turn: Turn, regrading: Int) -> Rank {
   turn = if @is_fair and job.kind == :first_run { last_turn } else { Turn {} }
-  (Int(@lane(job, regrading)), max(turn.at, job.submitted_at), turn.number, job.submitted_at)
+  (Int(@lane(job, regrading)), max(turn.at, job.in_line_since), turn.number, job.in_line_since)
 }
 
 // The position of the job that a free machine should take.
@@ -135,7 +156,7 @@ spec fn jumps_ahead(policy: Policy, job: Job, other: Job, turns: [Turn; class_si
   job.kind == :first_run
     and other.kind == :first_run
     and not policy.is_limited[other.student]
-    and came_during_wait(turns[job.student], other.submitted_at, turns[other.student])
+    and came_during_wait(turns[job.student], other.in_line_since, turns[other.student])
 }
 
 // Whether `turn` came while a student was waiting, who has had work in the queue from `since` on,

@@ -15,8 +15,29 @@ test "a replaced test is rerun where it could change a grade or have misled, and
     == ["0 audit 10", "3 regrade 10", "4 first_run 60"]
 }
 
-fn job(student: Student, kind: Kind, submitted_at: Int) -> Job {
-  Job { student, index: 0, kind, submitted_at, seconds: 60, is_superseded: false }
+test "a first run takes the place of those skipped just before it, and a rerun takes none" {
+  var suite = Suite(rounds_down)
+  var folder = folder_of([10, 20, 30, 40, 50, 60].map(at => (at, correct)))
+  for index in [0, 4, 3] { expect folder.skip(index) }
+  expect all_jobs([folder], suite).map(job => (job.submitted_at, job.in_line_since))
+    == [(20, 10), (30, 30), (60, 40)]
+
+  for index in [1, 2, 5] { run(edit folder, index, suite, 500) }
+  _ = suite.replace(:part_hour, 9)
+  expect all_jobs([folder], suite).map(job => "{job.kind.name} {job.in_line_since}")
+    == ["audit 20", "audit 30", "regrade 60"]
+}
+
+fn job(student: Student, kind: Kind, at: Int) -> Job {
+  Job {
+    student,
+    index: 0,
+    kind,
+    submitted_at: at,
+    seconds: 60,
+    is_superseded: false,
+    in_line_since: at,
+  }
 }
 
 test "someone who has just had a turn goes behind a later arrival, unless turns are off" {

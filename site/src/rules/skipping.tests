@@ -68,6 +68,7 @@ test "the plan has an attempt in the place that it took, with its own time of su
   first = plan.queued[0]
   expect first.job.student == ann and first.job.index == 2
   expect first.job.submitted_at == eleven + 40 and first.ends_at == eleven + 2 * minute
+  expect plan.longest_waiting().map(it => (it.student, grader.now - it.in_line_since)) == (ann, 40)
 }
 
 test "a skip by hand passes the place on too" {
@@ -83,6 +84,14 @@ test "a limited student goes behind the others, whatever place they took" {
   var grader = ann_in_a_crowd(policy, eleven)
   submit_at(edit grader, eleven + 40, ann)
   expect report_times(grader, ann) == [none, none, eleven + 3 * minute]
+}
+
+test "a limited student has the place that they took once the limit is lifted" {
+  var policy = skipping
+  policy.is_limited[ann] = true
+  var grader = ann_in_a_crowd(policy, eleven)
+  grader.set_policy(skipping)
+  expect report_times(grader, ann) == [none, eleven + 2 * minute]
 }
 
 test "a place is used up once its student gets a machine" {

@@ -23,11 +23,11 @@ pub view Figures() {
     <Figure id="queued" label="Attempts in the queue" value="{@waiting.size}">
       "from {@students.with_noun("student", "students")}"
     </Figure>
-    if @waiting.min_by(job => job.submitted_at) is some(oldest) {
+    if shift.plan.longest_waiting() is some(oldest) {
       <Figure
         id="oldest"
         label="Longest in the queue"
-        value={span(shift.now - oldest.submitted_at)}
+        value={span(shift.now - oldest.in_line_since)}
       >
         {name_of(oldest.student)}
       </Figure>
