@@ -15,7 +15,7 @@ Press **Start the shift**. The line at the top always suggests a next step.
 - **Keep waits down.** Skip superseded attempts, limit the students who flood the queue, or turn fair turns off to see what they were doing for you. The dashed line is the same night with nobody on duty.
 - **Replace the faulty test.** The clock stops at 11 pm when it comes to light, though the Tests table gives it away sooner. You see what the reruns will cost before you agree, and then watch them planned in among the new work. You can replace any test, at any time, rightly or wrongly.
 - **See who was affected** under Changed grades and Misled. Click a seat, a block or a name for that student's night.
-- **Try it another way.** Go back ten minutes, or to before any decision, or take a new class. A tab keeps its night through a reload, but not once it's closed.
+- **Try it another way.** Go back ten minutes, or to before any decision, or take a new class. A tab keeps its night through a reload, but not once it's closed. It's replayed from your decisions, leaving out any that the grader refuses.
 
 K plays and pauses, J and L go back and forward, and ? explains the page.
 
@@ -27,10 +27,11 @@ These are proved, for every input, in site/src/rules.
 2. **A student's last on-time submission is never skipped,** even if a late one follows it. It also stays in the list of work to do until it has been reported and all its results are current.
 3. **A grade is final only when every result in it comes from the current version of its test.** It's final exactly when that's so, the attempts that count have been reported and submissions have closed. A final grade is the one that running the current tests afresh would give.
 
-Three smaller things are proved too.
+Four smaller things are proved too.
 
 - The test that's picked to run next is never one whose result is still current.
 - With fair turns on, the job that's picked never gives a student a second turn ahead of someone who isn't limited and has been waiting since their first, however many of that person's attempts were skipped meanwhile. Keeping the record of turns, and starting the job that's picked, are only tested.
+- In the list of work, an attempt's wait counts from the earliest of those that were skipped in a row just before it, and it keeps its own time of submission. A rerun's counts from its own.
 - A report counts as misleading only if it came by midnight and the current test contradicts it, and every such attempt is recognized once it has no reruns left. Gathering those into the list of students is only tested.
 
 ## What's only tested
@@ -46,7 +47,7 @@ Three smaller things are proved too.
 
 - 12:00:00 is on time. Late work is taken until 12:30 am and loses 20 points. A grade is the better of the last on-time attempt and the last late one, so none is final before 12:30.
 - An attempt is superseded only by a newer one on the same side of midnight. One that's already on a machine is left to finish.
-- Skipping costs a student nothing in line, whether it's by the switch or by hand. The next attempt that isn't skipped stands where the first of the skipped ones stood, and "Longest in the queue" counts from then. It keeps its own time of submission, which is what's shown and what decides lateness. A limited student keeps that place too, among limited work and once the limit is lifted. A rerun takes no skipped attempt's place.
+- Skipping costs a student nothing in line, whether it's by the switch or by hand. The next attempt that isn't skipped stands where the first of the skipped ones stood, and "Longest in the queue" counts from then. The attempt keeps its own time of submission, which is what's shown and what decides lateness. A limited student keeps that place too, among limited work and once the limit is lifted. A rerun takes no skipped attempt's place.
 - A limit refuses nothing, since that could make someone late. It puts their attempts behind other new work and regrades, so on a busy night they may hear nothing until after midnight. A flooder who is limited submits less often.
 - A rerun is of the replaced test alone. A *regrade* is a rerun of an attempt that counts, and its student is told the result. An *audit* is a rerun of an older attempt that was reported by midnight. Audits only use idle machines, so the list of the misled may not be whole until the night ends.
 - Changed grades has a row each time that a regrade moves a grade. Someone whose newer attempt was already waiting isn't regraded, and so appears only under Misled.

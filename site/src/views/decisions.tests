@@ -47,6 +47,21 @@ test "a reload picks the night up where it was" {
   expect state_of(tab) == before and tab.is_enabled("Lift limits")
 }
 
+test "a saved night opens without a skip whose attempt is its student's newest in the replay" {
+  set_time_limit(120s)
+  decisions = [
+    `{"at":9000,"choice":{"skip_superseded":true}}`,
+    `{"at":12000,"choice":{"skip_superseded":false}}`,
+    `{"at":12600,"choice":{"skip":[91,32]}}`,
+  ]
+
+  tab = open_tab("/")
+  tab.store(:session, "night", `{"seed":5,"decisions":[` + decisions.join(",") + `],"now":14400}`)
+  tab.reload()
+  open_records(tab, "Your decisions")
+  expect text_of(tab, "#clock") == "12:00 am" and tab.count(css("#decisions li")) == 2
+}
+
 test "a saved night that makes no sense does no harm" {
   set_time_limit(120s)
   tab = open_tab("/")
