@@ -32,7 +32,7 @@ pub spec fn is_last_on_time(attempts: [Attempt], index: Int) -> Bool {
     and every later in index + 1..attempts.size { attempts[later].submitted_at > midnight }
 }
 
-spec fn keeps_submissions(before: [Attempt], after: [Attempt]) -> Bool {
+pub spec fn keeps_submissions(before: [Attempt], after: [Attempt]) -> Bool {
   before.size <= after.size and every i in 0..before.size {
     after[i].submitted_at == before[i].submitted_at and after[i].program == before[i].program
   }

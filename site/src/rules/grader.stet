@@ -1,6 +1,6 @@
 // The automatic grader. It takes submissions, and runs the queue on its machines a test at a time.
 import ./assignment { Program, Student, Test, class_size }
-import ./folder { Folder }
+import ./folder { Folder, keeps_submissions }
 import ./grade { Grade, grade }
 import ./queue { Job, Policy, Turn, all_jobs, came_during_wait, machine_count }
 import ./suite { Suite, Version }
@@ -21,6 +21,21 @@ pub type Grader {
   turn_count: Int = 0,
 }
   claim @folders.size == class_size
+  // Whatever the grader does, each submission stays in its student's folder, with its time and its
+  // program. Only a submission adds to a folder, and only a tick moves the clock that stamps it.
+  claim every method { keeps_folders(old @folders, @folders) }
+  claim every method except [submit] {
+    every student in 0..class_size {
+      @folders[student].attempts.size == (old @folders)[student].attempts.size
+    }
+  }
+  claim every method except [tick] { @now == old @now }
+
+pub spec fn keeps_folders(before: [Folder], after: [Folder]) -> Bool {
+  before.size == after.size and every student in 0..before.size {
+    keeps_submissions(before[student].attempts, after[student].attempts)
+  }
+}
 
 pub fn Grader.new(take suite: Suite) -> Grader {
   Grader { suite, folders: List.filled(class_size, Folder()) }
@@ -81,6 +96,10 @@ pub fn Grader.is_idle(self) -> Bool { @machines.all(it => it is none) }
 pub fn Grader.submit(edit self, student: Student, program: Program) {
   claim @folders[student].attempts.size == old @folders[student].attempts.size + 1
   claim @folders[student].attempts.last()?.submitted_at == old @now
+  claim @folders[student].attempts.last()?.program == program
+  claim every other in 0..class_size {
+    other == student or @folders[other].attempts.size == (old @folders)[other].attempts.size
+  }
 
   @folders[student].submit(@now, program)
   if @policy.skips_superseded { @skip_superseded(student) }
@@ -110,6 +129,8 @@ pub fn Grader.replace_test(edit self, test: Test, expected: Int) -> Bool {
 
 // Lets a second pass, and returns the jobs whose results were sent to a student in it.
 pub fn Grader.tick(edit self) -> List<Job> {
+  claim @now == old @now + 1
+
   @now += 1
   var finished = List<Job>()
   for machine in 0..machine_count {

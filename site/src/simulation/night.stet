@@ -4,7 +4,7 @@ import json { Json }
 import random
 import ../rules/assignment { Student, Test, class_size, full_run_seconds }
 import ../rules/deadline { closing, hour, minute }
-import ../rules/grader { Grader }
+import ../rules/grader { Grader, keeps_folders }
 import ../rules/plan { Plan }
 import ../rules/queue { Job, Policy, RerunShare }
 import ../rules/suite { Suite, Version }
@@ -45,6 +45,8 @@ pub type Night {
   // Who meant to submit at each time. They may have changed their minds since.
   agenda: Map<Int, List<Student>> = Map(),
 }
+  // No decision, and nothing that the class does, loses a submission or changes its time.
+  claim every method { keeps_folders(old @grader.folders, @grader.folders) }
 
 pub fn Night.new(seed: u32) -> Night {
   fault = possible_faults[Int(seed) % possible_faults.size]
