@@ -2,7 +2,7 @@
 import ./assignment { Program, Student, Test, class_size }
 import ./folder { Folder, keeps_submissions }
 import ./grade { Grade, grade }
-import ./queue { Job, Policy, Turn, all_jobs, came_during_wait, machine_count }
+import ./queue { Job, Kind, Policy, Turn, all_jobs, came_during_wait, machine_count, work_needed }
 import ./suite { Suite, Version }
 
 // A job that a machine took at `started_at`, and the test that it's running until `ends_at`.
@@ -45,6 +45,17 @@ pub fn Grader.grade(self, student: Student) -> Grade { grade(@folders[student], 
 
 // The jobs that no machine has started.
 pub fn Grader.queue(self) -> List<Job> {
+  claim every student in 0..class_size {
+    every index in 0..@folders[student].attempts.size {
+      if work_needed(@folders[student], index, @suite) is some(kind)
+          and not @is_running(student, index) {
+        any job in result {
+          job.student == student and job.index == index and job.kind == kind
+        }
+      }
+    }
+  }
+
   var jobs = all_jobs(@folders, @suite)
   jobs.retain(job => not @is_running(job.student, job.index))
   jobs
@@ -160,14 +171,88 @@ fn Grader.store_result(edit self, run: Run) {
 // A job keeps its machine until every result is current, so a test that's replaced in the middle
 // of a run is run again before the student hears anything.
 fn Grader.next_run(self, job: Job, started_at: Int) -> Run? {
+  // A machine is only given the current version of a test, and never to repeat a current result.
+  spec attempt = @folders[job.student].attempts[job.index]
+  claim (result is none) == attempt.is_current(@suite)
+  claim if result is some(run) {
+    run.job == job
+      and run.version == @suite.current(run.test)
+      and attempt.outcome(run.test)?.version != run.version
+  }
+
   test = try @folders[job.student].attempts[job.index].next_test(@suite)
   Run { job, started_at, test, version: @suite.current(test), ends_at: @now + test.seconds }
 }
 
+spec fn machines_on(kind: Kind, machines: [Run?]) -> Int {
+  machines.count(it => it?.job.kind == kind)
+}
+
+// Whether an attempt has a test to run, as this kind of work, and no machine has it.
+spec fn Grader.is_in_line(self, student: Student, index: Size, kind: Kind) -> Bool {
+  work_needed(@folders[student], index, @suite) == kind
+    and not @folders[student].attempts[index].is_current(@suite)
+    and every machine in @machines {
+      machine is not some(run) or run.job.student != student or run.job.index != index
+    }
+}
+
+// Whether no work of this kind is in line, apart from the first runs of students who are limited.
+spec fn Grader.has_none_in_line(self, kind: Kind) -> Bool {
+  every student in 0..class_size {
+    every index in 0..@folders[student].attempts.size {
+      if @is_in_line(student, index, kind) { kind == :first_run and @policy.is_limited[student] }
+    }
+  }
+}
+
+// This is the one place where a job is started.
 fn Grader.fill_machines(edit self) {
+  spec share = old @policy.rerun_share
+  spec earlier = old @machines
+
+  // Regrades go beyond their share only if that keeps no new work waiting.
+  claim if machines_on(:regrade, @machines) > max(share, machines_on(:regrade, earlier)) {
+    @has_none_in_line(:first_run)
+  }
+
+  // New work leaves them short of their share only if there are no more to start.
+  claim if machines_on(:first_run, @machines) > machines_on(:first_run, earlier) {
+    machines_on(:regrade, @machines) >= share or @has_none_in_line(:regrade)
+  }
+
+  // An audit is never started ahead of either.
+  claim if machines_on(:audit, @machines) > machines_on(:audit, earlier) {
+    @has_none_in_line(:first_run) and @has_none_in_line(:regrade)
+  }
+
   if @machines.all(it => it is not none) { return }
   var jobs = @queue()
   for machine in 0..machine_count {
+    invariant every student in 0..class_size {
+      every index in 0..@folders[student].attempts.size {
+        every kind: Kind {
+          if @is_in_line(student, index, kind) {
+            any job in jobs {
+              job.student == student and job.index == index and job.kind == kind
+            }
+          }
+        }
+      }
+    }
+
+    invariant if machines_on(:regrade, @machines) > max(share, machines_on(:regrade, earlier)) {
+      every job in jobs { job.kind != :first_run or @policy.is_limited[job.student] }
+    }
+
+    invariant if machines_on(:first_run, @machines) > machines_on(:first_run, earlier) {
+      machines_on(:regrade, @machines) >= share or every job in jobs { job.kind != :regrade }
+    }
+
+    invariant if machines_on(:audit, @machines) > machines_on(:audit, earlier) {
+      every job in jobs { job.kind == :audit }
+    }
+
     if @machines[machine] is not none { continue }
     regrading = @machines.count(it => it?.job.kind == :regrade)
     job = jobs.remove(@policy.choose(jobs, @turns, regrading) else return)

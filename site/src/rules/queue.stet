@@ -56,6 +56,14 @@ pub fn work_needed(folder: Folder, index: Size, suite: Suite) -> Kind? {
 
   claim if result is some(:regrade | :audit) { not is_current }
 
+  // An obsolete result is rerun just where it's part of a grade, or where the student heard it in
+  // time to act on it. Every other attempt is left alone, unless it has yet to be graded.
+  spec counts = decides_grade(folder.attempts, index)
+  spec was_heard_in_time = any told in given.reports() { told.at <= deadline.midnight }
+  claim (result == :regrade) == (not is_current and counts and given.stage is :reported(_))
+  claim (result == :audit) == (not is_current and not counts and was_heard_in_time)
+  claim (result == :first_run) == (given.stage is :waiting)
+
   attempt = folder.attempts[index]
   match attempt.stage {
     :waiting => :first_run
@@ -134,6 +142,19 @@ pub fn Policy.choose(self, jobs: [Job], turns: [Turn; class_size], regrading: In
     at < jobs.size and every other in jobs {
       Int(@lane(jobs[at], regrading)) <= Int(@lane(other, regrading))
         and not (@is_fair and jumps_ahead(self, jobs[at], other, turns))
+    }
+  }
+
+  // Regrades go first until they have their share. Beyond it, they only go ahead of limited work
+  // and audits. An audit goes ahead of nothing but another.
+  claim if result is some(at) {
+    every other in jobs {
+      match (jobs[at].kind, other.kind) {
+        (:first_run, :regrade) => regrading >= @rerun_share and not @is_limited[jobs[at].student]
+        (:regrade, :first_run) => regrading < @rerun_share or @is_limited[other.student]
+        (:audit, _) => other.kind == :audit
+        else => true
+      }
     }
   }
 
