@@ -1,4 +1,5 @@
 // Things that can happen to a grader, for tests to generate.
+import random
 import ./assignment { Test }
 import ./deadline { midnight }
 import ./folder { Folder }
@@ -26,6 +27,7 @@ pub type Step =
   | wait(u8)
   | skip(student: Few, from_end: Few)
   | replace(Test, program: Few)
+  | flip(test: Few)  // A replacement that's never refused, of a test that the programs differ in.
   | set_policy(is_fair: Bool, skips: Bool, share: RerunShare, limited: Few?)
 
 // A grader that has taken these steps, from a few minutes before midnight on.
@@ -53,6 +55,12 @@ pub fn watch_steps(steps: [Step], watch: fn(Grader)) -> Grader {
       :skip(student, from_end) =>
         _ = grader.skip(student, max(0, grader.folders[student].attempts.size - 1 - from_end))
       :replace(test, program) => _ = grader.replace_test(test, programs[program].answer(test))
+      :flip(which) => {
+        test = [Test.part_hour, :daily_cap, :whole_week][which]
+        other = programs.first_where(it => it.answer(test) != grader.suite.current(test).expected)
+          else panic("the programs differ in this test")
+        expect grader.replace_test(test, other.answer(test))
+      }
       :set_policy(is_fair, skips_superseded, rerun_share, limited) => {
         var policy = Policy { is_fair, skips_superseded, rerun_share }
         if limited is some(student) { policy.is_limited[student] = true }
@@ -65,6 +73,35 @@ pub fn watch_steps(steps: [Step], watch: fn(Grader)) -> Grader {
   }
 
   grader
+}
+
+// The same, and then the machines finish their work.
+pub fn watch_to_the_end(steps: [Step], watch: fn(Grader)) -> Grader {
+  var grader = watch_steps(steps, watch)
+  while not grader.is_idle() { watch_time(edit grader, 1, watch) }
+  grader
+}
+
+// A long run across midnight, in which tests are replaced again and again, often while they're
+// being rerun. A generated list of steps is seldom long enough for that.
+pub fn storm(seed: u32) -> List<Step> {
+  var rng = random.new(seed), steps = List<Step>()
+  for _ in 0..40 {
+    (a, b) = (rng.below(3), rng.below(3))
+    steps.push(match rng.below(20) {
+      0..=5 => :submit(a, b, 0)
+      6 => :submit(a, b, 1)
+      7 => :crowd(0, b)
+      8..=14 => :flip(a)
+      15 => :skip(a, b)
+      16 | 17 => :set_policy(a > 0, b == 0, rng.below(6), Few.of(rng.below(5)))
+      else => :wait(60)
+    })
+
+    steps.push(:wait(u8(rng.below(15))))
+  }
+
+  steps
 }
 
 // The grade that the spec asks for, from nothing but what was submitted, and when.

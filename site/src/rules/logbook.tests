@@ -1,0 +1,140 @@
+// A plain model of the stored results, kept by watching the machines. From the folders it takes
+// only what was submitted, when, and whether it was skipped. It calls none of the grader's rules.
+import ./assignment { Program, Student, Test }
+import ./grader { Grader, Run }
+import ./queue { Kind }
+import ./suite { Suite, Version }
+
+// A time at which the student was sent results, and the tests that were in force then.
+data Hearing { at: Int, suite: Suite }
+
+data Entry {
+  program: Program,
+  is_late: Bool,
+  is_skipped: Bool = false,
+  ran: Map<Test, Version> = Map(),
+  hearings: List<Hearing> = [],
+}
+
+// A job that a machine took, and how things stood just before.
+pub data Start {
+  at: Int,
+  kind: Kind,
+  needed: Kind?,
+  is_limited: Bool,
+  regrading: Int,
+  share: Int,
+  line: Line,
+}
+
+// How many attempts have work to be done, and no machine.
+pub data Line { new_work: Int = 0, limited_work: Int = 0, regrades: Int = 0, audits: Int = 0 }
+
+pub type Logbook {
+  pub readonly starts: List<Start> = [],
+  entries: Map<Student, List<Entry>> = Map(),
+  machines: [Run?; 6] = [none; 6],
+}
+
+pub fn Logbook.new() -> Logbook { Logbook {} }
+
+// Call this each second, and after each submission and decision.
+pub fn Logbook.watch(edit self, grader: Grader) {
+  @note_submissions(grader)
+  for machine in 0..6 {
+    run = copy @machines[machine] else continue
+    if run.ends_at <= grader.now { @end_test(machine, run, grader) }
+  }
+
+  for machine, state in grader.machines {
+    if @machines[machine] is some(earlier) {
+      expect state?.job == earlier.job
+    } else if state is some(run) {
+      @note_start(run, grader)
+    }
+
+    if state is some(run) and state != @machines[machine] {
+      expect not has_run(@entries[run.job.student][run.job.index], run.test, grader.suite)
+      expect run.version == grader.suite.current(run.test)
+    }
+
+    @machines[machine] = state
+  }
+}
+
+fn Logbook.note_submissions(edit self, grader: Grader) {
+  for student, folder in grader.folders {
+    for index, attempt in folder.attempts {
+      edit entries = @entries.get_or_insert(student, [])
+      if index == entries.size {
+        entries.push(Entry { program: attempt.program, is_late: attempt.submitted_at > 14_400 })
+      }
+
+      entries[index].is_skipped = attempt.stage is :skipped
+    }
+  }
+}
+
+fn Logbook.end_test(edit self, machine: Size, run: Run, grader: Grader) {
+  edit entry = @entries[run.job.student][run.job.index]
+  entry.ran[run.test] = run.version
+  if has_run_all(entry, grader.suite) {
+    if run.job.kind != :audit {
+      entry.hearings.push(Hearing { at: grader.now, suite: grader.suite })
+    }
+
+    @machines[machine] = none
+  }
+}
+
+fn Logbook.note_start(edit self, run: Run, grader: Grader) {
+  start = Start {
+    at: grader.now,
+    kind: run.job.kind,
+    needed: need_of(@entries[run.job.student], run.job.index, grader.suite),
+    is_limited: grader.policy.is_limited[run.job.student],
+    regrading: @machines.count(it => it?.job.kind == :regrade),
+    share: grader.policy.rerun_share,
+    line: @line(grader),
+  }
+
+  @starts.push(start)
+}
+
+pub fn Logbook.line(self, grader: Grader) -> Line {
+  var line = Line {}
+  for student, entries in @entries {
+    for index in 0..entries.size {
+      if @machines.any(it => it?.job.student == student and it?.job.index == index) { continue }
+      match need_of(entries, index, grader.suite) {
+        some(:first_run) if grader.policy.is_limited[student] => line.limited_work += 1
+        some(:first_run) => line.new_work += 1
+        some(:regrade) => line.regrades += 1
+        some(:audit) => line.audits += 1
+        none => {}
+      }
+    }
+  }
+
+  line
+}
+
+fn has_run(entry: Entry, test: Test, suite: Suite) -> Bool {
+  entry.ran.get(test) == suite.current(test)
+}
+
+fn has_run_all(entry: Entry, suite: Suite) -> Bool {
+  Test.all.all(test => has_run(entry, test, suite))
+}
+
+fn counts(entries: [Entry], index: Size) -> Bool {
+  entries[index + 1..].all(later => later.is_late != entries[index].is_late)
+}
+
+fn need_of(entries: [Entry], index: Size, suite: Suite) -> Kind? {
+  entry = entries[index]
+  if entry.is_skipped or has_run_all(entry, suite) { return none }
+  if entry.hearings.is_empty() { return :first_run }
+  if counts(entries, index) { return :regrade }
+  if entry.hearings.any(it => it.at <= 14_400) { :audit } else { none }
+}
