@@ -1,6 +1,9 @@
 import ./deadline { closing, midnight }
+import ./logbook { Logbook }
 import ./samples { correct, rounds_down }
-import ./steps { Step, after_steps, deserved_points, pass_time }
+import ./steps {
+  Step, after_steps, deserved_points, pass_time, storm, take_steps, watch_to_the_end,
+}
 
 fn reported_at(grader: Grader, student: Student, index: Size) -> Int? {
   :reported(report) = grader.folders[student].attempts[index].stage else return none
@@ -64,4 +67,35 @@ test "whatever is done to the queue, everyone ends with the grade they deserve" 
     expect grader.grade(student).points == points
     expect grader.grade(student).status == if points is none { :missing } else { :final }
   }
+}
+
+test "however tests are replaced, each move of a grade by a rerun has one row" (
+  seed: u32,
+  steps: List<Step>,
+) {
+  set_time_limit(120s)
+  var logbook = Logbook()
+  _ = watch_to_the_end(storm(seed) + steps, grader => {
+    logbook.watch(grader)
+    expect grader.changes == logbook.changes
+  })
+}
+
+test "once nobody submits, a student's rows lead from the grade they had to the one they deserve" (
+  seed: u32,
+  later_seed: u32,
+) {
+  set_time_limit(120s)
+  var grader = watch_to_the_end(storm(seed), _ => {})
+  var points = grader.folders.map(folder => deserved_points(folder, grader.suite))
+  listed = grader.changes.size
+  take_steps(edit grader, storm(later_seed).filter(it => it is :flip(_) | :wait(_)), _ => {})
+  while not grader.is_idle() { _ = grader.tick() }
+  for change in grader.changes[listed..] {
+    expect points[change.student] == change.before
+    expect 0 < (change.after - change.before).abs() <= change.test.points
+    points[change.student] = change.after
+  }
+
+  expect points == grader.folders.map(folder => deserved_points(folder, grader.suite))
 }

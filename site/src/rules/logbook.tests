@@ -1,7 +1,8 @@
 // A plain model of the stored results, kept by watching the machines. From the folders it takes
 // only what was submitted, when, and whether it was skipped. It calls none of the grader's rules.
 import ./assignment { Program, Student, Test }
-import ./grader { Grader, Run }
+import ./grader { GradeChange, Grader, Run }
+import ./misled { Misled, Upshot }
 import ./queue { Kind }
 import ./suite { Suite, Version }
 
@@ -32,6 +33,7 @@ pub data Line { new_work: Int = 0, limited_work: Int = 0, regrades: Int = 0, aud
 
 pub type Logbook {
   pub readonly starts: List<Start> = [],
+  pub readonly changes: List<GradeChange> = [],
   entries: Map<Student, List<Entry>> = Map(),
   machines: [Run?; 6] = [none; 6],
 }
@@ -76,8 +78,14 @@ fn Logbook.note_submissions(edit self, grader: Grader) {
 }
 
 fn Logbook.end_test(edit self, machine: Size, run: Run, grader: Grader) {
-  edit entry = @entries[run.job.student][run.job.index]
-  entry.ran[run.test] = run.version
+  student = run.job.student
+  earlier = points_of(@entries[student])
+  @entries[student][run.job.index].ran[run.test] = run.version
+  if earlier is some(before) and points_of(@entries[student]) is some(after) and before != after {
+    @changes.push(GradeChange { student, test: run.test, at: grader.now, before, after })
+  }
+
+  edit entry = @entries[student][run.job.index]
   if has_run_all(entry, grader.suite) {
     if run.job.kind != :audit {
       entry.hearings.push(Hearing { at: grader.now, suite: grader.suite })
@@ -137,4 +145,62 @@ fn need_of(entries: [Entry], index: Size, suite: Suite) -> Kind? {
   if entry.hearings.is_empty() { return :first_run }
   if counts(entries, index) { return :regrade }
   if entry.hearings.any(it => it.at <= 14_400) { :audit } else { none }
+}
+
+fn points_of(entries: [Entry]) -> Int? {
+  var scores = List<Int>()
+  for index, entry in entries {
+    if not counts(entries, index) or entry.hearings.is_empty() { continue }
+    passed = Test.all.filter(test => entry.program.answer(test) == entry.ran[test].expected)
+    scores.push(max(0, passed.sum(test => Int(test.points)) - if entry.is_late { 20 } else { 0 }))
+  }
+
+  scores.max()
+}
+
+fn passes(entry: Entry, test: Test, suite: Suite) -> Bool {
+  entry.program.answer(test) == suite.current(test).expected
+}
+
+// Those who were misled, as far as the tests that have been run show. With `sees_all`, it's
+// everyone who was, whether or not their attempts were rerun.
+pub fn Logbook.misled(self, suite: Suite, sees_all: Bool = false) -> List<Misled> {
+  var found = List<Misled>()
+  for test in Test.all {
+    for student in @entries.keys().sorted() {
+      entries = @entries[student]
+      wrong =
+        wrong_verdicts(entries.filter(it => sees_all or has_run(it, test, suite)), test, suite)
+      (told_at, told_passed) = wrong.min_by(((at, _)) => at) else continue
+      last = entries.last_where(it => not it.is_late) else panic("they heard by midnight")
+      upshot: Upshot = if not sees_all and not has_run(last, test, suite) {
+        :not_known_yet
+      } else if passes(last, test, suite) {
+        :passes
+      } else if wrong.any(((_, passed)) => not passed) {
+        :broke_working_code
+      } else {
+        :kept_a_bug
+      }
+
+      found.push(Misled { student, test, told_at, told_passed, upshot })
+    }
+  }
+
+  found
+}
+
+// When each wrong verdict was heard, by midnight, and whether it was a pass.
+fn wrong_verdicts(entries: [Entry], test: Test, suite: Suite) -> List<(Int, Bool)> {
+  var wrong = List<(Int, Bool)>()
+  for entry in entries {
+    for hearing in entry.hearings {
+      verdict = passes(entry, test, hearing.suite)
+      if hearing.at <= 14_400 and verdict != passes(entry, test, suite) {
+        wrong.push((hearing.at, verdict))
+      }
+    }
+  }
+
+  wrong
 }

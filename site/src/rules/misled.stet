@@ -55,7 +55,10 @@ pub fn find_misled(grader: Grader) -> List<Misled> {
 }
 
 fn misled_by(test: Test, student: Student, folder: Folder, suite: Suite) -> Misled? {
-  report = copy try folder.attempts.filter_map(it => misleading_report(it, test, suite)).first()
+  // A replacement can hold up one run and not the next, so reports needn't come in order of
+  // attempt.
+  reports = folder.attempts.filter_map(it => misleading_report(it, test, suite))
+  report = try reports.min_by(it => it.at)
   upshot = upshot_for(folder, test, suite)
   Misled { student, test, told_at: report.at, told_passed: report.passed[Int(test)], upshot }
 }

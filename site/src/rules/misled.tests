@@ -1,5 +1,6 @@
+import ./logbook { Logbook }
 import ./samples { correct, rounds_down }
-import ./steps { pass_time }
+import ./steps { Step, pass_time, storm, watch_to_the_end }
 
 test "the misled are those who heard a wrong verdict by midnight, on any attempt" {
   var grader = Grader(Suite(rounds_down))
@@ -39,4 +40,34 @@ test "a regrade under a mistaken replacement misleads too" {
 
   pass_time(edit grader, 10)
   expect find_misled(grader).map(it => (it.told_at, it.told_passed)) == [(110, false)]
+}
+
+test "the first wrong report is the one that came first, even if it was of a newer attempt" {
+  var grader = Grader(Suite(correct))
+  grader.submit(0, correct)
+  pass_time(edit grader, 5)
+  grader.submit(0, rounds_down)
+
+  // The older attempt has begun part_hour, so it has to run that again, and is reported at 70 s.
+  pass_time(edit grader, 22)
+  for expected in [6, 9] {
+    expect grader.replace_test(:part_hour, expected)
+    pass_time(edit grader, 100)
+  }
+
+  expect find_misled(grader).map(it => (it.told_at, it.told_passed)) == [(65, true)]
+}
+
+test "however tests are replaced, the list is what the reruns have shown, and ends up whole" (
+  seed: u32,
+  steps: List<Step>,
+) {
+  set_time_limit(120s)
+  var logbook = Logbook()
+  last = watch_to_the_end(storm(seed) + steps, grader => {
+    logbook.watch(grader)
+    expect find_misled(grader) == logbook.misled(grader.suite)
+  })
+
+  expect find_misled(last) == logbook.misled(last.suite, sees_all: true)
 }

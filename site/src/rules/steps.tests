@@ -37,9 +37,14 @@ pub fn after_steps(steps: [Step]) -> Grader {
 
 // The same, but `watch` is shown the grader after each second, submission and decision.
 pub fn watch_steps(steps: [Step], watch: fn(Grader)) -> Grader {
-  programs = [correct, rounds_down, has_no_cap]
   var grader = Grader(Suite(rounds_down))
   pass_time(edit grader, midnight - 255)
+  take_steps(edit grader, steps, watch)
+  grader
+}
+
+pub fn take_steps(edit grader: Grader, steps: [Step], watch: fn(Grader)) {
+  programs = [correct, rounds_down, has_no_cap]
   for step in steps {
     match step {
       :submit(student, program, extra) => for _ in 0..=extra * 4 {
@@ -71,8 +76,6 @@ pub fn watch_steps(steps: [Step], watch: fn(Grader)) -> Grader {
     watch(grader)
     expect grader.queue().is_empty() or grader.machines.all(it => it is not none)
   }
-
-  grader
 }
 
 // The same, and then the machines finish their work.
