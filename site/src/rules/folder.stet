@@ -18,8 +18,9 @@ pub type Folder { pub readonly attempts: List<Attempt> }
   claim every i in 0..@attempts.size {
     if decides_grade(@attempts, i) { @attempts[i].stage is not :skipped }
   }
-  // Nothing that happens to an attempt removes it, or changes its time or its program.
+  // Nothing that happens to an attempt removes it, or changes its time, its program or a report.
   claim every method { keeps_submissions(old @attempts, @attempts) }
+  claim every method { keeps_reports(old @attempts, @attempts) }
 
 // Whether this is the last on-time attempt, or the last of all.
 pub spec fn decides_grade(attempts: [Attempt], index: Int) -> Bool {
@@ -35,6 +36,19 @@ pub spec fn is_last_on_time(attempts: [Attempt], index: Int) -> Bool {
 pub spec fn keeps_submissions(before: [Attempt], after: [Attempt]) -> Bool {
   before.size <= after.size and every i in 0..before.size {
     after[i].submitted_at == before[i].submitted_at and after[i].program == before[i].program
+  }
+}
+
+// Whether all that a student had been told is still on record.
+pub spec fn keeps_reports(before: [Attempt], after: [Attempt]) -> Bool {
+  before.size <= after.size and every i in 0..before.size {
+    if before[i].stage is :reported(_) {
+      after[i].stage == before[i].stage
+        and before[i].corrections.size <= after[i].corrections.size
+        and every n in 0..before[i].corrections.size {
+          after[i].corrections[n] == before[i].corrections[n]
+        }
+    }
   }
 }
 

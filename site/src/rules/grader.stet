@@ -1,6 +1,6 @@
 // The automatic grader. It takes submissions, and runs the queue on its machines a test at a time.
 import ./assignment { Program, Student, Test, class_size }
-import ./folder { Folder, keeps_submissions }
+import ./folder { Folder, keeps_reports, keeps_submissions }
 import ./grade { Grade, grade }
 import ./queue { Job, Kind, Policy, Turn, all_jobs, came_during_wait, machine_count, work_needed }
 import ./suite { Suite, Version }
@@ -30,6 +30,15 @@ pub type Grader {
     }
   }
   claim every method except [tick] { @now == old @now }
+  // Neither a report nor a change of grade is ever taken off the record, or rewritten.
+  claim every method {
+    every student in 0..class_size {
+      keeps_reports((old @folders)[student].attempts, @folders[student].attempts)
+    }
+  }
+  claim every method {
+    old @changes.size <= @changes.size and @changes[..old @changes.size] == old @changes
+  }
 
 pub spec fn keeps_folders(before: [Folder], after: [Folder]) -> Bool {
   before.size == after.size and every student in 0..before.size {
@@ -145,6 +154,10 @@ pub fn Grader.tick(edit self) -> List<Job> {
   @now += 1
   var finished = List<Job>()
   for machine in 0..machine_count {
+    invariant every student in 0..class_size {
+      keeps_reports((old @folders)[student].attempts, @folders[student].attempts)
+    }
+
     run = copy @machines[machine] else continue
     if run.ends_at > @now { continue }
     @store_result(run)
@@ -160,6 +173,14 @@ pub fn Grader.tick(edit self) -> List<Job> {
 }
 
 fn Grader.store_result(edit self, run: Run) {
+  // A result adds one row if it moves a grade, and otherwise none.
+  claim match ((old self).grade(run.job.student).points, @grade(run.job.student).points) {
+    (some(before), some(after)) if before != after => @changes
+      == old @changes
+        + [GradeChange { student: run.job.student, test: run.test, at: @now, before, after }]
+    else => @changes == old @changes
+  }
+
   student = run.job.student
   earlier = @grade(student).points
   @folders[student].record(run.job.index, run.test, run.version)

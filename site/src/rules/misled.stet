@@ -42,11 +42,58 @@ pub proof fn reruns_find_the_misleading(folder: Folder, index: Size, test: Test,
   }
 }
 
+// Whether this report came by midnight, and running the current test afresh would contradict it.
+spec fn is_wrong(report: Report, attempt: Attempt, test: Test, suite: Suite) -> Bool {
+  report.at <= midnight
+    and report.passed[Int(test)] != (attempt.program.answer(test) == suite.current(test).expected)
+}
+
+spec fn quotes_a_wrong_report(row: Misled, folder: Folder, suite: Suite) -> Bool {
+  any attempt in folder.attempts {
+    any report in attempt.reports() {
+      is_wrong(report, attempt, row.test, suite)
+        and report.at == row.told_at
+        and report.passed[Int(row.test)] == row.told_passed
+    }
+  }
+}
+
+// Whether each of the first `count` students who is known to have been misled by a test has a row.
+spec fn has_rows_for_first(count: Int, test: Test, grader: Grader, rows: [Misled]) -> Bool {
+  grader.suite.current(test).number == 1 or every student in 0..count {
+    if any attempt in grader.folders[student].attempts {
+      was_misleading(attempt, test, grader.suite)
+    } {
+      any row in rows { row.student == student and row.test == test }
+    }
+  }
+}
+
 pub fn find_misled(grader: Grader) -> List<Misled> {
+  // Each row gives a wrong verdict that its student really heard.
+  claim every row in result {
+    quotes_a_wrong_report(row, grader.folders[row.student], grader.suite)
+  }
+
+  // Nobody is left out whose attempt has been found to have misled them about a replaced test.
+  claim every test in Test.all {
+    has_rows_for_first(grader.folders.size, test, grader, result)
+  }
+
   var found = List<Misled>()
-  for test in Test.all {
+  for at, test in Test.all {
+    invariant every done in Test.all[..at] {
+      has_rows_for_first(grader.folders.size, done, grader, found)
+    }
+
     if grader.suite.current(test).number == 1 { continue }
     for student, folder in grader.folders {
+      invariant every done in Test.all[..at] {
+        has_rows_for_first(grader.folders.size, done, grader, found)
+      }
+
+      invariant has_rows_for_first(student, test, grader, found)
+
       if misled_by(test, student, folder, grader.suite) is some(misled) { found.push(misled) }
     }
   }
@@ -55,6 +102,18 @@ pub fn find_misled(grader: Grader) -> List<Misled> {
 }
 
 fn misled_by(test: Test, student: Student, folder: Folder, suite: Suite) -> Misled? {
+  claim (result is none)
+    == every attempt in folder.attempts { not was_misleading(attempt, test, suite) }
+  claim if result is some(row) {
+    row.student == student and row.test == test and quotes_a_wrong_report(row, folder, suite)
+  }
+
+  claim every attempt in folder.attempts {
+    if result is some(row) and misleading_report(attempt, test, suite) is some(other) {
+      row.told_at <= other.at
+    }
+  }
+
   // A replacement can hold up one run and not the next, so reports needn't come in order of
   // attempt.
   reports = folder.attempts.filter_map(it => misleading_report(it, test, suite))
