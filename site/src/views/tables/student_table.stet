@@ -34,6 +34,10 @@ const columns = [
 ]
 
 fn row_for(student: Student, grader: Grader) -> StudentRow {
+  // The table and the download both show these, and the word is all that the download has.
+  claim (result.standing == "Final") == (grader.grade(student).status == :final)
+  claim result.points == grader.grade(student).points
+
   grade = grader.grade(student)
   StudentRow {
     student,
