@@ -18,13 +18,15 @@ pub data Impact {
 pub fn Impact.of(take trial: Grader, test: Test, expected: Int) -> Impact? {
   if not trial.replace_test(test, expected) { return none }
   var impact = Impact { regrades_end_at: Plan.of(trial).end_of(:regrade), test }
-  for folder in trial.folders {
+  for student, folder in trial.folders {
     for index, attempt in folder.attempts {
       if not attempt.has_obsolete(test, trial.suite) { continue }
       match work_needed(folder, index, trial.suite) {
         some(:regrade) => impact.regraded += 1
         some(:audit) => impact.audited += 1
         some(:first_run) => impact.on_a_machine += 1
+        // A regrade goes on until every result is current, even if it's been superseded meanwhile.
+        none if trial.is_running(student, index) => impact.on_a_machine += 1
         none => impact.left_alone += 1
       }
     }

@@ -1,6 +1,6 @@
 import ./deadline { midnight }
 import ./samples { correct, rounds_down }
-import ./steps { pass_time }
+import ./steps { after_steps, pass_time, storm }
 import ./suite { Suite }
 
 test "each obsolete result is counted once, by what would become of it" {
@@ -17,4 +17,32 @@ test "each obsolete result is counted once, by what would become of it" {
   expect (impact.regraded, impact.audited, impact.on_a_machine, impact.left_alone) == (2, 4, 1, 3)
   expect impact.seconds() == 70 and impact.seconds_to_rerun_everything() == 600
   expect impact.regrades_end_at == midnight + 110
+}
+
+test "an attempt that's superseded in the middle of its regrade isn't said to be left alone" {
+  var grader = Grader(Suite(rounds_down))
+  pass_time(edit grader, midnight + 1)
+  grader.submit(0, correct)
+  pass_time(edit grader, 60)
+  expect grader.replace_test(:daily_cap, 30)
+  grader.submit(0, correct)
+
+  impact = Impact.of(grader, :part_hour, 9) else panic("that's a change")
+  expect (impact.on_a_machine, impact.left_alone, impact.seconds()) == (1, 0, 10)
+}
+
+fn count_obsolete(grader: Grader, test: Test) -> Int {
+  grader.folders.sum(folder => folder.attempts.count(it => {
+    it.outcome(test) is some(outcome) and outcome.version != grader.suite.current(test)
+  }))
+}
+
+test "just as many results are left alone as the preview says" (seed: u32) {
+  set_time_limit(120s)
+  var grader = after_steps(storm(seed))
+  impact = Impact.of(grader, :part_hour, 1) else panic("no version has expected that")
+  expect grader.replace_test(:part_hour, 1)
+  expect count_obsolete(grader, :part_hour) == impact.obsolete()
+  while not grader.is_idle() { _ = grader.tick() }
+  expect count_obsolete(grader, :part_hour) == impact.left_alone
 }
