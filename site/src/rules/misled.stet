@@ -82,10 +82,6 @@ pub fn find_misled(grader: Grader) -> List<Misled> {
 
   var found = List<Misled>()
   for at, test in Test.all {
-    invariant every done in Test.all[..at] {
-      has_rows_for_first(grader.folders.size, done, grader, found)
-    }
-
     if grader.suite.current(test).number == 1 { continue }
     for student, folder in grader.folders {
       invariant every done in Test.all[..at] {
