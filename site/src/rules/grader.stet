@@ -30,6 +30,8 @@ pub type Grader {
     }
   }
   claim every method except [tick] { @now == old @now }
+  // The tests in force only change when one is replaced.
+  claim every method except [replace_test] { @suite == old @suite }
   // Neither a report nor a change of grade is ever taken off the record, or rewritten.
   claim every method {
     every student in 0..class_size {
@@ -142,6 +144,14 @@ pub fn Grader.set_policy(edit self, take policy: Policy) {
 }
 
 pub fn Grader.replace_test(edit self, test: Test, expected: Int) -> Bool {
+  // The other tests and all the stored results stay as they were, so no other result is obsolete.
+  claim @suite.current(test).expected == expected
+  claim every other: Test {
+    other == test or @suite.current(other) == (old @suite).current(other)
+  }
+
+  claim identical(@folders, old @folders)
+
   if not @suite.replace(test, expected) { return false }
   @fill_machines()
   true
