@@ -21,27 +21,36 @@ K plays and pauses, J and L go back and forward, and ? explains the page.
 
 ## The rules that it keeps
 
-These are proved, for every input, in site/src/rules.
+These are proved, for every input. The claims are in site/src/rules, apart from those on the night's decisions and on a row of the Students table.
 
-1. **Lateness depends only on when a student submitted.** A submission is stamped with the time that it arrives, nothing that's done to an attempt changes that stamp, and it's late just when the stamp is after midnight.
+1. **Lateness depends only on when a student submitted.** A submission is stamped with the time that it arrives, and it's late just when the stamp is after midnight. It goes in its own student's folder and no other. It stays there, with that stamp and its program, through every tick, skip, change of policy and replacement.
 2. **A student's last on-time submission is never skipped,** even if a late one follows it. It also stays in the list of work to do until it has been reported and all its results are current.
-3. **A grade is final only when every result in it comes from the current version of its test.** It's final exactly when that's so, the attempts that count have been reported and submissions have closed. A final grade is the one that running the current tests afresh would give.
+3. **A grade is final only when every result in it comes from the current version of its test.** It's final exactly when that's so, the student has submitted, the attempts that count have been reported and submissions have closed. A final grade is the one that running the current tests afresh would give. The rows behind the Students table and the download have each grade's points, and say "Final" just when it is. Writing them into the file is only tested.
 
-Four smaller things are proved too.
+These smaller things are proved too.
 
-- The test that's picked to run next is never one whose result is still current.
-- With fair turns on, the job that's picked never gives a student a second turn ahead of someone who isn't limited and has been waiting since their first, however many of that person's attempts were skipped meanwhile. Keeping the record of turns, and starting the job that's picked, are only tested.
-- In the list of work, an attempt's wait counts from the earliest of those that were skipped in a row just before it, and it keeps its own time of submission. A rerun's counts from its own.
-- A report counts as misleading only if it came by midnight and the current test contradicts it, and every such attempt is recognized once it has no reruns left. Gathering those into the list of students is only tested.
+- **What's rerun.** A replacement changes no other test and no stored result. An attempt that has been reported needs a rerun just when a result in it isn't current, and it either counts toward a grade or was reported by midnight. No other graded attempt is put in the list of work, and nor is a skipped one. The test that's picked to run next is in its current version, and is never one whose result is still current.
+- **The regrades' share.** Whenever free machines are given work, regrades go beyond their share only if no new work is left in line, apart from limited students'. New work is started while they're short of their share only if no regrade is left in line. An audit is started only if neither is. That machines are given work as soon as they're free is only tested.
+- **Fair turns.** With them on, the job that's picked never gives a student a second turn ahead of someone who isn't limited and has been waiting since their first, however many of that person's attempts were skipped meanwhile. Keeping the record of turns, and starting the job that's picked, are only tested.
+- **A place in line.** In the list of work, an attempt's wait counts from the earliest of those that were skipped in a row just before it, and it keeps its own time of submission. A rerun's counts from its own.
+- **Misled.** Each row quotes a report to that student which came by midnight, and which the current test contradicts. Everyone who had such a report of a replaced test has a row, once that attempt has no reruns left. No report is ever removed or rewritten. The rest is only tested: when reports are sent, that no row is repeated, that none is missed for a test that was never replaced, and what a row says of the last on-time attempt.
+- **Changed grades.** Storing a result adds one row if it moves that student's grade, with the points before and after, and otherwise adds none. No row is ever removed or rewritten. That nothing else adds a row, and the points of a grade that isn't final yet, are only tested.
 
 ## What's only tested
 
 - That the machines get through all the work. Generated runs of submissions, skips, limits and replacements have to end with every grade final, and equal to a plain model's.
+- That the proved parts fit together when tests are replaced again and again, while reruns are under way. A logbook watches the machines through generated runs, and keeps its own record of results and reports. Each job that starts has to be needed, and in turn. Changed grades and Misled have to match the logbook's after every second, and Misled has to end up whole.
 - That a skip leaves its student's next result when it was, with fair turns on or off.
 - That the machines really do take fair turns. A referee watches them through generated runs, and through a whole night of skipping.
 - That the plan, and the wait that's quoted for a newcomer, are just what the grader goes on to do.
-- The list of changed grades, the preview of a replacement, and how the students behave.
+- The preview of a replacement. Its counts of what's obsolete and what's left alone are checked in generated runs, and the rest in hand-picked cases.
+- The downloaded file. It's read back through generated runs, and on the page before, during and after the reruns of a replacement.
+- How the students behave. That includes stopping at 12:30 am, since the grader itself refuses no submission.
 - All that's drawn, and saving and rewinding. Page tests use the controls and read back the figures, lists and charts.
+
+## What's checked as it runs
+
+A proof says nothing of a call that panics or never ends, and neither has been ruled out. Some indexes and sums are checked as the page runs. So are the conditions that a student's submissions come in order of time, that a skipped attempt is never reported, and that a correction never comes before the first report. If a check fails, that click or step of the clock is undone, and the page says that something went wrong.
 
 ## What the brief left open
 
@@ -50,7 +59,9 @@ Four smaller things are proved too.
 - Skipping costs a student nothing in line, whether it's by the switch or by hand. The next attempt that isn't skipped stands where the first of the skipped ones stood, and "Longest in the queue" counts from then. The attempt keeps its own time of submission, which is what's shown and what decides lateness. A limited student keeps that place too, among limited work and once the limit is lifted. A rerun takes no skipped attempt's place.
 - A limit refuses nothing, since that could make someone late. It puts their attempts behind other new work and regrades, so on a busy night they may hear nothing until after midnight. A flooder who is limited submits less often.
 - A rerun is of the replaced test alone. A *regrade* is a rerun of an attempt that counts, and its student is told the result. An *audit* is a rerun of an older attempt that was reported by midnight. Audits only use idle machines, so the list of the misled may not be whole until the night ends.
-- Changed grades has a row each time that a regrade moves a grade. Someone whose newer attempt was already waiting isn't regraded, and so appears only under Misled.
+- Changed grades has a row each time that a regrade moves a grade. Someone whose newer attempt was already waiting isn't regraded, and so appears only under Misled. If a test is replaced again while a machine is rerunning it, that result is still stored, so a grade can move and then move back, with a row for each.
+- Misled has one row for each student and test, with the earliest wrong report, whichever attempt it was of.
+- No job is taken off a machine. So regrades that borrowed idle machines can be over their share until they finish. One that's superseded meanwhile still finishes, and runs any other test that has been replaced by then.
 
 ## The code
 
