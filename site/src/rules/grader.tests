@@ -56,6 +56,18 @@ test "a rerun takes only as long as the replaced test, and each change of grade 
   expect grader.changes.map(it => (it.student, it.before, it.after)) == [(0, 85, 100), (1, 100, 85)]
 }
 
+test "a replacement that's taken back before any rerun has ended changes no grade" {
+  var grader = Grader(Suite(correct))
+  grader.submit(0, correct)
+  pass_time(edit grader, 100)
+  expect grader.replace_test(:part_hour, 6)
+  pass_time(edit grader, each(0, 9))
+  expect grader.replace_test(:part_hour, 9)
+  pass_time(edit grader, 20)
+  expect grader.changes == []
+  expect grader.grade(0) == Grade { points: 100, status: :provisional }
+}
+
 test "whatever is done to the queue, everyone ends with the grade they deserve" (
   steps: List<Step>,
 ) {
