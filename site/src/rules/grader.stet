@@ -1,5 +1,6 @@
 // The automatic grader. It takes submissions, and runs the queue on its machines a test at a time.
 import ./assignment { Program, Student, Test, class_size }
+import ./attempt { Attempt }
 import ./folder { Folder, keeps_reports, keeps_submissions }
 import ./grade { Grade, grade }
 import ./queue { Job, Kind, Policy, Turn, all_jobs, came_during_wait, machine_count, work_needed }
@@ -32,6 +33,12 @@ pub type Grader {
   claim every method except [tick] { @now == old @now }
   // The tests in force only change when one is replaced.
   claim every method except [replace_test] { @suite == old @suite }
+  // A version that has been replaced gives no more results, so it can't move a grade.
+  claim every method {
+    every student in 0..class_size {
+      gains_only_current((old @folders)[student].attempts, @folders[student].attempts, @suite)
+    }
+  }
   // Neither a report nor a change of grade is ever taken off the record, or rewritten.
   claim every method {
     every student in 0..class_size {
@@ -45,6 +52,16 @@ pub type Grader {
 pub spec fn keeps_folders(before: [Folder], after: [Folder]) -> Bool {
   before.size == after.size and every student in 0..before.size {
     keeps_submissions(before[student].attempts, after[student].attempts)
+  }
+}
+
+// Whether each stored result is as it was, or else comes from the version that's in force.
+spec fn gains_only_current(before: [Attempt], after: [Attempt], suite: Suite) -> Bool {
+  before.size <= after.size and every i in 0..before.size {
+    every test: Test {
+      after[i].outcome(test) == before[i].outcome(test)
+        or after[i].outcome(test)?.version == suite.current(test)
+    }
   }
 }
 

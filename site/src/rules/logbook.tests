@@ -80,7 +80,10 @@ fn Logbook.note_submissions(edit self, grader: Grader) {
 fn Logbook.end_test(edit self, machine: Size, run: Run, grader: Grader) {
   student = run.job.student
   earlier = points_of(@entries[student])
-  @entries[student][run.job.index].ran[run.test] = run.version
+  if run.version == grader.suite.current(run.test) {
+    @entries[student][run.job.index].ran[run.test] = run.version
+  }
+
   if earlier is some(before) and points_of(@entries[student]) is some(after) and before != after {
     @changes.push(GradeChange { student, test: run.test, at: grader.now, before, after })
   }
