@@ -34,7 +34,7 @@ These smaller things are proved too.
 - **Fair turns.** With them on, the job that's picked never gives a student a second turn ahead of someone who isn't limited and has been waiting since their first, however many of that person's attempts were skipped meanwhile. Keeping the record of turns, and starting the job that's picked, are only tested.
 - **A place in line.** In the list of work, an attempt's wait counts from the earliest of those that were skipped in a row just before it, and it keeps its own time of submission. A rerun's counts from its own.
 - **Misled.** Each row quotes a report to that student which came by midnight, and which the current test contradicts. Everyone who had such a report of a replaced test has a row, once that attempt has no reruns left. No report is ever removed or rewritten. The rest is only tested: when reports are sent, that no row is repeated, that none is missed for a test that was never replaced, and what a row says of the last on-time attempt.
-- **Changed grades.** Storing a result adds one row if it moves that student's grade, with the points before and after, and otherwise adds none. No row is ever removed or rewritten. That nothing else adds a row, and the points of a grade that isn't final yet, are only tested.
+- **Changed grades.** A result is only ever stored if it comes from the version in force. Storing a result adds one row if it moves that student's grade, with the points before and after, and otherwise adds none. No row is ever removed or rewritten. That nothing else adds a row, and the points of a grade that isn't final yet, are only tested.
 
 ## What's only tested
 
@@ -59,7 +59,7 @@ A proof says nothing of a call that panics or never ends, and neither has been r
 - Skipping costs a student nothing in line, whether it's by the switch or by hand. The next attempt that isn't skipped stands where the first of the skipped ones stood, and "Longest in the queue" counts from then. The attempt keeps its own time of submission, which is what's shown and what decides lateness. A limited student keeps that place too, among limited work and once the limit is lifted. A rerun takes no skipped attempt's place.
 - A limit refuses nothing, since that could make someone late. It puts their attempts behind other new work and regrades, so on a busy night they may hear nothing until after midnight. A flooder who is limited submits less often.
 - A rerun is of the replaced test alone. A *regrade* is a rerun of an attempt that counts, and its student is told the result. An *audit* is a rerun of an older attempt that was reported by midnight. Audits only use idle machines, so the list of the misled may not be whole until the night ends.
-- Changed grades has a row each time that a regrade moves a grade. Someone whose newer attempt was already waiting isn't regraded, and so appears only under Misled. If a test is replaced again while a machine is rerunning it, that result is still stored, so a grade can move and then move back, with a row for each.
+- Changed grades has a row each time that a regrade moves a grade. Someone whose newer attempt was already waiting isn't regraded, and so appears only under Misled. If a test is replaced while a machine is running it, that result is thrown away, and the new version is run.
 - Misled has one row for each student and test, with the earliest wrong report, whichever attempt it was of.
 - No job is taken off a machine. So regrades that borrowed idle machines can be over their share until they finish. One that's superseded meanwhile still finishes, and runs any other test that has been replaced by then.
 

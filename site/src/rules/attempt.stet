@@ -87,8 +87,7 @@ pub fn Attempt.score(self) -> Int {
   if @is_late() { max(0, earned - late_penalty) } else { earned }
 }
 
-// Stores the result of one test. The version is the one that the machine began with, which may
-// have been replaced since.
+// Stores the result that this version of a test gives.
 pub fn Attempt.record(edit self, test: Test, version: Version) {
   claim @outcome(test)?.version == version
   claim every other: Test {

@@ -199,7 +199,12 @@ pub fn Grader.tick(edit self) -> List<Job> {
   finished.filter(job => job.kind != :audit)
 }
 
+// The result is thrown away if its test was replaced while it ran.
 fn Grader.store_result(edit self, run: Run) {
+  claim if run.version == @suite.current(run.test) {
+    @folders[run.job.student].attempts[run.job.index].has_current(run.test, @suite)
+  }
+
   // A result adds one row if it moves a grade, and otherwise none.
   claim match ((old self).grade(run.job.student).points, @grade(run.job.student).points) {
     (some(before), some(after)) if before != after => @changes
@@ -208,6 +213,7 @@ fn Grader.store_result(edit self, run: Run) {
     else => @changes == old @changes
   }
 
+  if run.version != @suite.current(run.test) { return }
   student = run.job.student
   earlier = @grade(student).points
   @folders[student].record(run.job.index, run.test, run.version)
