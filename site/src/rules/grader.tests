@@ -1,6 +1,6 @@
 import ./deadline { closing, midnight }
 import ./logbook { Logbook }
-import ./samples { correct, rounds_down }
+import ./samples { correct, has_no_cap, rounds_down }
 import ./steps {
   Step, after_steps, deserved_points, pass_time, storm, take_steps, watch_to_the_end,
 }
@@ -66,6 +66,20 @@ test "a replacement that's taken back before any rerun has ended changes no grad
   pass_time(edit grader, 20)
   expect grader.changes == []
   expect grader.grade(0) == Grade { points: 100, status: :provisional }
+}
+
+test "work is taken up to 12:30:00 am, and a later submission can't reopen a final grade" {
+  var grader = Grader(Suite(correct))
+  grader.submit(0, has_no_cap)
+  pass_time(edit grader, closing)
+  grader.submit(1, correct)
+  pass_time(edit grader, 1)
+  expect grader.grade(0) == Grade { points: 60, status: :final }
+
+  grader.submit(0, correct)
+  pass_time(edit grader, 60)
+  expect grader.grade(0) == Grade { points: 60, status: :final }
+  expect grader.grade(1) == Grade { points: 80, status: :final }
 }
 
 test "whatever is done to the queue, everyone ends with the grade they deserve" (
