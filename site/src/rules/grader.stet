@@ -33,6 +33,12 @@ pub type Grader {
   claim every method except [tick] { @now == old @now }
   // The tests in force only change when one is replaced.
   claim every method except [replace_test] { @suite == old @suite }
+  // Nothing but a replacement reopens a final grade, or moves it.
+  claim every method except [replace_test] {
+    every student: Student {
+      (old self).grade(student).status != :final or @grade(student) == (old self).grade(student)
+    }
+  }
   // A version that has been replaced gives no more results, so it can't move a grade.
   claim every method {
     every student in 0..class_size {
