@@ -25,7 +25,7 @@ These are proved, for every input. The claims are in site/src/rules, apart from 
 
 1. **Lateness depends only on when a student submitted.** A submission is stamped with the time that it arrives, and it's late just when the stamp is after midnight. It goes in its own student's folder and no other. It stays there, with that stamp and its program, through every tick, skip, change of policy and replacement.
 2. **A student's last on-time submission is never skipped,** even if a late one follows it. It also stays in the list of work to do until it has been reported and all its results are current.
-3. **A grade is final only when every result in it comes from the current version of its test.** It's final exactly when that's so, the student has submitted, the attempts that count have been reported and submissions have closed. A final grade is the one that running the current tests afresh would give. The rows behind the Students table and the download have each grade's points, and say "Final" just when it is. Writing them into the file is only tested.
+3. **A grade is final only when every result in it comes from the current version of its test.** It's final exactly when that's so, the student has submitted, the attempts that count have been reported and submissions have closed. A final grade is the one that running the current tests afresh would give, and nothing but a replacement reopens or moves it. The grader refuses a submission just when it comes after 12:30 am. The rows behind the Students table and the download have each grade's points, and say "Final" just when it is. Writing them into the file is only tested.
 
 These smaller things are proved too.
 
@@ -45,12 +45,12 @@ These smaller things are proved too.
 - That the plan, and the wait that's quoted for a newcomer, are just what the grader goes on to do.
 - The preview of a replacement. Its counts of what's obsolete and what's left alone are checked in generated runs, and the rest in hand-picked cases.
 - The downloaded file. It's read back through generated runs, and on the page before, during and after the reruns of a replacement.
-- How the students behave. That includes stopping at 12:30 am, since the grader itself refuses no submission.
+- How the students behave. That includes stopping at 12:30 am.
 - All that's drawn, and saving and rewinding. Page tests use the controls and read back the figures, lists and charts.
 
 ## What's checked as it runs
 
-A proof says nothing of a call that panics or never ends, and neither has been ruled out. Some indexes and sums are checked as the page runs. So are the conditions that a student's submissions come in order of time, that a skipped attempt is never reported, and that a correction never comes before the first report. If a check fails, that click or step of the clock is undone, and the page says that something went wrong.
+A proof says nothing of a call that panics or never ends, and neither has been ruled out. Some indexes and sums are checked as the page runs. So are the conditions that a student's submissions come in order of time and by 12:30 am, that a skipped attempt is never reported, and that a correction never comes before the first report. If a check fails, that click or step of the clock is undone, and the page says that something went wrong.
 
 ## What the brief left open
 

@@ -1,6 +1,7 @@
 // The automatic grader. It takes submissions, and runs the queue on its machines a test at a time.
 import ./assignment { Program, Student, Test, class_size }
 import ./attempt { Attempt }
+import ./deadline { closing }
 import ./folder { Folder, keeps_reports, keeps_submissions }
 import ./grade { Grade, grade }
 import ./queue { Job, Kind, Policy, Turn, all_jobs, came_during_wait, machine_count, work_needed }
@@ -10,6 +11,9 @@ import ./suite { Suite, Version }
 pub data Run { job: Job, started_at: Int, test: Test, version: Version, ends_at: Int }
 
 pub data GradeChange { student: Student, test: Test, at: Int, before: Int, after: Int }
+
+// A submission came after closing time.
+pub data Closed {}
 
 pub type Grader {
   pub readonly now: Int = 0,
@@ -137,15 +141,22 @@ pub fn Grader.is_running(self, student: Student, index: Size) -> Bool {
 // A machine is never left free while there's work, so this means that all of it is done.
 pub fn Grader.is_idle(self) -> Bool { @machines.all(it => it is none) }
 
-// Whatever the queue or the policy, a submission is taken, and is stamped with the present time.
+// Whatever the queue or the policy, a submission is taken until closing time, and is stamped with
+// the present time.
 pub fn Grader.submit(edit self, student: Student, program: Program) {
-  claim @folders[student].attempts.size == old @folders[student].attempts.size + 1
-  claim @folders[student].attempts.last()?.submitted_at == old @now
-  claim @folders[student].attempts.last()?.program == program
+  claim fails == (old @now > closing)
+  claim if fails { identical(self, old self) }
+  claim if succeeds {
+    @folders[student].attempts.size == old @folders[student].attempts.size + 1
+  }
+
+  claim if succeeds { @folders[student].attempts.last()?.submitted_at == old @now }
+  claim if succeeds { @folders[student].attempts.last()?.program == program }
   claim every other in 0..class_size {
     other == student or @folders[other].attempts.size == (old @folders)[other].attempts.size
   }
 
+  if @now > closing { fail Closed {} }
   @folders[student].submit(@now, program)
   if @policy.skips_superseded { @skip_superseded(student) }
   @fill_machines()

@@ -76,7 +76,7 @@ test "work is taken up to 12:30:00 am, and a later submission can't reopen a fin
   pass_time(edit grader, 1)
   expect grader.grade(0) == Grade { points: 60, status: :final }
 
-  grader.submit(0, correct)
+  expect grader.submit(0, correct) fails Closed {}
   pass_time(edit grader, 60)
   expect grader.grade(0) == Grade { points: 60, status: :final }
   expect grader.grade(1) == Grade { points: 80, status: :final }

@@ -1,6 +1,6 @@
 // Skipping costs a student nothing in line.
 import ./assignment { Student }
-import ./deadline { hour, midnight, minute }
+import ./deadline { closing, hour, midnight, minute }
 import ./grader { Grader }
 import ./plan { Plan }
 import ./queue { Policy }
@@ -141,7 +141,7 @@ test "a skip, by hand or by the switch, doesn't move its student's next result" 
   set_time_limit(120s)
   var grader = after_steps(on_a_busy_night(is_fair, skips, steps))
   waiting = grader.queue().filter(job => job.kind == :first_run)
-  if waiting.is_empty() { return }
+  if waiting.is_empty() or grader.now > closing { return }
   job = waiting[Int(pick) % waiting.size]
   without_a_skip = next_result(grader, job.student, job.index)
 

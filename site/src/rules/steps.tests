@@ -1,6 +1,6 @@
 // Things that can happen to a grader, for tests to generate.
 import random
-import ./assignment { Test }
+import ./assignment { Program, Student, Test }
 import ./deadline { midnight }
 import ./folder { Folder }
 import ./grader { Grader }
@@ -17,6 +17,11 @@ fn watch_time(edit grader: Grader, seconds: Int, watch: fn(Grader)) {
     _ = grader.tick()
     watch(grader)
   }
+}
+
+// A long run of steps may go on past closing time.
+fn try_to_submit(edit grader: Grader, student: Student, program: Program) {
+  grader.submit(student, program) catch _ { expect grader.now > 16_200 }
 }
 
 type Few = Int where 0 <= it < 3
@@ -48,11 +53,11 @@ pub fn take_steps(edit grader: Grader, steps: [Step], watch: fn(Grader)) {
   for step in steps {
     match step {
       :submit(student, program, extra) => for _ in 0..=extra * 4 {
-        grader.submit(student, programs[program])
+        try_to_submit(edit grader, student, programs[program])
         watch(grader)
       }
       :crowd(size, seconds_apart) => for other in 3..9 + size * 6 {
-        grader.submit(other, correct)
+        try_to_submit(edit grader, other, correct)
         watch(grader)
         watch_time(edit grader, seconds_apart, watch)
       }

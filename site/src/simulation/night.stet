@@ -136,7 +136,7 @@ fn Night.submit(edit self, student: Student) {
   now = @now()
   if @people[student].next_submission != now { return }
   program = @people[student].submit(now, @grader.policy.is_limited[student])
-  @grader.submit(student, program)
+  @grader.submit(student, program) catch _ { panic("nobody plans to submit after closing time") }
   @add_to_agenda(student)
 }
 
