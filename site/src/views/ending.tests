@@ -47,3 +47,11 @@ test "a faulty test that's replaced after the end reopens every grade, and then 
   expect text_of(tab, ".mine").starts_with("{waits} | 0 | 2:")
   expect text_of(tab, ".ending dd b") == unattended and text_of(tab, "#final .value") == "300"
 }
+
+test "a decision after submissions have closed doesn't move the peak wait" {
+  set_time_limit(240s)
+  tab = open_after(130)
+  tab.click("Fair turns")
+  finish(tab)
+  expect tab.texts(css(".mine"))[0] == "27 min"
+}
