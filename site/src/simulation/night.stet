@@ -47,6 +47,8 @@ pub type Night {
 }
   // No decision, and nothing that the class does, loses a submission or changes its time.
   claim every method { keeps_folders(old @grader.folders, @grader.folders) }
+  // Each wait on record is for a minute that has come, and at which a student could submit.
+  claim (@waits.size - 1) * minute <= min(@grader.now, closing)
 
 pub fn Night.new(seed: u32) -> Night {
   fault = possible_faults[Int(seed) % possible_faults.size]
