@@ -55,6 +55,7 @@ A proof says nothing of a call that panics or never ends, and neither has been r
 ## What the brief left open
 
 - 12:00:00 is on time. Late work is taken until 12:30 am and loses 20 points. A grade is the better of the last on-time attempt and the last late one, so none is final before 12:30.
+- The wait on the chart, and its peak at the end, is what a student with nothing in the queue would wait, at each minute until 12:30 am. Someone who has several attempts waiting, or is limited, can wait much longer.
 - An attempt is superseded only by a newer one on the same side of midnight. One that's already on a machine is left to finish.
 - Skipping costs a student nothing in line, whether it's by the switch or by hand. The next attempt that isn't skipped stands where the first of the skipped ones stood, and "Longest in the queue" counts from then. The attempt keeps its own time of submission, which is what's shown and what decides lateness. A limited student keeps that place too, among limited work and once the limit is lifted. A rerun takes no skipped attempt's place.
 - A limit refuses nothing, since that could make someone late. It puts their attempts behind other new work and regrades, so on a busy night they may hear nothing until after midnight. A flooder who is limited submits less often.

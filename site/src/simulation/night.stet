@@ -38,7 +38,7 @@ pub type Night {
   pub readonly decisions: List<Decision> = [],
   pub readonly complaints: List<Complaint> = [],
 
-  // What a new submission would have waited, at each minute so far.
+  // What a new submission would have waited, at each minute so far, up to closing time.
   pub readonly waits: List<Int> = [full_run_seconds],
   people: List<Person> = [],
 
@@ -96,7 +96,7 @@ pub fn Night.run_until(edit self, until: Int) {
       for student in students { @submit(student) }
     }
 
-    if @now() % minute == 0 { @waits.push(Plan.of(@grader).newcomer_wait) }
+    if @now() % minute == 0 and @now() <= closing { @waits.push(Plan.of(@grader).newcomer_wait) }
   }
 }
 

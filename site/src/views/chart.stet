@@ -68,7 +68,7 @@ view Waits() {
     >
       <line class="rule" x1="0" x2={@end} y1={-@top / 2} y2={-@top / 2}/>
       <polyline class="unattended" points={line_through(shift.unattended.waits)}/>
-      <polygon class="under-wait" points="0,0 {@line} {shift.now / minute * minute},0"/>
+      <polygon class="under-wait" points="0,0 {@line} {(shift.night.waits.size - 1) * minute},0"/>
       <polyline class="wait" points={@line}/>
     </svg>
     <span class="axis top">"{@top / minute} min"</span>

@@ -25,6 +25,9 @@ test "the chart draws this night's waits and submissions, against the unattended
   (mine, unattended) = (read_line(tab, ".wait"), read_line(tab, ".unattended"))
   expect mine == night.waits and unattended == Night.unattended(5).waits
   expect mine[210] < unattended[210] and span(mine[210]) == text_of(tab, "#wait .value")
+
+  // There's a point for each minute from 8 pm to 12:30 am.
+  expect unattended.size == 271
   expect text_of(tab, ".axis") == "30 min | 15 min | 30"
   expect tab.attribute(css(".waits svg"), "viewBox") == "0 -1800 21600 1800"
 
