@@ -35,6 +35,15 @@ test "dragging the slider is one decision" {
   expect tab.has_text(css("#decisions"), "Gave regrades 5 machines")
 }
 
+test "dragging the slider back to where it was is no decision" {
+  set_time_limit(120s)
+  tab = open_after(0)
+  open_records(tab, "Your decisions")
+  for share in [3, 2] { tab.type("Machines for regrades", "{share}") }
+  expect text_of(tab, "#decisions li div") == ""
+  expect tab.is_visible("You haven't stepped in yet.")
+}
+
 test "a reload picks the night up where it was" {
   set_time_limit(120s)
   tab = open_after(10)
