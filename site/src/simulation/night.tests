@@ -43,6 +43,30 @@ test "a replay is the same as the night that was lived in small steps" {
   expect replayed.grader == night.grader and replayed.decisions == night.decisions
 }
 
+type Move = wait(u8) | decide(Choice) | drag(List<RerunShare>)
+
+// These nights start at 8 pm and are short, so that many can be tried.
+test "whatever is decided, a replay has the same decisions and the same night" (
+  seed: u32,
+  moves: List<Move>,
+) {
+  set_time_limit(120s)
+  var night = Night(seed)
+  for move in moves {
+    match move {
+      :wait(seconds) => night.run_until(night.now() + seconds)
+      :decide(choice) => _ = night.decide(choice)
+      :drag(shares) => for share in shares { _ = night.decide(:share_with_reruns(share)) }
+    }
+  }
+
+  saved = json.decode<List<Decision>>(json.encode(night.decisions))
+  replayed = Night.replay(seed, saved, night.now())
+  expect replayed.decisions == night.decisions
+  expect replayed.grader == night.grader
+  expect replayed.waits == night.waits and replayed.complaints == night.complaints
+}
+
 test "some students whose grades fall in a regrade fix their code before midnight" {
   set_time_limit(120s)
   grader = Night.replay(1, busy_shift[..3], midnight).grader
