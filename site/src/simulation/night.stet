@@ -120,12 +120,22 @@ pub fn Night.decide(edit self, choice: Choice) -> Bool {
 }
 
 // A slider that's dragged makes several choices in one second, and only the last has any effect.
+// If it ends where it began, none has.
 fn Night.note(edit self, choice: Choice) {
-  if choice is :share_with_reruns(_) and @decisions.last() is some(last) and last.at == @now() {
+  if choice is :share_with_reruns(share) and @decisions.last() is some(last) and last.at == @now() {
     if last.choice is :share_with_reruns(_) { @decisions.pop() }
+    if share == share_after(@decisions) { return }
   }
 
   @decisions.push(Decision { at: @now(), choice })
+}
+
+fn share_after(decisions: [Decision]) -> RerunShare {
+  for decision in reverse decisions {
+    if decision.choice is :share_with_reruns(share) { return share }
+  }
+
+  Policy {}.rerun_share
 }
 
 fn Night.change_policy(edit self, take policy: Policy) -> Bool {
