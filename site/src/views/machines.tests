@@ -1,5 +1,6 @@
 import test_tabs { css }
 import ../rules/assignment { everyone }
+import ../rules/queue { Job }
 import ./console { night_after, open_after, replace_test, text_of }
 
 with test_tabs
@@ -45,4 +46,22 @@ test "regrades are drawn to scale among the new work, and end when the page says
     expect (block.width - lane.width / 90.0).abs() < 0.1
     expect lane.x < block.x < lane.x + lane.width
   }
+}
+
+test "an attempt that's superseded while it's on a machine is no longer called the newest" {
+  set_time_limit(120s)
+  var night = night_after(0), overtaken: Job? = none
+  while overtaken is none {
+    night.run_until(night.now() + 1)
+    overtaken = night.grader.machines.filter_map(it => it?.job).first_where(job => {
+      night.grader.folders[job.student].attempts.get(job.index + 1)?.submitted_at == night.now()
+    })
+  }
+
+  job = overtaken else panic("the loop has ended")
+  tab = open_after(0)
+  tab.store(:session, "night", `{"now":` + "{night.now()}" + `}`)
+  tab.reload()
+  whose = "{name_of(job.student)}, attempt {job.index + 1} · "
+  expect tab.attribute(css(".block[data-tip^='{whose}']"), "data-tip") == "{whose}Superseded"
 }
