@@ -72,6 +72,10 @@ pub fn Plan.end_of(self, kind: Kind) -> Int? {
 }
 
 fn running_slots(grader: Grader) -> List<Slot> {
+  claim every slot in result {
+    slot.job.is_superseded == grader.folders[slot.job.student].is_superseded(slot.job.index)
+  }
+
   var slots = List<Slot>()
   for machine, state in grader.machines {
     run = state else continue

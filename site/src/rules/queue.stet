@@ -113,6 +113,7 @@ spec fn is_true_to(job: Job, folder: Folder, suite: Suite) -> Bool {
   job.index < folder.attempts.size
     and work_needed(folder, job.index, suite) == job.kind
     and job.submitted_at == folder.attempts[job.index].submitted_at
+    and job.is_superseded != decides_grade(folder.attempts, job.index)
     and job.in_line_since == match job.kind {
       :first_run => folder.attempts[folder.place_taken_by(job.index)].submitted_at
       :regrade | :audit => job.submitted_at
