@@ -71,6 +71,7 @@ pub fn Plan.end_of(self, kind: Kind) -> Int? {
   @slots().filter(slot => slot.job.kind == kind).map(slot => slot.ends_at).max()
 }
 
+// A machine has its job as it was at the start, and the student may have submitted since.
 fn running_slots(grader: Grader) -> List<Slot> {
   claim every slot in result {
     slot.job.is_superseded == grader.folders[slot.job.student].is_superseded(slot.job.index)
@@ -80,7 +81,9 @@ fn running_slots(grader: Grader) -> List<Slot> {
   for machine, state in grader.machines {
     run = state else continue
     ends_at = end_of(run, grader)
-    slots.push(Slot { job: run.job, machine, starts_at: run.started_at, ends_at })
+    is_superseded = grader.folders[run.job.student].is_superseded(run.job.index)
+    job = Job { ..run.job, is_superseded }
+    slots.push(Slot { job, machine, starts_at: run.started_at, ends_at })
   }
 
   slots
