@@ -41,3 +41,12 @@ test "the chart draws this night's waits and submissions, against the unattended
   sent = night.grader.folders.sum(it => it.attempts.count(a => 10_800 <= a.submitted_at < 11_100))
   expect tab.attribute(css(`rect[x="10800"]`), "height") == "{sent}"
 }
+
+test "the bars' counts can be read without a pointer" {
+  set_time_limit(120s)
+  tab = open_after(0)
+  tab.press_in(css("summary"), "enter")
+  folders = night_after(0).grader.folders
+  sent = folders.sum(it => it.attempts.count(a => 7200 <= a.submitted_at < 7500))
+  expect tab.is_visible(css("li", text: "{sent} submitted from 10:00 pm"))
+}

@@ -49,6 +49,7 @@ test "a sheet shows what the student was told, and the clock holds while it's op
   expect text_of(tab, "dialog hgroup p") == "85 points · Provisional"
   expect text_of(tab, ".attempt p") == "Told after 1 min that 7 of 8 passed."
   expect tab.texts(css(".attempt i")).join("") == "✓✓✓✓✕✓✓✓"
+  expect text_of(tab, ".attempt small") == "Failed: part_hour"
   wait(3s)
   tab.press("escape")
   wait(1050ms)
@@ -59,6 +60,7 @@ test "a sheet shows what the student was told, and the clock holds while it's op
   open_student(tab, student)
   expect text_of(tab, "dialog hgroup p") == "85 points · Needs a rerun"
   expect tab.texts(css(".attempt i")).join("") == "✓✓✓✓↻✓✓✓"
+  expect text_of(tab, ".attempt small") == "Obsolete: part_hour"
   tab.press("escape")
   forward(tab, 10)
   open_student(tab, student)
