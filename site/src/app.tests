@@ -1,5 +1,6 @@
 import test_tabs { css, open_tab, wait }
-import ./views/console { finish, open_records }
+import ./rules/assignment { Test }
+import ./views/console { finish, open_after, open_records, replace_test }
 
 with test_tabs
 
@@ -42,6 +43,45 @@ test "the keys move the clock, but not while someone is typing or reading a dial
   open_records(tab, "Students")
   tab.press_in(css("#records input[type=search]"), "l")
   expect tab.texts(css("#clock")) == ["10:41 pm"]
+}
+
+// The keyboard can't reach these tooltips, so what each says has to be written somewhere too.
+const repeated_tips: List<Text> = [
+  ".seat",                 // In the Students table.
+  ".block",                // In the Queue table, and on the student's sheet.
+  ".flag",                 // Under Your decisions.
+  "#machines .legend li",  // In the help.
+  ".arrivals rect",        // Under the chart.
+  ".results i",            // On the student's sheet.
+]
+
+test "a tooltip that needs a pointer says nothing that isn't written somewhere" {
+  set_time_limit(120s)
+  tab = open_after(30)
+  replace_test(tab, "part_hour", 9)
+  on_a_machine = tab.texts(css(".owner"))[1]
+  tab.click(css(".seat[aria-label^='{on_a_machine}:']"))
+  reachable = "button:not([tabindex='-1'])"
+  expect tab.count(css("[data-tip]:not({reachable}, {repeated_tips.join(", ")})")) == 0
+
+  // A test that isn't named has passed, unless its square is blank.
+  for (mark, heading) in [("failed", "Failed"), ("obsolete", "Obsolete"), ("running", "Running")] {
+    expect tab.count(css(".attempt .mark-{mark}")) > 0
+    for number in 1..=tab.count(css(".attempt")) {
+      row = ".attempt:nth-child({number})"
+      tests = Test.all.filter(it => tab.count(css("{row} [data-tip='{it.name}: {mark}']")) == 1)
+      line = "{heading}: {tests.map(it => "{it.name}").join(", ")}"
+      expect tab.texts(css("{row} small")).first_where(it => it.starts_with(heading))
+        == if tests.is_empty() { none } else { some(line) }
+    }
+  }
+
+  tab.press("escape")
+  expect tab.count(css("details li")) == tab.count(css(".arrivals rect"))
+  tab.press_in(css("summary"), "enter")
+  for i, words in tab.texts(css("details li")) {
+    expect tab.attribute(css(".arrivals rect:nth-child({i + 1})"), "data-tip") == words
+  }
 }
 
 test "every table fits a small phone" {
