@@ -54,3 +54,8 @@ rect:hover { fill: var(--new-work) }
 }
 
 .flag.replacement { top: 0.875rem; background: var(--rerun) }
+
+details { margin: 0; padding: 0; border: 0 }
+summary { padding: 0; font-weight: 400 }
+ol { columns: 13rem; margin: 0.5rem 0 0; padding: 0; list-style: none }
+ol li { margin: 0 }

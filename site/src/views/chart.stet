@@ -13,6 +13,7 @@ const capacity = machine_count * bar_width / full_run_seconds
 const wait_step = 10 * minute
 
 live end = max(shift.now, shift.unattended.now()).ceil_div(hour) * hour
+live arrivals = count_arrivals(shift.night.grader)
 
 fn percent(at: Int, of: Int) -> F64 { F64(at) * 100.0 / F64(of) }
 
@@ -45,6 +46,12 @@ pub view Chart() {
         }
       </div>
     </div>
+    <details class="hint">
+      <summary>"Submissions, as numbers"</summary>
+      <ol>
+        for i, count in @arrivals key i { <li>{describe_bar(i, count)}</li> }
+      </ol>
+    </details>
   </section>
 }
 
@@ -85,10 +92,13 @@ fn count_arrivals(grader: Grader) -> List<Int> {
   counts
 }
 
+fn describe_bar(position: Int, count: Int) -> Text {
+  "{count} submitted from {clock(position * bar_width)}"
+}
+
 view Arrivals() {
-  live counts = count_arrivals(shift.night.grader)
   live usual_top = count_arrivals(shift.unattended.grader).max() else 0
-  live top = max(@usual_top, @counts.max() else 0)
+  live top = max(@usual_top, @arrivals.max() else 0)
 
   <div class="plot arrivals">
     <svg
@@ -97,13 +107,13 @@ view Arrivals() {
       role="img"
       aria-label="Submissions in each {span(bar_width)}. The machines can keep up with {capacity}."
     >
-      for i, count in @counts key i {
+      for i, count in @arrivals key i {
         <rect
           x={i * bar_width}
           y={-count}
           width={bar_width * 4 / 5}
           height={count}
-          data-tip="{count} submitted from {clock(i * bar_width)}"
+          data-tip={describe_bar(i, count)}
         />
       }
       <line class="capacity" x1="0" x2={@end} y1={-capacity} y2={-capacity}/>

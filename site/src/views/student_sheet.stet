@@ -9,7 +9,7 @@ import ../rules/misled { was_misleading }
 import ../shift
 import ../simulation/names { name_of }
 import ./controls { Switch }
-import ./results { Results }
+import ./results { ResultNames, Results }
 import ./statuses { describe_grade }
 import ./wording { clock, exact_clock, span }
 
@@ -74,6 +74,7 @@ view AttemptRow(student: Student, index: Size) {
         <SkipButton student={student} index={index}/>
       }
     </div>
+    <ResultNames attempt={attempt} running={run?.test}/>
     <p class="hint">{progress(attempt, shift.plan.slot_of(student, index)?.ends_at)}</p>
     for test in Test.all if was_misleading(attempt, test, shift.night.grader.suite) {
       verdict = if attempt.passed(test) { "failed" } else { "passed" }
