@@ -29,6 +29,12 @@ spec fn is_up_to_date(attempt: Attempt, suite: Suite) -> Bool {
     and every test: Test { attempt.outcome(test)?.version == suite.current(test) }
 }
 
+pub spec fn is_settled(all: [Attempt], suite: Suite) -> Bool {
+  every i in 0..all.size {
+    if decides_grade(all, i) { is_up_to_date(all[i], suite) }
+  }
+}
+
 // Whether `points` is the best fresh score among those of the first `count` attempts that count.
 spec fn is_best_of_first(count: Int, all: [Attempt], suite: Suite, points: Int) -> Bool {
   any i in 0..count {
@@ -41,11 +47,7 @@ spec fn is_best_of_first(count: Int, all: [Attempt], suite: Suite, points: Int) 
 
 pub fn grade(folder: Folder, suite: Suite, now: Int) -> Grade {
   spec all = folder.attempts
-  spec is_settled = every i in 0..all.size {
-    if decides_grade(all, i) { is_up_to_date(all[i], suite) }
-  }
-
-  claim (result.status == :final) == (is_settled and all.size > 0 and now > closing)
+  claim (result.status == :final) == (is_settled(all, suite) and all.size > 0 and now > closing)
 
   // Nobody's final grade is higher or lower than the current tests would make it.
   claim if result.status == :final {

@@ -3,7 +3,7 @@ import ./assignment { Program, Student, Test, class_size }
 import ./attempt { Attempt }
 import ./deadline { closing }
 import ./folder { Folder, keeps_reports, keeps_submissions }
-import ./grade { Grade, grade }
+import ./grade { Grade, grade, is_settled }
 import ./queue { Job, Kind, Policy, Turn, all_jobs, came_during_wait, machine_count, work_needed }
 import ./suite { Suite, Version }
 
@@ -79,7 +79,13 @@ pub fn Grader.new(take suite: Suite) -> Grader {
   Grader { suite, folders: List.filled(class_size, Folder()) }
 }
 
-pub fn Grader.grade(self, student: Student) -> Grade { grade(@folders[student], @suite, @now) }
+pub fn Grader.grade(self, student: Student) -> Grade {
+  // Every grade on the page comes from here. None is final early, or by another student's results.
+  spec all = @folders[student].attempts
+  claim (result.status == :final) == (@now > 16_200 and all.size > 0 and is_settled(all, @suite))
+
+  grade(@folders[student], @suite, @now)
+}
 
 // The jobs that no machine has started.
 pub fn Grader.queue(self) -> List<Job> {
@@ -92,6 +98,11 @@ pub fn Grader.queue(self) -> List<Job> {
         }
       }
     }
+  }
+
+  claim every job in result {
+    work_needed(@folders[job.student], job.index, @suite) == job.kind
+      and not @is_running(job.student, job.index)
   }
 
   var jobs = all_jobs(@folders, @suite)
@@ -135,6 +146,10 @@ pub fn Grader.run_of(self, student: Student, index: Size) -> Run? {
 }
 
 pub fn Grader.is_running(self, student: Student, index: Size) -> Bool {
+  claim result == any machine in @machines {
+    machine is some(run) and run.job.student == student and run.job.index == index
+  }
+
   @run_of(student, index) is not none
 }
 
@@ -164,6 +179,8 @@ pub fn Grader.submit(edit self, student: Student, program: Program) {
 
 // An attempt that's on a machine is left to finish.
 pub fn Grader.skip(edit self, student: Student, index: Size) -> Bool {
+  claim if old @is_running(student, index) { identical(self, old self) }
+
   not @is_running(student, index) and @folders[student].skip(index)
 }
 
@@ -207,7 +224,7 @@ pub fn Grader.tick(edit self) -> List<Job> {
     @store_result(run)
     @machines[machine] = @next_run(run.job, run.started_at)
     if @machines[machine] is none {
-      if run.job.kind != :audit { @folders[run.job.student].report(run.job.index, @now) }
+      if run.job.kind != :audit { @send_report(run.job) }
       finished.push(run.job)
     }
   }
@@ -215,6 +232,8 @@ pub fn Grader.tick(edit self) -> List<Job> {
   if not finished.is_empty() { @fill_machines() }
   finished.filter(job => job.kind != :audit)
 }
+
+fn Grader.send_report(edit self, job: Job) { @folders[job.student].report(job.index, @now) }
 
 // The result is thrown away if its test was replaced while it ran.
 fn Grader.store_result(edit self, run: Run) {
