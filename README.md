@@ -8,6 +8,15 @@ It's a web page with no server, written in Stet. Stet's pages are experimental, 
     stet prove
     stet test
 
+## Questions for the owner
+
+The brief settles none of these, and every claim allows them. The figures are for the first class, with skipping and limits from 10:40 pm and the test corrected at 11.
+
+1. **Should a limited student still get a turn now and then?** Today they wait behind everyone. Of the 12 who are limited, 11 hear nothing from 11:02 pm to the deadline, and the longest wait is 2 hours. A turn every 15 minutes, say, would end that, at some cost to the others.
+2. **Should everyone who was misled be found, and told, before midnight?** Audits only use idle machines, and tell nobody. At midnight, Misled has 103 of its 163 students. 38 who heard a wrong result get no correction, since a newer attempt was waiting. Each student's latest reported attempt could be regraded instead, which would delay new work.
+3. **Should a night be harder to lose?** Closing the tab loses it, going back can't be undone, and once it's over, starting again doesn't ask first. It could be kept in the browser, with a Redo and a question.
+4. **May regrades stay over their share until they finish?** After one replacement that's 10 seconds at most. Taking them off their machines would waste the work.
+
 ## Using it
 
 Press **Start the shift**. The line at the top always suggests a next step.
@@ -29,7 +38,7 @@ These are proved, for every input. The claims are in site/src/rules, apart from 
 
 These smaller things are proved too.
 
-- **What's rerun.** A replacement changes no other test and no stored result. An attempt that has been reported needs a rerun just when a result in it isn't current, and it either counts toward a grade or was reported by midnight. No other graded attempt is put in the list of work, and nor is a skipped one. The test that's picked to run next is in its current version, and is never one whose result is still current.
+- **What's rerun.** A replacement changes no other test and no stored result. An attempt that has been reported needs a rerun just when a result in it isn't current, and it either counts toward a grade or was reported by midnight. No other graded attempt is put in the list of work, and nor is a skipped one. An attempt that's on a machine isn't in the queue, and a skip of it is refused. The test that's picked to run next is in its current version, and is never one whose result is still current.
 - **The regrades' share.** Whenever free machines are given work, regrades go beyond their share only if no new work is left in line, apart from limited students'. New work is started while they're short of their share only if no regrade is left in line. An audit is started only if neither is. That machines are given work as soon as they're free is only tested.
 - **Fair turns.** With them on, the job that's picked never gives a student a second turn ahead of someone who isn't limited and has been waiting since their first, however many of that person's attempts were skipped meanwhile. Keeping the record of turns, and starting the job that's picked, are only tested.
 - **A place in line.** In the list of work, an attempt's wait counts from the earliest of those that were skipped in a row just before it, and it keeps its own time of submission. A rerun's counts from its own.
@@ -46,7 +55,8 @@ These smaller things are proved too.
 - The preview of a replacement. Its counts of what's obsolete and what's left alone are checked in generated runs, and the rest in hand-picked cases.
 - The downloaded file. It's read back through generated runs, and on the page before, during and after the reruns of a replacement.
 - How the students behave. That includes stopping at 12:30 am.
-- All that's drawn, and saving and rewinding. Page tests use the controls and read back the figures, lists and charts.
+- Saving and rewinding. Generated decisions, on short nights, have to replay as the same night.
+- All that's drawn. Page tests use the controls and read back the figures, lists and charts. They check that what a square's or a bar's tooltip says is written out too, for those with no mouse.
 
 ## What's checked as it runs
 
