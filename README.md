@@ -10,12 +10,7 @@ It's a web page with no server, written in Stet. Stet's pages are experimental, 
 
 ## Questions for the owner
 
-The brief settles none of these, and every claim allows them. The figures are for the first class, with skipping and limits from 10:40 pm and the test corrected at 11.
-
-1. **Should a limited student still get a turn now and then?** Today they wait behind everyone. Of the 12 who are limited, 11 hear nothing from 11:02 pm to the deadline, and the longest wait is 2 hours. A turn every 15 minutes, say, would end that, at some cost to the others.
-2. **Should everyone who was misled be found, and told, before midnight?** Audits only use idle machines, and tell nobody. At midnight, Misled has 103 of its 163 students. 38 who heard a wrong result get no correction, since a newer attempt was waiting. Each student's latest reported attempt could be regraded instead, which would delay new work.
-3. **Should a night be harder to lose?** Closing the tab loses it, going back can't be undone, and once it's over, starting again doesn't ask first. It could be kept in the browser, with a Redo and a question.
-4. **May regrades stay over their share until they finish?** After one replacement that's 10 seconds at most. Taking them off their machines would waste the work.
+1. **Should a limit that comes 15 minutes or more after a student's last turn move them back in line?** Today it doesn't: they were never held, so they keep their usual place until their next turn. Counting from when a hold would have ended could give someone else two turns while they wait, which must never happen to a student who isn't held.
 
 ## Using it
 
@@ -60,19 +55,34 @@ These smaller things are proved too.
 
 ## What's checked as it runs
 
-A proof says nothing of a call that panics or never ends, and neither has been ruled out. Some indexes and sums are checked as the page runs. So are the conditions that a student's submissions come in order of time and by 12:30 am, that a skipped attempt is never reported, and that a correction never comes before the first report. If a check fails, that click or step of the clock is undone, and the page says that something went wrong.
+A proof says nothing of a call that panics or never ends, and neither has been ruled out. The owner accepts that freedom from panics is only tested. Some indexes and sums are checked as the page runs. So are the conditions that a student's submissions come in order of time and by 12:30 am, that a skipped attempt is never reported, and that a correction never comes before the first report. If a check fails, that click or step of the clock is undone, and the page says that something went wrong.
+
+## Limits
+
+A limit slows a student down without shutting them out. It never refuses a submission, makes it late, or keeps the last on-time one from being graded. A flooder who is limited submits less often.
+
+- A *turn* is the start of a student's new attempt on a machine. A rerun isn't one.
+- A limited student is *held* for 15 minutes from their last turn, even one taken before the limit. Someone who has had no turn isn't held. Their rows in the queue, and their sheet, say when a hold ends.
+- While they're held, their attempts wait behind other new work and regrades, and ahead of audits. A turn on a spare machine starts the 15 minutes again.
+- At exactly 15 minutes, their attempts become ordinary new work until their next turn. Each stands in line from the end of the hold, or from its usual place if that's later. Ties go as they do for anyone.
+- This applies with fair turns on or off, and after midnight. Lifting a limit ends the hold and gives back the usual place.
+- With fair turns on, while a student is waiting and isn't held, nobody else gets two turns before they get one.
+- The plan, "Result due" and a newcomer's wait allow for holds that will end. "Longest in the queue" takes no account of holds.
 
 ## What the brief left open
 
 - 12:00:00 is on time. Late work is taken until 12:30 am and loses 20 points. A grade is the better of the last on-time attempt and the last late one, so none is final before 12:30.
-- The wait on the chart, and its peak at the end, is what a student with nothing in the queue would wait, at each minute until 12:30 am. Someone who has several attempts waiting, or is limited, can wait much longer.
+- The wait on the chart, and its peak at the end, is a newcomer's: what a student who isn't held, and has nothing in the queue, would wait, at each minute until 12:30 am. Someone who has several attempts waiting, or is limited, can wait much longer.
+- "Longest silence", at the end, is the longest stretch in which any one student had a new attempt waiting or running, and got no result for one. A skip or a regrade's correction doesn't end it.
+- "Told after", and the ending's average wait, count from the attempt's own submission.
 - An attempt is superseded only by a newer one on the same side of midnight. One that's already on a machine is left to finish.
-- Skipping costs a student nothing in line, whether it's by the switch or by hand. The next attempt that isn't skipped stands where the first of the skipped ones stood, and "Longest in the queue" counts from then. The attempt keeps its own time of submission, which is what's shown and what decides lateness. A limited student keeps that place too, among limited work and once the limit is lifted. A rerun takes no skipped attempt's place.
-- A limit refuses nothing, since that could make someone late. It puts their attempts behind other new work and regrades, so on a busy night they may hear nothing until after midnight. A flooder who is limited submits less often.
-- A rerun is of the replaced test alone. A *regrade* is a rerun of an attempt that counts, and its student is told the result. An *audit* is a rerun of an older attempt that was reported by midnight. Audits only use idle machines, so the list of the misled may not be whole until the night ends.
-- Changed grades has a row each time that a regrade moves a grade. Someone whose newer attempt was already waiting isn't regraded, and so appears only under Misled. If a test is replaced while a machine is running it, that result is thrown away, and the new version is run.
+- Skipping costs a student nothing in line, whether it's by the switch or by hand. The next attempt that isn't skipped stands where the first of the skipped ones stood, and "Longest in the queue" counts from then. The attempt keeps its own time of submission, which is what's shown and what decides lateness. A limited student keeps that place too, among held work and once the limit is lifted. A rerun takes no skipped attempt's place.
+- Where an attempt's place doesn't count from its own submission, its row in the queue says from when, and why: a skipped attempt, the student's last turn, or a hold. The queue is in the planned order, so for a student's later attempts that can be a turn or a hold that's still to come.
+- A rerun is of the replaced test alone. A *regrade* is a rerun of an attempt that counts, and its student is told the result. An *audit* is a rerun of an older attempt that was reported by midnight. Audits use only idle machines and tell nobody, so Misled may not be whole by midnight. New results matter more then.
+- Changed grades has a row each time that a regrade moves a grade, even if it moves back. Someone whose newer attempt was already waiting isn't regraded, and so appears only under Misled. If a test is replaced while a machine is running it, that result is thrown away, and the new version is run.
 - Misled has one row for each student and test, with the earliest wrong report, whichever attempt it was of.
 - No job is taken off a machine. So regrades that borrowed idle machines can be over their share until they finish. One that's superseded meanwhile still finishes, and runs any other test that has been replaced by then.
+- A night lasts as long as its tab. There's no Redo, and a finished night restarts without asking. A replay drops a skip that the grader refuses.
 
 ## The code
 
