@@ -23,7 +23,7 @@ pub type Grader {
   pub readonly policy: Policy = Policy {},
   pub readonly turns: [Turn; class_size] = [Turn {}; class_size],
   pub readonly changes: List<GradeChange> = [],
-  turn_count: Int = 0,
+  pub readonly turn_count: Int = 0,
 }
   claim @folders.size == class_size
   // Whatever the grader does, each submission stays in its student's folder, with its time and its

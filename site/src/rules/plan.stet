@@ -1,7 +1,8 @@
-// When and where each job will run, if nothing else is submitted or changed. This sorts the queue
-// once, which is far quicker than running a copy of the grader. A test holds the two together.
+// When and where each job will run, if nothing else is submitted or changed. This plays out just
+// the queue, which is far quicker than running a copy of the grader. A test holds the two together.
 import ./assignment { Student, full_run_seconds }
 import ./grader { Grader, Run }
+import ./lineup { Lineup }
 import ./queue { Job, Kind, Lane, Rank, machine_count }
 
 pub data Slot { job: Job, machine: Size, starts_at: Int, ends_at: Int }
@@ -17,32 +18,29 @@ pub data Plan {
   newcomer_wait: Int,
 }
 
-// With fair turns, a student's oldest waiting attempt is in round 0, their next in round 1, and so
-// on. Everything else is in round 0.
-data Place { job: Job, round: Int, rank: Rank }
-
 pub fn Plan.of(grader: Grader) -> Plan {
   running = running_slots(grader)
   var latest: [Slot?; machine_count] = [none; machine_count]
   for slot in running { latest[slot.machine] = slot }
 
-  var lines = lines_of(grader), queued = List<Slot>(), newcomer_start: Int? = none
+  var lineup = Lineup.of(grader), queued = List<Slot>(), newcomer_start: Int? = none
   loop {
     (machine, starts_at) = first_free(latest, grader.now)
     regrading = latest.count(it => {
       it is some(slot) and slot.job.kind == :regrade and slot.ends_at > starts_at
     })
 
-    place = take_next(edit lines, grader, regrading) else {
+    (job, last_turn) = lineup.start_next(starts_at, regrading) else {
       newcomer_wait = (newcomer_start else starts_at) + full_run_seconds - grader.now
       return Plan { running, queued, newcomer_wait }
     }
 
-    if newcomer_start is none and not is_ahead_of_newcomer(place, grader, regrading) {
+    rank = grader.policy.rank(job, last_turn, regrading)
+    if newcomer_start is none and not is_ahead_of_newcomer(rank, grader.now) {
       newcomer_start = starts_at
     }
 
-    slot = Slot { job: place.job, machine, starts_at, ends_at: starts_at + place.job.seconds }
+    slot = Slot { job, machine, starts_at, ends_at: starts_at + job.seconds }
     latest[machine] = slot
     queued.push(slot)
   }
@@ -96,12 +94,8 @@ fn end_of(run: Run, grader: Grader) -> Int {
   run.ends_at + needed - if is_wasted { 0 } else { Int(run.test.seconds) }
 }
 
-// Someone whose turn came in this very second is behind a newcomer, as is any later round.
-fn is_ahead_of_newcomer(place: Place, grader: Grader, regrading: Int) -> Bool {
-  newcomer_rank: Rank = (Int(Lane.new_work), grader.now, 0, grader.now)
-  rank = grader.policy.rank(place.job, grader.turns[place.job.student], regrading)
-  place.round == 0 and rank <= newcomer_rank
-}
+// Someone whose turn came in this very second, or is still to come, is behind a newcomer.
+fn is_ahead_of_newcomer(rank: Rank, now: Int) -> Bool { rank <= (Int(Lane.new_work), now, 0, now) }
 
 fn first_free(latest: [Slot?], now: Int) -> (Size, Int) {
   var best: (Size, Int) = (0, latest[0]?.ends_at else now)
@@ -111,41 +105,4 @@ fn first_free(latest: [Slot?], now: Int) -> (Size, Int) {
   }
 
   best
-}
-
-// The queue, as a line for each lane. Jobs that share a lane now always will.
-fn lines_of(grader: Grader) -> Map<Int, Deque<Place>> {
-  var places = List<Place>(), previous: Place? = none
-  for job in grader.queue() {
-    var place = Place { job, round: 0, rank: grader.policy.rank(job, grader.turns[job.student], 0) }
-    if grader.policy.is_fair and job.kind == :first_run {
-      if previous is some(older) and older.job.student == job.student {
-        place = Place { job, round: older.round + 1, rank: older.rank }
-      }
-
-      previous = place
-    }
-
-    places.push(place)
-  }
-
-  places.sort_by(place => (place.round, place.rank))
-  var lines = Map<Int, Deque<Place>>()
-  for place in places {
-    lines.get_or_insert(Int(grader.policy.lane(place.job, 0)), Deque()).push_back(place)
-  }
-
-  lines
-}
-
-fn take_next(edit lines: Map<Int, Deque<Place>>, grader: Grader, regrading: Int) -> Place? {
-  var heads = List<(Int, Int)>()
-  for key, line in lines {
-    if line.first() is some(head) {
-      heads.push((Int(grader.policy.lane(head.job, regrading)), key))
-    }
-  }
-
-  (_, key) = try heads.min()
-  lines[key].pop_front()
 }

@@ -1,0 +1,75 @@
+// A copy of the queue for the plan to play out. It gives the jobs in the order that the grader
+// would choose them, without looking through them all for each one.
+import ./assignment { class_size }
+import ./grader { Grader }
+import ./queue { Job, Lane, Policy, Rank, Turn }
+
+// A job's rank, and then its position in the queue, which settles a tie.
+type Entry = (Rank, Size)
+
+fn goes_first(a: Entry, b: Entry) -> Bool { a < b }
+
+pub type Lineup {
+  turns: [Turn; class_size],
+  turn_count: Int,
+  policy: Policy,
+  jobs: List<Job>,
+
+  // There's a line for each lane, though the regrades stay in one whichever lane they're in. Of a
+  // student's new attempts only the oldest is here, since its turn moves the rest.
+  lines: List<Heap<Entry>>,
+}
+
+pub fn Lineup.of(grader: Grader) -> Lineup {
+  var lineup = Lineup {
+    turns: grader.turns,
+    turn_count: grader.turn_count,
+    policy: grader.policy,
+    jobs: grader.queue(),
+    lines: Lane.all.map(_ => Heap<Entry>()),
+  }
+
+  var has_entered = [false; class_size]
+  for position in 0..lineup.jobs.size {
+    if lineup.jobs[position] is Job { kind: :first_run, student, .. } {
+      if has_entered[student] { continue }
+      has_entered[student] = true
+    }
+
+    lineup.enter(position)
+  }
+
+  lineup
+}
+
+fn Lineup.enter(edit self, position: Size) {
+  rank = @policy.rank(@jobs[position], @turns[@jobs[position].student], 0)
+  @lines[rank.0].push((rank, position), goes_first)
+}
+
+// Starts the job that a machine would take at `now`. Returns it, with its student's turn before.
+pub fn Lineup.start_next(edit self, now: Int, regrading: Int) -> (Job, Turn)? {
+  heads = @lines.filter_map(line => line.peek())
+  (rank, position) = try heads.min_by(((_, at)) => Int(@policy.lane(@jobs[at], regrading)))
+  @lines[rank.0].pop(goes_first)
+
+  job = copy @jobs[position]
+  last_turn = copy @turns[job.student]
+  if job.kind == :first_run {
+    @turn_count += 1
+    @turns[job.student] = Turn { at: now, number: @turn_count }
+    if @next_attempt(position) is some(next) { @enter(next) }
+  }
+
+  (job, last_turn)
+}
+
+// The same student's next new attempt. The queue is in order of student, and then of age.
+fn Lineup.next_attempt(self, position: Size) -> Size? {
+  for later in position + 1..@jobs.size {
+    if @jobs[later].student != @jobs[position].student { break }
+    if @jobs[later].kind == :first_run { return later }
+  }
+
+  none
+}
