@@ -87,6 +87,12 @@ pub fn Grader.grade(self, student: Student) -> Grade {
   grade(@folders[student], @suite, @now)
 }
 
+// The owner's rule: a limited student is held for 15 minutes from their last turn, if they've had
+// one.
+spec fn Grader.is_held(self, student: Student) -> Bool {
+  @policy.is_limited[student] and @turns[student].number > 0 and @now < @turns[student].at + 900
+}
+
 // The jobs that no machine has started.
 pub fn Grader.queue(self) -> List<Job> {
   claim every student in 0..class_size {
@@ -111,7 +117,7 @@ pub fn Grader.queue(self) -> List<Job> {
 }
 
 // With fair turns, a free machine never takes a second turn for someone ahead of a student who
-// isn't limited. That student's wait began with attempt `first`, even if it has been skipped, along
+// isn't held. That student's wait began with attempt `first`, even if it has been skipped, along
 // with all the others before attempt `index`.
 pub proof fn nobody_is_passed_twice(
   grader: Grader,
@@ -122,7 +128,7 @@ pub proof fn nobody_is_passed_twice(
 ) {
   spec attempts = grader.folders[student].attempts
 
-  require grader.policy.is_fair and not grader.policy.is_limited[student]
+  require grader.policy.is_fair and not grader.is_held(student)
   require first <= index < attempts.size
   require every i in first..index { attempts[i].stage is :skipped }
   require attempts[index].stage is :waiting and not grader.is_running(student, index)
@@ -130,7 +136,7 @@ pub proof fn nobody_is_passed_twice(
   spec turns = grader.turns
   spec since = attempts[first].submitted_at
   claim if grader.queue() returns jobs {
-    grader.policy.choose(jobs, turns, regrading) is some(at)
+    grader.policy.choose(jobs, turns, grader.now, regrading) is some(at)
       and if jobs[at].kind == :first_run {
         not came_during_wait(turns[jobs[at].student], since, turns[student])
       }
@@ -190,6 +196,7 @@ fn Grader.skip_superseded(edit self, student: Student) {
 
 pub fn Grader.set_policy(edit self, take policy: Policy) {
   @policy = policy
+  for student in 0..class_size { @turns[student].set_limit(@policy.is_limited[student], @now) }
   if not @policy.skips_superseded { return }
   for student in 0..class_size { @skip_superseded(student) }
 }
@@ -287,11 +294,11 @@ spec fn Grader.is_in_line(self, student: Student, index: Size, kind: Kind) -> Bo
     }
 }
 
-// Whether no work of this kind is in line, apart from the first runs of students who are limited.
+// Whether no work of this kind is in line, apart from the first runs of students who are held.
 spec fn Grader.has_none_in_line(self, kind: Kind) -> Bool {
   every student in 0..class_size {
     every index in 0..@folders[student].attempts.size {
-      if @is_in_line(student, index, kind) { kind == :first_run and @policy.is_limited[student] }
+      if @is_in_line(student, index, kind) { kind == :first_run and @is_held(student) }
     }
   }
 }
@@ -332,7 +339,7 @@ fn Grader.fill_machines(edit self) {
     }
 
     invariant if machines_on(:regrade, @machines) > max(share, machines_on(:regrade, earlier)) {
-      every job in jobs { job.kind != :first_run or @policy.is_limited[job.student] }
+      every job in jobs { job.kind != :first_run or @is_held(job.student) }
     }
 
     invariant if machines_on(:first_run, @machines) > machines_on(:first_run, earlier) {
@@ -345,11 +352,11 @@ fn Grader.fill_machines(edit self) {
 
     if @machines[machine] is not none { continue }
     regrading = @machines.count(it => it?.job.kind == :regrade)
-    job = jobs.remove(@policy.choose(jobs, @turns, regrading) else return)
+    job = jobs.remove(@policy.choose(jobs, @turns, @now, regrading) else return)
     @machines[machine] = @next_run(job, @now)
     if job.kind == :first_run {
       @turn_count += 1
-      @turns[job.student] = Turn { at: @now, number: @turn_count }
+      @turns[job.student] = @policy.turn_for(job.student, @now, @turn_count)
     }
   }
 }

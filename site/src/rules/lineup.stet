@@ -36,29 +36,41 @@ pub fn Lineup.of(grader: Grader) -> Lineup {
       has_entered[student] = true
     }
 
-    lineup.enter(position)
+    lineup.enter(position, grader.now)
   }
 
   lineup
 }
 
-fn Lineup.enter(edit self, position: Size) {
-  rank = @policy.rank(@jobs[position], @turns[@jobs[position].student], 0)
+fn Lineup.enter(edit self, position: Size, now: Int) {
+  rank = @policy.rank(@jobs[position], @turns[@jobs[position].student], now, 0)
   @lines[rank.0].push((rank, position), goes_first)
+}
+
+fn Lineup.lane(self, position: Size, now: Int, regrading: Int) -> Lane {
+  @policy.lane(@jobs[position], @turns[@jobs[position].student], now, regrading)
+}
+
+// Moves the attempts whose holds have ended in among the new work.
+fn Lineup.end_holds(edit self, now: Int) {
+  held = Int(Lane.held_work)
+  if @lines[held].unordered().all(((_, at)) => @lane(at, now, 0) == :held_work) { return }
+  for (_, at) in replace(edit @lines[held], Heap()).into_list() { @enter(at, now) }
 }
 
 // Starts the job that a machine would take at `now`. Returns it, with its student's turn before.
 pub fn Lineup.start_next(edit self, now: Int, regrading: Int) -> (Job, Turn)? {
+  @end_holds(now)
   heads = @lines.filter_map(line => line.peek())
-  (rank, position) = try heads.min_by(((_, at)) => Int(@policy.lane(@jobs[at], regrading)))
+  (rank, position) = try heads.min_by(((_, at)) => Int(@lane(at, now, regrading)))
   @lines[rank.0].pop(goes_first)
 
   job = copy @jobs[position]
   last_turn = copy @turns[job.student]
   if job.kind == :first_run {
     @turn_count += 1
-    @turns[job.student] = Turn { at: now, number: @turn_count }
-    if @next_attempt(position) is some(next) { @enter(next) }
+    @turns[job.student] = @policy.turn_for(job.student, now, @turn_count)
+    if @next_attempt(position) is some(next) { @enter(next, now) }
   }
 
   (job, last_turn)

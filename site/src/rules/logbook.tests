@@ -11,31 +11,37 @@ data Hearing { at: Int, suite: Suite }
 
 data Entry {
   program: Program,
+  submitted_at: Int,
   is_late: Bool,
   is_skipped: Bool = false,
   ran: Map<Test, Version> = Map(),
   hearings: List<Hearing> = [],
 }
 
+// A student's last turn, and whether they've been held since, by a limit that's still on.
+data LastTurn { at: Int = 0, number: Int = 0, was_held: Bool = false }
+
 // A job that a machine took, and how things stood just before.
 pub data Start {
   at: Int,
   kind: Kind,
   needed: Kind?,
-  is_limited: Bool,
+  is_held: Bool,
+  is_first_of_new_work: Bool,
   regrading: Int,
   share: Int,
   line: Line,
 }
 
 // How many attempts have work to be done, and no machine.
-pub data Line { new_work: Int = 0, limited_work: Int = 0, regrades: Int = 0, audits: Int = 0 }
+pub data Line { new_work: Int = 0, held_work: Int = 0, regrades: Int = 0, audits: Int = 0 }
 
 pub type Logbook {
   pub readonly starts: List<Start> = [],
   pub readonly changes: List<GradeChange> = [],
   entries: Map<Student, List<Entry>> = Map(),
   machines: [Run?; 6] = [none; 6],
+  turns: Map<Student, LastTurn> = Map(),
 }
 
 pub fn Logbook.new() -> Logbook { Logbook {} }
@@ -43,6 +49,7 @@ pub fn Logbook.new() -> Logbook { Logbook {} }
 // Call this each second, and after each submission and decision.
 pub fn Logbook.watch(edit self, grader: Grader) {
   @note_submissions(grader)
+  @note_holds(grader)
   for machine in 0..6 {
     run = copy @machines[machine] else continue
     if run.ends_at <= grader.now { @end_test(machine, run, grader) }
@@ -69,11 +76,29 @@ fn Logbook.note_submissions(edit self, grader: Grader) {
     for index, attempt in folder.attempts {
       edit entries = @entries.get_or_insert(student, [])
       if index == entries.size {
-        entries.push(Entry { program: attempt.program, is_late: attempt.submitted_at > 14_400 })
+        submitted_at = attempt.submitted_at
+        entries.push(Entry {
+          program: attempt.program,
+          submitted_at,
+          is_late: submitted_at > 14_400,
+        })
       }
 
       entries[index].is_skipped = attempt.stage is :skipped
     }
+  }
+}
+
+fn Logbook.is_held(self, student: Student, grader: Grader) -> Bool {
+  grader.policy.is_limited[student]
+    and @turns.get(student) is some(turn)
+    and grader.now - turn.at < 900
+}
+
+fn Logbook.note_holds(edit self, grader: Grader) {
+  for student in @turns.keys() {
+    if @is_held(student, grader) { @turns[student].was_held = true }
+    if not grader.policy.is_limited[student] { @turns[student].was_held = false }
   }
 }
 
@@ -103,22 +128,52 @@ fn Logbook.note_start(edit self, run: Run, grader: Grader) {
     at: grader.now,
     kind: run.job.kind,
     needed: need_of(@entries[run.job.student], run.job.index, grader.suite),
-    is_limited: grader.policy.is_limited[run.job.student],
+    is_held: @is_held(run.job.student, grader),
+    is_first_of_new_work: @first_of_new_work(grader) == (run.job.student, run.job.index),
     regrading: @machines.count(it => it?.job.kind == :regrade),
     share: grader.policy.rerun_share,
     line: @line(grader),
   }
 
   @starts.push(start)
+  if run.job.kind == :first_run {
+    @turns[run.job.student] = LastTurn { at: grader.now, number: @starts.size }
+  }
+}
+
+fn Logbook.is_running(self, student: Student, index: Size) -> Bool {
+  @machines.any(it => it?.job.student == student and it?.job.index == index)
+}
+
+// The new attempt that should start before any other.
+fn Logbook.first_of_new_work(self, grader: Grader) -> (Student, Size)? {
+  var places = List<(Bool, Int, Int, Int, (Student, Size))>()
+  for student, entries in @entries {
+    turn = @turns.get(student) else LastTurn {}
+    is_held = @is_held(student, grader)
+    released_at = if turn.was_held and not is_held { turn.at + 900 } else { 0 }
+    (turn_at, tie) = if grader.policy.is_fair { (turn.at, turn.number) } else { (0, 0) }
+    for index, entry in entries {
+      if entry.is_skipped or not entry.hearings.is_empty() or @is_running(student, index) {
+        continue
+      }
+
+      first = entries[..index].find_last_where(it => not it.is_skipped).map(at => at + 1) else 0
+      since = entries[first].submitted_at
+      places.push((is_held, max(released_at, max(turn_at, since)), tie, since, (student, index)))
+    }
+  }
+
+  places.min().map(place => place.4)
 }
 
 pub fn Logbook.line(self, grader: Grader) -> Line {
   var line = Line {}
   for student, entries in @entries {
     for index in 0..entries.size {
-      if @machines.any(it => it?.job.student == student and it?.job.index == index) { continue }
+      if @is_running(student, index) { continue }
       match need_of(entries, index, grader.suite) {
-        some(:first_run) if grader.policy.is_limited[student] => line.limited_work += 1
+        some(:first_run) if @is_held(student, grader) => line.held_work += 1
         some(:first_run) => line.new_work += 1
         some(:regrade) => line.regrades += 1
         some(:audit) => line.audits += 1

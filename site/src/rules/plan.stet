@@ -35,7 +35,7 @@ pub fn Plan.of(grader: Grader) -> Plan {
       return Plan { running, queued, newcomer_wait }
     }
 
-    rank = grader.policy.rank(job, last_turn, regrading)
+    rank = grader.policy.rank(job, last_turn, starts_at, regrading)
     if newcomer_start is none and not is_ahead_of_newcomer(rank, grader.now) {
       newcomer_start = starts_at
     }
@@ -94,7 +94,8 @@ fn end_of(run: Run, grader: Grader) -> Int {
   run.ends_at + needed - if is_wasted { 0 } else { Int(run.test.seconds) }
 }
 
-// Someone whose turn came in this very second, or is still to come, is behind a newcomer.
+// A newcomer goes ahead of anyone whose last turn is in this very second or later, and anyone whose
+// hold has yet to end.
 fn is_ahead_of_newcomer(rank: Rank, now: Int) -> Bool { rank <= (Int(Lane.new_work), now, 0, now) }
 
 fn first_free(latest: [Slot?], now: Int) -> (Size, Int) {

@@ -1,5 +1,5 @@
 import ./deadline { closing }
-import ./steps { Step, after_steps }
+import ./steps { Step, after_steps, siege }
 import ./samples { correct }
 
 // Runs the grader dry, and returns the machine, student, attempt and end of each job.
@@ -18,18 +18,14 @@ fn what_happens(take grader: Grader) -> List<(Int, Int, Int, Int)> {
   ended.sorted()
 }
 
-test "the plan is just what the grader goes on to do" (steps: List<Step>) {
-  set_time_limit(120s)
-  grader = after_steps(steps)
+fn check_slots(grader: Grader) {
   planned: List<(Int, Int, Int, Int)> = Plan.of(grader)
     .slots()
     .map(slot => (Int(slot.machine), Int(slot.job.student), Int(slot.job.index), slot.ends_at))
   expect planned.sorted() == what_happens(grader)
 }
 
-test "a newcomer waits just as long as the plan says" (steps: List<Step>) {
-  set_time_limit(120s)
-  var grader = after_steps(steps)
+fn check_newcomer_wait(take grader: Grader) {
   if grader.now > closing { return }
   promised = grader.now + Plan.of(grader).newcomer_wait
   grader.submit(299, correct)
@@ -37,7 +33,29 @@ test "a newcomer waits just as long as the plan says" (steps: List<Step>) {
   expect grader.now == promised
 }
 
+test "the plan is just what the grader goes on to do" (steps: List<Step>) {
+  set_time_limit(120s)
+  check_slots(after_steps(steps))
+}
+
+test "a newcomer waits just as long as the plan says" (steps: List<Step>) {
+  set_time_limit(120s)
+  check_newcomer_wait(after_steps(steps))
+}
+
+test "the plan and a newcomer's wait allow for holds that will end" (seed: u32) {
+  set_time_limit(120s)
+  grader = after_steps(siege(seed))
+  check_slots(grader)
+  check_newcomer_wait(grader)
+}
+
 test "a newcomer goes ahead of someone whose turn came in the same second" {
   grader = after_steps([:submit(0, 0, 0), :wait(1), :submit(0, 0, 0), :submit(0, 0, 1)])
   expect Plan.of(grader).newcomer_wait == 59 + 60
+}
+
+test "a newcomer goes ahead of the attempts that a planned turn will hold" {
+  grader = after_steps([:crowd(0, 0), :set_policy(false, false, 0, 0), :submit(0, 0, 2)])
+  expect Plan.of(grader).newcomer_wait == 60 + 60
 }

@@ -7,6 +7,9 @@ import ./suite { Suite }
 
 pub const machine_count = 6
 
+// How long a limited student is held after each turn.
+pub const hold_length = 15 * deadline.minute
+
 pub type Kind =
   | first_run
   | regrade  // A rerun that could change a grade.
@@ -35,11 +38,37 @@ pub data Policy {
   is_limited: [Bool; class_size] = [false; class_size],
 }
 
-// When a student was last given a machine. `number` orders the turns that fall in one second.
-pub data Turn { at: Int = 0, number: Int = 0 }
+// When a student's new attempt was last given a machine.
+pub data Turn {
+  at: Int = 0,
+
+  // This orders the turns that fall in one second. It's 0 for someone who has had none.
+  number: Int = 0,
+
+  // Whether a limit has held the student since. This stays set once the hold has run its course,
+  // because their place in line counts from its end.
+  has_hold: Bool = false,
+}
+
+pub fn Turn.hold_end(self) -> Int? {
+  if @has_hold { @at + hold_length } else { none }
+}
+
+pub fn Turn.is_holding(self, now: Int) -> Bool {
+  claim result == (@has_hold and now < @at + 900)
+
+  @hold_end() is some(end) and now < end
+}
+
+// A limit that comes too late to hold a student leaves their place alone. If it moved them back,
+// someone else could get two turns while they waited.
+pub fn Turn.set_limit(edit self, is_limited: Bool, now: Int) {
+  is_recent = @number > 0 and now < @at + hold_length
+  @has_hold = is_limited and (@has_hold or is_recent)
+}
 
 // A job is only started when the lanes above its own are empty.
-pub type Lane = urgent_reruns | new_work | other_reruns | limited_work | audits
+pub type Lane = urgent_reruns | new_work | other_reruns | held_work | audits
 
 // The lowest rank goes first.
 pub type Rank = (Int, Int, Int, Int)
@@ -120,39 +149,60 @@ spec fn is_true_to(job: Job, folder: Folder, suite: Suite) -> Bool {
     }
 }
 
+// Each turn that a limited student takes starts a hold.
+pub fn Policy.turn_for(self, student: Student, at: Int, number: Int) -> Turn {
+  Turn { at, number, has_hold: @is_limited[student] }
+}
+
 // `regrading` is how many machines are on regrades already.
-pub fn Policy.lane(self, job: Job, regrading: Int) -> Lane {
+pub fn Policy.lane(self, job: Job, last_turn: Turn, now: Int, regrading: Int) -> Lane {
   match job.kind {
-    :first_run => if @is_limited[job.student] { :limited_work } else { :new_work }
+    :first_run => if last_turn.is_holding(now) { :held_work } else { :new_work }
     :regrade => if regrading < @rerun_share { :urgent_reruns } else { :other_reruns }
     :audit => :audits
   }
 }
 
 // With fair turns, a student who is given a machine goes to the back of the line, along with all
-// their other attempts. A rerun is no fault of theirs, so it takes no account of turns.
-pub fn Policy.rank(self, job: Job, last_turn: Turn, regrading: Int) -> Rank {
+// their other attempts. With them or without, so does one whose hold ends. A rerun is no fault of
+// theirs, so it takes no account of turns.
+pub fn Policy.rank(self, job: Job, last_turn: Turn, now: Int, regrading: Int) -> Rank {
   turn = if @is_fair and job.kind == :first_run { last_turn } else { Turn {} }
-  (Int(@lane(job, regrading)), max(turn.at, job.in_line_since), turn.number, job.in_line_since)
+  var since = max(turn.at, job.in_line_since)
+  if job.kind == :first_run and last_turn.hold_end() is some(end) and since < end <= now {
+    since = end
+  }
+
+  (Int(@lane(job, last_turn, now, regrading)), since, turn.number, job.in_line_since)
 }
 
 // The position of the job that a free machine should take.
-pub fn Policy.choose(self, jobs: [Job], turns: [Turn; class_size], regrading: Int) -> Size? {
+pub fn Policy.choose(
+  self,
+  jobs: [Job],
+  turns: [Turn; class_size],
+  now: Int,
+  regrading: Int,
+) -> Size? {
   claim (result is none) == jobs.is_empty()
   claim if result is some(at) {
     at < jobs.size and every other in jobs {
-      Int(@lane(jobs[at], regrading)) <= Int(@lane(other, regrading))
-        and not (@is_fair and jumps_ahead(self, jobs[at], other, turns))
+      Int(@lane(jobs[at], turns[jobs[at].student], now, regrading))
+          <= Int(@lane(other, turns[other.student], now, regrading))
+        and not (@is_fair and jumps_ahead(jobs[at], other, turns, now))
     }
   }
 
-  // Regrades go first until they have their share. Beyond it, they only go ahead of limited work
-  // and audits. An audit goes ahead of nothing but another.
+  // Regrades go first until they have their share. Beyond it, they only go ahead of held work and
+  // audits. Held work goes ahead of no other new work, and an audit ahead of nothing but another.
   claim if result is some(at) {
     every other in jobs {
+      is_held = turns[jobs[at].student].is_holding(now)
+      is_other_held = turns[other.student].is_holding(now)
       match (jobs[at].kind, other.kind) {
-        (:first_run, :regrade) => regrading >= @rerun_share and not @is_limited[jobs[at].student]
-        (:regrade, :first_run) => regrading < @rerun_share or @is_limited[other.student]
+        (:first_run, :first_run) => is_other_held or not is_held
+        (:first_run, :regrade) => regrading >= @rerun_share and not is_held
+        (:regrade, :first_run) => regrading < @rerun_share or is_other_held
         (:audit, _) => other.kind == :audit
         else => true
       }
@@ -160,29 +210,32 @@ pub fn Policy.choose(self, jobs: [Job], turns: [Turn; class_size], regrading: In
   }
 
   first = try jobs.first()
-  var best: Size = 0, best_rank = @rank(first, turns[first.student], regrading)
+  var best: Size = 0, best_rank = @rank(first, turns[first.student], now, regrading)
   for at, job in jobs {
-    invariant best_rank == @rank(jobs[best], turns[jobs[best].student], regrading)
-    invariant every seen in jobs[..at] { best_rank <= @rank(seen, turns[seen.student], regrading) }
+    invariant best_rank == @rank(jobs[best], turns[jobs[best].student], now, regrading)
+    invariant every seen in jobs[..at] {
+      best_rank <= @rank(seen, turns[seen.student], now, regrading)
+    }
 
-    rank = @rank(job, turns[job.student], regrading)
+    rank = @rank(job, turns[job.student], now, regrading)
     if rank < best_rank { (best, best_rank) = (at, rank) }
   }
 
   best
 }
 
-// Whether `job` would be its student's second turn while `other`, which isn't limited, has waited
-// without its own student having one.
-spec fn jumps_ahead(policy: Policy, job: Job, other: Job, turns: [Turn; class_size]) -> Bool {
+// Whether `job` would be its student's second turn while `other` has waited, without being held
+// and without its own student having one.
+spec fn jumps_ahead(job: Job, other: Job, turns: [Turn; class_size], now: Int) -> Bool {
   job.kind == :first_run
     and other.kind == :first_run
-    and not policy.is_limited[other.student]
+    and not turns[other.student].is_holding(now)
     and came_during_wait(turns[job.student], other.in_line_since, turns[other.student])
 }
 
-// Whether `turn` came while a student was waiting, who has had work in the queue from `since` on,
-// and whose own last turn was `own`.
+// Whether `turn` came while a student was waiting and wasn't held, who has had work in the queue
+// from `since` on, and whose own last turn was `own`.
 pub spec fn came_during_wait(turn: Turn, since: Int, own: Turn) -> Bool {
-  turn.at >= since and turn.at >= own.at and turn.number > own.number
+  free_from = if own.has_hold { own.at + 900 } else { own.at }
+  turn.at >= since and turn.at >= free_from and turn.number > own.number
 }

@@ -44,17 +44,17 @@ test "someone who has just had a turn goes behind a later arrival, unless turns 
   var turns = [Turn {}; class_size]
   turns[0] = Turn { at: 30, number: 1 }
   jobs = [job(0, :first_run, 10), job(1, :first_run, 30)]
-  expect Policy {}.choose(jobs, turns, 0) == 1
-  expect Policy { is_fair: false }.choose(jobs, turns, 0) == 0
+  expect Policy {}.choose(jobs, turns, 30, 0) == 1
+  expect Policy { is_fair: false }.choose(jobs, turns, 30, 0) == 0
 }
 
-test "regrades go first only up to their share, and limited work goes before audits alone" {
-  turns = [Turn {}; class_size]
-  var policy = Policy { rerun_share: 2 }
-  policy.is_limited[1] = true
+test "regrades go first only up to their share, and held work goes before audits alone" {
+  var turns = [Turn {}; class_size]
+  turns[1] = Turn { at: 1, number: 1, has_hold: true }
+  policy = Policy { rerun_share: 2 }
   jobs = [job(0, :audit, 1), job(1, :first_run, 2), job(2, :regrade, 3), job(3, :first_run, 4)]
-  expect policy.choose(jobs, turns, 1) == 2
-  expect policy.choose(jobs, turns, 2) == 3
-  expect policy.choose(jobs[..3], turns, 2) == 2
-  expect policy.choose(jobs[..2], turns, 2) == 1
+  expect policy.choose(jobs, turns, 4, 1) == 2
+  expect policy.choose(jobs, turns, 4, 2) == 3
+  expect policy.choose(jobs[..3], turns, 4, 2) == 2
+  expect policy.choose(jobs[..2], turns, 4, 2) == 1
 }

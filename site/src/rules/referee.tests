@@ -8,6 +8,7 @@ pub data Foul { at: Int, served_twice: Student, kept_waiting: Student }
 pub type Referee {
   pub readonly fouls: List<Foul> = [],
   pub readonly turns: Set<(Student, Size)> = Set(),
+  last_turn_at: Map<Student, Int> = Map(),
 
   // For each student who is owed a turn, those who have had one meanwhile.
   passed_by: Map<Student, Set<Student>> = Map(),
@@ -21,6 +22,7 @@ pub fn Referee.watch(edit self, grader: Grader) {
     job = machine?.job else continue
     if job.kind != :first_run or @turns.has((job.student, job.index)) { continue }
     @turns.add((job.student, job.index))
+    @last_turn_at[job.student] = grader.now
     _ = @passed_by.swap_remove(job.student)
     for kept_waiting, edit others in @passed_by {
       if others.has(job.student) {
@@ -32,7 +34,7 @@ pub fn Referee.watch(edit self, grader: Grader) {
   }
 
   for student in 0..class_size {
-    if not is_owed_a_turn(grader, student) {
+    if not @is_owed_a_turn(grader, student) {
       _ = @passed_by.swap_remove(student)
     } else if not @passed_by.has(student) {
       @passed_by[student] = Set()
@@ -40,8 +42,11 @@ pub fn Referee.watch(edit self, grader: Grader) {
   }
 }
 
-fn is_owed_a_turn(grader: Grader, student: Student) -> Bool {
-  if not grader.policy.is_fair or grader.policy.is_limited[student] { return false }
+fn Referee.is_owed_a_turn(self, grader: Grader, student: Student) -> Bool {
+  is_held = grader.policy.is_limited[student]
+    and @last_turn_at.get(student) is some(at)
+    and grader.now - at < 900
+  if not grader.policy.is_fair or is_held { return false }
   for index, attempt in grader.folders[student].attempts {
     if attempt.stage is :waiting and not grader.is_running(student, index) { return true }
   }

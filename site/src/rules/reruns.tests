@@ -2,8 +2,9 @@
 import ./grader { Grader }
 import ./logbook { Line, Logbook, Start }
 import ./queue { Policy }
+import ./referee { Referee }
 import ./samples { correct, rounds_down }
-import ./steps { Step, pass_time, storm, watch_to_the_end }
+import ./steps { Step, pass_time, siege, storm, watch_to_the_end }
 import ./suite { Suite }
 
 test "however tests are replaced, the machines do the work that's needed, and no more" (
@@ -24,7 +25,8 @@ fn is_out_of_turn(start: Start) -> Bool {
   is_share_used = start.regrading >= start.share
   match start.kind {
     :regrade => is_share_used and start.line.new_work > 0
-    :first_run if start.is_limited => start.line.new_work + start.line.regrades > 0
+    :first_run if not start.is_first_of_new_work => true
+    :first_run if start.is_held => start.line.new_work + start.line.regrades > 0
     :first_run => not is_share_used and start.line.regrades > 0
     :audit => start.line != Line { audits: start.line.audits }
   }
@@ -38,6 +40,18 @@ test "however tests are replaced, regrades get their share, and keep to it while
   var logbook = Logbook()
   _ = watch_to_the_end(storm(seed) + steps, grader => logbook.watch(grader))
   expect logbook.starts.first_where(is_out_of_turn) == none
+}
+
+test "however limits come and go, each job starts in its turn" (seed: u32) {
+  set_time_limit(120s)
+  var logbook = Logbook(), referee = Referee()
+  _ = watch_to_the_end(siege(seed), grader => {
+    logbook.watch(grader)
+    referee.watch(grader)
+  })
+
+  expect logbook.starts.first_where(is_out_of_turn) == none
+  expect referee.fouls == []
 }
 
 fn regrading(grader: Grader) -> Int { grader.machines.count(it => it?.job.kind == :regrade) }

@@ -6,7 +6,7 @@ import ./plan { Plan }
 import ./queue { Policy }
 import ./referee { Referee }
 import ./samples { correct }
-import ./steps { Step, after_steps, pass_time, watch_steps }
+import ./steps { Step, after_steps, pass_time, set_limit, watch_steps }
 import ./suite { Suite }
 
 const eleven = 3 * hour
@@ -35,12 +35,16 @@ fn six_others_submit(edit grader: Grader, at: Int) {
 
 // Six others take the machines at `start`. Ann submits 10 s later, six more at 20 s, and Ann again
 // at 30 s.
-fn ann_in_a_crowd(policy: Policy, start: Int) -> Grader {
-  var grader = grader_with(policy)
+fn crowd_round_ann(edit grader: Grader, start: Int) {
   six_others_submit(edit grader, start)
   submit_at(edit grader, start + 10, ann)
   six_others_submit(edit grader, start + 20)
   submit_at(edit grader, start + 30, ann)
+}
+
+fn ann_in_a_crowd(policy: Policy, start: Int) -> Grader {
+  var grader = grader_with(policy)
+  crowd_round_ann(edit grader, start)
   grader
 }
 
@@ -78,20 +82,25 @@ test "a skip by hand passes the place on too" {
   expect report_times(grader, ann) == [none, eleven + 2 * minute]
 }
 
-test "a limited student goes behind the others, whatever place they took" {
-  var policy = skipping
-  policy.is_limited[ann] = true
-  var grader = ann_in_a_crowd(policy, eleven)
-  submit_at(edit grader, eleven + 40, ann)
-  expect report_times(grader, ann) == [none, none, eleven + 3 * minute]
+// Ann is limited, and had a turn five minutes before the crowd came.
+fn ann_held_in_a_crowd() -> Grader {
+  var grader = grader_with(skipping)
+  set_limit(edit grader, ann, true)
+  submit_at(edit grader, eleven - 5 * minute, ann)
+  crowd_round_ann(edit grader, eleven)
+  grader
 }
 
-test "a limited student has the place that they took once the limit is lifted" {
-  var policy = skipping
-  policy.is_limited[ann] = true
-  var grader = ann_in_a_crowd(policy, eleven)
+test "a held student goes behind the others, whatever place they took" {
+  var grader = ann_held_in_a_crowd()
+  submit_at(edit grader, eleven + 40, ann)
+  expect report_times(grader, ann)[1..] == [none, none, eleven + 3 * minute]
+}
+
+test "a held student has the place that they took once the limit is lifted" {
+  var grader = ann_held_in_a_crowd()
   grader.set_policy(skipping)
-  expect report_times(grader, ann) == [none, eleven + 2 * minute]
+  expect report_times(grader, ann)[1..] == [none, eleven + 2 * minute]
 }
 
 test "a place is used up once its student gets a machine" {

@@ -12,6 +12,12 @@ pub fn pass_time(edit grader: Grader, seconds: Int) {
   for _ in 0..seconds { _ = grader.tick() }
 }
 
+pub fn set_limit(edit grader: Grader, student: Student, is_limited: Bool) {
+  var policy = copy grader.policy
+  policy.is_limited[student] = is_limited
+  grader.set_policy(policy)
+}
+
 fn watch_time(edit grader: Grader, seconds: Int, watch: fn(Grader)) {
   for _ in 0..seconds {
     _ = grader.tick()
@@ -34,6 +40,7 @@ pub type Step =
   | replace(Test, program: Few)
   | flip(test: Few)  // A replacement that's never refused, of a test that the programs differ in.
   | set_policy(is_fair: Bool, skips: Bool, share: RerunShare, limited: Few?)
+  | limit(student: Few, is_limited: Bool)
 
 // A grader that has taken these steps, from a few minutes before midnight on.
 pub fn after_steps(steps: [Step]) -> Grader {
@@ -76,6 +83,7 @@ pub fn take_steps(edit grader: Grader, steps: [Step], watch: fn(Grader)) {
         if limited is some(student) { policy.is_limited[student] = true }
         grader.set_policy(policy)
       }
+      :limit(student, is_limited) => set_limit(edit grader, student, is_limited)
     }
 
     watch(grader)
@@ -107,6 +115,29 @@ pub fn storm(seed: u32) -> List<Step> {
     })
 
     steps.push(:wait(u8(rng.below(15))))
+  }
+
+  steps
+}
+
+// About half an hour in which the machines are seldom free, so that holds end while there's a line.
+// Everything happens on the half minute, which makes for ties.
+pub fn siege(seed: u32) -> List<Step> {
+  var rng = random.new(seed), steps = List<Step>()
+  for _ in 0..rng.between(30, 80) {
+    (a, b) = (rng.below(3), rng.below(3))
+    steps.push(match rng.below(24) {
+      0..=7 => :submit(a, b, 0)
+      8 => :submit(a, b, 1)
+      9..=13 => :crowd(2, 0)
+      14..=19 => :limit(a, true)
+      20 => :limit(a, b > 0)
+      21 => :flip(a)
+      22 => :skip(a, b)
+      else => :set_policy(rng.chance(0.5), b == 0, rng.below(6), a)
+    })
+
+    steps.push(:wait(u8(30 * rng.below(3))))
   }
 
   steps

@@ -1,9 +1,10 @@
 // The line at the top, which says what's going on and offers the obvious next step.
 import ../dialogs
+import ../rules/queue { hold_length }
 import ../shift
 import ../simulation/advice { advise }
 import ./records
-import ./wording { clock }
+import ./wording { clock, span }
 
 pub view Briefing() {
   live advice = advise(shift.night, shift.plan, shift.flooders.size)
@@ -40,7 +41,7 @@ pub view Briefing() {
       }
       :limit => {
         <News title="{shift.flooders.size} students are flooding the queue.">
-          "A limit sends their attempts to the back, and refuses none."
+          "A limit holds them back for {span(hold_length)} after each turn, and refuses nothing."
         </News>
         <button on.click={shift.decide(:limit(shift.flooders, true))}>"Limit the flood"</button>
       }

@@ -1,7 +1,7 @@
 // The assistant's say in how the machines are shared.
 import ../rules/assignment { everyone }
 import ../rules/flooding { flood_size, flood_window }
-import ../rules/queue { RerunShare, machine_count }
+import ../rules/queue { RerunShare, hold_length, machine_count }
 import ../shift
 import ./wording { span }
 
@@ -61,7 +61,7 @@ view Limits() {
   <div class="control">
     <span>
       <b id="limited">"{@limited.size} limited"</b>
-      <small>"They go last, and soon ease off."</small>
+      <small>"Held for {span(hold_length)} after each turn, they soon ease off."</small>
     </span>
     <button
       class="small"

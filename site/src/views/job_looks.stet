@@ -4,7 +4,7 @@ import ../rules/queue { Job, Policy }
 pub table Look | label: Str       | meaning: Str {
   newest       | "Newest attempt" | "A student's latest on-time work, or their latest late work."
   superseded   | "Superseded"     | "Its student has sent a newer one, so it can be skipped."
-  limited      | "Limited"        | "Its student is limited, so it waits for everyone else's."
+  limited      | "Limited"        | "Held back for 15 min after each of its student's turns."
   regrade      | "Regrade"        | "A replaced test, rerun on an attempt that counts."
   audit        | "Audit"          | "A rerun of an older attempt, to see if its report misled."
 }

@@ -6,6 +6,7 @@ import ../dialogs
 import ../rules/assignment { Student, Test, test_count }
 import ../rules/attempt { Attempt, late_penalty }
 import ../rules/misled { was_misleading }
+import ../rules/queue { hold_length }
 import ../shift
 import ../simulation/names { name_of }
 import ./controls { Switch }
@@ -39,7 +40,7 @@ pub view StudentSheet(student: Student) {
         is_on={shift.night.grader.policy.is_limited[student]}
         on.flip={shift.decide(:limit([student], value))}
       >
-        "Their attempts are still taken, but run after other people's."
+        "Their attempts are still taken, but are held back for {span(hold_length)} after each turn."
       </Switch>
       if @count == 0 { <p class="empty">"They haven't submitted anything yet."</p> }
       <ol>
