@@ -11,10 +11,10 @@ import ./suite { Suite }
 pub const ann: Student = 299
 
 // `others` submit once each, and haven't before.
-type Event = submit(Student) | others(Int) | limit(Bool) | replace_a_test
+pub type Event = submit(Student) | others(Int) | limit(Bool) | replace_a_test
 
 // Each event has its time, in seconds from the start.
-type Script = List<(Int, Event)>
+pub type Script = List<(Int, Event)>
 
 // The owner's cases start from this.
 pub const crowded: Script = [

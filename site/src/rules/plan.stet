@@ -3,9 +3,10 @@
 import ./assignment { Student, full_run_seconds }
 import ./grader { Grader, Run }
 import ./lineup { Lineup }
-import ./queue { Job, Kind, Lane, Rank, machine_count }
+import ./queue { Job, Kind, Lane, Rank, Turn, machine_count }
 
-pub data Slot { job: Job, machine: Size, starts_at: Int, ends_at: Int }
+// `last_turn` is the student's latest when the job comes to start, or now if it's on a machine.
+pub data Slot { job: Job, machine: Size, starts_at: Int, ends_at: Int, last_turn: Turn }
 
 pub data Plan {
   // The jobs that are on the machines.
@@ -40,7 +41,7 @@ pub fn Plan.of(grader: Grader) -> Plan {
       newcomer_start = starts_at
     }
 
-    slot = Slot { job, machine, starts_at, ends_at: starts_at + job.seconds }
+    slot = Slot { job, machine, starts_at, ends_at: starts_at + job.seconds, last_turn }
     latest[machine] = slot
     queued.push(slot)
   }
@@ -81,7 +82,8 @@ fn running_slots(grader: Grader) -> List<Slot> {
     ends_at = end_of(run, grader)
     is_superseded = grader.folders[run.job.student].is_superseded(run.job.index)
     job = Job { ..run.job, is_superseded }
-    slots.push(Slot { job, machine, starts_at: run.started_at, ends_at })
+    last_turn = grader.turns[job.student]
+    slots.push(Slot { job, machine, starts_at: run.started_at, ends_at, last_turn })
   }
 
   slots

@@ -70,6 +70,9 @@ pub fn Turn.set_limit(edit self, is_limited: Bool, now: Int) {
 // A job is only started when the lanes above its own are empty.
 pub type Lane = urgent_reruns | new_work | other_reruns | held_work | audits
 
+// What a place in line counts from.
+pub type Reason = submission | skip | turn | hold
+
 // The lowest rank goes first.
 pub type Rank = (Int, Int, Int, Int)
 
@@ -163,17 +166,23 @@ pub fn Policy.lane(self, job: Job, last_turn: Turn, now: Int, regrading: Int) ->
   }
 }
 
-// With fair turns, a student who is given a machine goes to the back of the line, along with all
-// their other attempts. With them or without, so does one whose hold ends. A rerun is no fault of
-// theirs, so it takes no account of turns.
-pub fn Policy.rank(self, job: Job, last_turn: Turn, now: Int, regrading: Int) -> Rank {
-  turn = if @is_fair and job.kind == :first_run { last_turn } else { Turn {} }
-  var since = max(turn.at, job.in_line_since)
-  if job.kind == :first_run and last_turn.hold_end() is some(end) and since < end <= now {
-    since = end
+// The time that a job's place in its lane counts from, and why. With fair turns, a student who is
+// given a machine goes to the back of the line, along with all their other attempts. With them or
+// without, so does one whose hold ends. A rerun is no fault of theirs, so neither moves it.
+pub fn Policy.place(self, job: Job, last_turn: Turn, now: Int) -> (Int, Reason) {
+  since = job.in_line_since
+  if job.kind == :first_run {
+    if last_turn.hold_end() is some(end) and since < end <= now { return (end, :hold) }
+    if @is_fair and since < last_turn.at { return (last_turn.at, :turn) }
   }
 
-  (Int(@lane(job, last_turn, now, regrading)), since, turn.number, job.in_line_since)
+  (since, if since < job.submitted_at { :skip } else { :submission })
+}
+
+pub fn Policy.rank(self, job: Job, last_turn: Turn, now: Int, regrading: Int) -> Rank {
+  (since, _) = @place(job, last_turn, now)
+  turn_number = if @is_fair and job.kind == :first_run { last_turn.number } else { 0 }
+  (Int(@lane(job, last_turn, now, regrading)), since, turn_number, job.in_line_since)
 }
 
 // The position of the job that a free machine should take.

@@ -20,6 +20,18 @@ pub fn open_after(minutes: Int) -> BrowserTab {
   tab
 }
 
+// The first night as its owner played it, some tens of minutes after 11 pm.
+pub fn open_owners_night(minutes: Int) -> BrowserTab {
+  tab = open_after(10)
+  tab.click("Skip superseded attempts")
+  tab.click("Limit them")
+  expect tab.is_visible("12 limited")
+  forward(tab, 20)
+  replace_test(tab, "part_hour", 9)
+  forward(tab, minutes)
+  tab
+}
+
 // The night that the page should be showing, for a test to work out its own answers from.
 pub fn night_after(minutes: Int, decisions: List<Decision> = []) -> Night {
   Night.replay(5, decisions, shift_start + minutes * minute)

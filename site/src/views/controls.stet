@@ -61,7 +61,7 @@ view Limits() {
   <div class="control">
     <span>
       <b id="limited">"{@limited.size} limited"</b>
-      <small>"Held for {span(hold_length)} after each turn, they soon ease off."</small>
+      <small>"Held {span(hold_length)} after each turn, they ease off."</small>
     </span>
     <button
       class="small"

@@ -3,9 +3,10 @@ import widgets/shortcuts
 import ../dialogs
 import ../rules/attempt { late_penalty }
 import ../rules/deadline { closing }
+import ../rules/queue { hold_length }
 import ./job_looks { Look }
 import ./keys { commands }
-import ./wording { clock }
+import ./wording { clock, span }
 
 pub view Help() {
   <dialog.Dialog class="help" aria-label="How it works" on.close={dialogs.close()}>
@@ -35,6 +36,12 @@ pub view Help() {
           <li class="keyed look-{look.name}"><b>"{look.label}. "</b>{look.meaning}</li>
         }
       </ul>
+      <h3>"What a limit does"</h3>
+      <p>
+        "A turn is the start of a new attempt on a machine. For {span(hold_length)} from their last "
+        "one, a limited student is held, and their attempts wait behind other new work and regrades. "
+        "Then they join the back of the ordinary line. A limit refuses nothing, and makes nothing late."
+      </p>
       <h3>"Keys"</h3>
       <shortcuts.Sheet commands={commands}/>
     </div>

@@ -10,6 +10,7 @@ import ../rules/queue { hold_length }
 import ../shift
 import ../simulation/names { name_of }
 import ./controls { Switch }
+import ./places { describe_hold }
 import ./results { ResultNames, Results }
 import ./statuses { describe_grade }
 import ./wording { clock, exact_clock, span }
@@ -42,6 +43,9 @@ pub view StudentSheet(student: Student) {
       >
         "Their attempts are still taken, but are held back for {span(hold_length)} after each turn."
       </Switch>
+      if describe_hold(student, shift.night.grader) is some(hold) {
+        <p class="keyed look-limited" id="hold">{hold}</p>
+      }
       if @count == 0 { <p class="empty">"They haven't submitted anything yet."</p> }
       <ol>
         for back in 1..=@count key @count - back {

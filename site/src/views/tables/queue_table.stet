@@ -6,6 +6,7 @@ import ../../rules/assignment { Student }
 import ../../shift
 import ../../simulation/names { name_of }
 import ../job_looks { Look, look_of }
+import ../places { explain_place }
 import ../student_sheet { SkipButton }
 import ../wording { clock, exact_clock }
 import ./parts { StudentLink, first_page }
@@ -19,6 +20,7 @@ pub data QueueRow {
   kind: Text,
   submitted_at: Int,
   ends_at: Int,
+  why: Text,
   can_skip: Bool,
 }
 
@@ -31,6 +33,7 @@ const columns = [
   column("submitted_at", "Submitted", searchable: false),
   column("place", "Place in line"),
   column("ends_at", "Result due", searchable: false),
+  column("why", "Why there", sortable: false, searchable: false),
   data_table.actions_column("Skip", width: 80),
 ]
 
@@ -45,6 +48,7 @@ fn row_for(place: Int, slot: Slot, grader: Grader) -> QueueRow {
     kind: look.label,
     submitted_at: slot.job.submitted_at,
     ends_at: slot.ends_at,
+    why: explain_place(slot, grader),
     can_skip: slot.job.kind == :first_run and slot.job.is_superseded,
   }
 }
@@ -71,6 +75,7 @@ pub view QueueTable() {
         "kind" => <span class="keyed look-{row.look.name}">{row.kind}</span>
         "submitted_at" => "{exact_clock(row.submitted_at)}"
         "ends_at" => "{clock(row.ends_at)}"
+        "why" => <span class="hint why">{row.why}</span>
         "actions" => if row.can_skip { <SkipButton student={row.student} index={row.index}/> }
         else => "{@table.cell_text(row, field)}"
       }

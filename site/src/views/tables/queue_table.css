@@ -1,0 +1,1 @@
+.why { display: block; max-width: 26rem; white-space: normal }
