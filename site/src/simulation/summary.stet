@@ -2,12 +2,14 @@
 import ../rules/assignment { Test, everyone }
 import ../rules/attempt { Attempt }
 import ../rules/folder { Folder }
+import ../rules/silence { longest_silence }
 import ../rules/suite { Suite }
 import ./night { Night }
 import ./programs { right_answer, with_bugs }
 
 pub data Summary {
   peak_wait: Int,
+  longest_silence: Int,
 
   // The average, over each student's last on-time attempt.
   deciding_wait: Int,
@@ -21,6 +23,7 @@ pub fn Summary.of(night: Night) -> Summary {
   waits = grader.folders.filter_map(deciding_wait)
   Summary {
     peak_wait: night.peak_wait(),
+    longest_silence: longest_silence(grader.folders),
     deciding_wait: waits.sum() / max(1, waits.size),
     wrong_grades: everyone.count(it => grader.grade(it).points != true_points(grader.folders[it])),
     wrong_tests: Test.all.filter(test => grader.suite.current(test).expected != right_answer(test)),

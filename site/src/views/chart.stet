@@ -71,7 +71,7 @@ view Waits() {
       viewBox="0 {-@top} {@end} {@top}"
       preserveAspectRatio="none"
       role="img"
-      aria-label="Waits peak at {span(@peak)}, against {span(@unattended_peak)} unattended."
+      aria-label="A newcomer's wait peaks at {span(@peak)}, against {span(@unattended_peak)} unattended."
     >
       <line class="rule" x1="0" x2={@end} y1={-@top / 2} y2={-@top / 2}/>
       <polyline class="unattended" points={line_through(shift.unattended.waits)}/>

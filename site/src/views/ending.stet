@@ -35,9 +35,14 @@ pub view Ending() {
     </header>
     <dl>
       <Versus
-        label="Peak wait for a result"
+        label="Peak wait for a newcomer"
         mine={span(@mine.peak_wait)}
         other={span(@other.peak_wait)}
+      />
+      <Versus
+        label="Longest silence"
+        mine={span(@mine.longest_silence)}
+        other={span(@other.longest_silence)}
       />
       <Versus
         label="Average wait, last on-time attempt"

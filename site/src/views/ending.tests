@@ -1,9 +1,11 @@
 import test_tabs { css }
+import ../rules/flooding { unlimited_flooders }
 import ../rules/samples { correct, rounds_down }
+import ../rules/silence { Stopwatch }
 import ../rules/steps { deserved_points }
 import ../rules/suite { Suite }
 import ../simulation/night { Night }
-import ./console { finish, open_after, replace_test, text_of }
+import ./console { finish, night_after, open_after, open_owners_night, replace_test, text_of }
 import ../rules/attempt { Attempt }
 
 with test_tabs
@@ -33,7 +35,8 @@ test "a faulty test that's replaced after the end reopens every grade, and then 
     on_time += 1
   }
 
-  waits = "{span(night.waits.max() else 0)} | {span(waited / on_time)}"
+  expect Summary.of(night).longest_silence == 26 * 60 + 34
+  waits = "{span(night.waits.max() else 0)} | 27 min | {span(waited / on_time)}"
   unattended = "{waits} | {wrong} | {clock(night.now())}"
   expect text_of(tab, ".mine") == unattended
 
@@ -54,4 +57,27 @@ test "a decision after submissions have closed doesn't move the peak wait" {
   tab.click("Fair turns")
   finish(tab)
   expect tab.texts(css(".mine"))[0] == "27 min"
+}
+
+test "on the owner's night, nobody goes 50 minutes without a result" {
+  set_time_limit(240s)
+  var night = night_after(10), stopwatch = Stopwatch()
+  expect night.decide(:skip_superseded(true))
+  expect night.decide(:limit(unlimited_flooders(night.grader), true))
+  while not night.is_over() {
+    if night.now() == 10_800 { expect night.decide(:replace(:part_hour, 9)) }
+    night.run_until(night.now() + 1)
+    stopwatch.watch(night.grader)
+  }
+
+  expect stopwatch.longest < 50 * 60
+
+  tab = open_owners_night(0)
+  finish(tab)
+  expect text_of(tab, ".ending dl > :nth-child(1) > *")
+    == "Peak wait for a newcomer | {span(night.waits.max() else 0)} | 27 min with nobody on duty"
+  expect text_of(tab, ".ending dl > :nth-child(2) > *")
+    == "Longest silence | {span(stopwatch.longest)} | 27 min with nobody on duty"
+  expect text_of(tab, ".ending h2") == "Every grade is final, and right. Get some sleep."
+  expect tab.texts(css(".mine"))[3] == "0" and text_of(tab, "#final .value") == "300"
 }

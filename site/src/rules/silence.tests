@@ -1,0 +1,64 @@
+import ./assignment { Student }
+import ./deadline { minute }
+import ./grader { Grader }
+import ./holds { ann, crowded, play }
+import ./queue { Policy }
+import ./samples { correct, folder_of, run }
+import ./steps { siege, storm, watch_to_the_end }
+import ./suite { Suite }
+
+// Times the silences as they happen. It has to be shown each second, submission and decision.
+pub type Stopwatch {
+  pub readonly longest: Int = 0,
+
+  // For each student who is waiting, since when, and how many results they'd had by then.
+  waiting: Map<Student, (Int, Int)> = Map(),
+}
+
+pub fn Stopwatch.new() -> Stopwatch { Stopwatch {} }
+
+pub fn Stopwatch.watch(edit self, grader: Grader) {
+  for student, folder in grader.folders {
+    if folder.attempts.is_empty() { continue }
+    results = folder.attempts.count(it => it.stage is :reported(_))
+    if @waiting.get(student) is some((since, earlier_results)) {
+      @longest = max(@longest, grader.now - since)
+      if results == earlier_results { continue }
+      _ = @waiting.swap_remove(student)
+    }
+
+    if folder.attempts.any(it => it.stage is :waiting) { @waiting[student] = (grader.now, results) }
+  }
+}
+
+expect longest_silence([Folder()]) == 0
+
+test "a silence counts from the last result, even if the attempt was sent before it" {
+  folders = play(crowded, policy: Policy { is_fair: each(true, false) }).folders
+  expect longest_silence(folders) == 21 * minute
+  expect longest_silence(folders[..ann]) == 20 * minute
+}
+
+test "neither a skip nor a correction ends a silence" {
+  var folder = folder_of([0, 100, 300].map(at => (at, correct)))
+  run(edit folder, 0, Suite(correct), 60)
+  folder.report(0, 105)
+  expect folder.skip(1)
+  run(edit folder, 2, Suite(correct), 400)
+  expect longest_silence([folder]) == 300
+}
+
+test "a newer attempt's result ends a silence, while an older one is still running" {
+  var folder = folder_of([0, 5].map(at => (at, correct)))
+  run(edit folder, 1, Suite(correct), 65)
+  run(edit folder, 0, Suite(correct), 70)
+  expect longest_silence([folder]) == 65
+}
+
+test "the longest silence is what a stopwatch makes it" (seed: u32, has_limits: Bool) {
+  set_time_limit(120s)
+  var stopwatch = Stopwatch()
+  steps = if has_limits { siege(seed) } else { storm(seed) }
+  last = watch_to_the_end(steps, grader => stopwatch.watch(grader))
+  expect longest_silence(last.folders) == stopwatch.longest
+}
