@@ -1,6 +1,8 @@
+import json
 import test_tabs { css, open_tab, wait }
 import ./rules/assignment { Test }
-import ./views/console { finish, open_after, open_records, replace_test }
+import ./simulation/whole_nights { meddle }
+import ./views/console { finish, forward, open_after, open_records, open_student, replace_test }
 
 with test_tabs
 
@@ -99,4 +101,32 @@ test "clicking about at random breaks nothing" {
   tab = open_tab("/")
   tab.run_random_steps(60)
   expect tab.count(css("#clock")) == 1
+}
+
+test "a whole night of generated decisions can be drawn, from its end back to its start" {
+  set_time_limit(240s)
+  night = meddle(5, _ => {})
+  busiest = night.grader.folders.find_where(it => it.attempts.size > 20) else panic("some flood")
+  tab = open_tab("/")
+  tab.store(
+    :session,
+    "night",
+    "\{\"decisions\":{json.encode(night.decisions)},\"now\":{night.now()}}",
+  )
+  tab.reload()
+  expect tab.is_visible("Longest silence")
+  loop {
+    for label in ["Tests", "Students", "Changed grades", "Misled", "Queue"] {
+      open_records(tab, label)
+      expect tab.count(css("#records table")) == 1
+    }
+
+    open_student(tab, busiest)
+    expect tab.count(css(".attempt")) > 0
+    tab.press("escape")
+    open_records(tab, "Your decisions")
+    left = tab.count(css("#decisions li"))
+    if left == 0 { break }
+    tab.click(css("#decisions li:nth-child({max(1, left - 7)}) button"))
+  }
 }

@@ -1,0 +1,80 @@
+// Whole nights of generated decisions. Freedom from panics isn't proved, so it rests on these.
+import random { Rng }
+import ../rules/assignment { Student, Test, everyone }
+import ../rules/deadline { minute }
+import ../rules/flooding { unlimited_flooders }
+import ../rules/misled { find_misled }
+import ../rules/plan { Plan }
+import ../rules/referee { Referee }
+import ../rules/silence { Stopwatch }
+import ../rules/steps { deserved_points }
+import ./advice { advise }
+import ./night { Choice, Night, shift_start }
+import ./programs { right_answer }
+import ./summary { Summary }
+
+fn some_students(edit rng: Rng) -> List<Student> {
+  share = rng.float()
+  everyone.filter(_ => rng.chance(share))
+}
+
+fn any_choice(night: Night, edit rng: Rng) -> Choice {
+  match rng.below(10) {
+    0 => :take_turns(rng.chance(0.7))
+    1 => :skip_superseded(rng.chance(0.5))
+    2 => :share_with_reruns(rng.below(6))
+    3 | 4 => :limit(unlimited_flooders(night.grader), true)
+    5 | 6 => :limit(some_students(edit rng), rng.chance(0.5))
+    7 => {
+      test = Test.all[rng.below(Test.all.size)]
+      :replace(test, right_answer(test) + rng.below(2))
+    }
+    else => {
+      jobs = night.grader.queue()
+      if jobs.is_empty() { return :skip(0, 0) }
+      job = jobs[rng.below(jobs.size)]
+      :skip(job.student, u16(job.index))
+    }
+  }
+}
+
+// A night with up to 60 decisions. `watch` is shown it after each second, and each decision.
+pub fn meddle(seed: u32, watch: fn(Night)) -> Night {
+  var night = Night(seed), rng = random.new(seed)
+  times = List.filled_by(60, _ => shift_start + rng.below(150 * minute))
+  while not night.is_over() {
+    night.run_until(night.now() + 1)
+    watch(night)
+    for _ in 0..times.count(at => at == night.now()) {
+      _ = night.decide(any_choice(night, edit rng))
+      watch(night)
+    }
+  }
+
+  night
+}
+
+test "a whole night of generated decisions is fair, and ends with every grade final and deserved" {
+  set_time_limit(240s)
+
+  // Each of these classes has a different faulty test.
+  seed = u32(each(5..9))
+  var referee = Referee(), stopwatch = Stopwatch()
+  last = meddle(seed, night => {
+    referee.watch(night.grader)
+    stopwatch.watch(night.grader)
+    if night.now() % (5 * minute) == 0 {
+      _ = advise(night, Plan.of(night.grader), unlimited_flooders(night.grader).size)
+      _ = find_misled(night.grader)
+    }
+  })
+
+  expect last.decisions.size >= 20 and referee.fouls.first() == none
+  expect Summary.of(last).longest_silence == stopwatch.longest
+  for student, folder in last.grader.folders {
+    expect last.grader.grade(student).points == deserved_points(folder, last.grader.suite)
+    expect last.grader.grade(student).status == :final
+  }
+
+  expect Night.replay(seed, last.decisions, last.now()).grader == last.grader
+}
