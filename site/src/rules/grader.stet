@@ -35,6 +35,11 @@ pub type Grader {
     }
   }
   claim every method except [tick] { @now == old @now }
+  // A student is held just when they're limited, and had a turn less than 15 minutes ago.
+  claim @turn_count >= 0
+  claim every student: Student {
+    is_true_to_limit(@turns[student], @policy.is_limited[student], @now)
+  }
   // The tests in force only change when one is replaced.
   claim every method except [replace_test] { @suite == old @suite }
   // Nothing but a replacement reopens a final grade, or moves it.
@@ -58,6 +63,14 @@ pub type Grader {
   claim every method {
     old @changes.size <= @changes.size and @changes[..old @changes.size] == old @changes
   }
+
+spec fn is_true_to_limit(turn: Turn, is_limited: Bool, now: Int) -> Bool {
+  if is_limited and turn.number > 0 {
+    turn.has_hold or now >= turn.at + 900
+  } else {
+    not turn.has_hold
+  }
+}
 
 pub spec fn keeps_folders(before: [Folder], after: [Folder]) -> Bool {
   before.size == after.size and every student in 0..before.size {
@@ -195,10 +208,19 @@ fn Grader.skip_superseded(edit self, student: Student) {
 }
 
 pub fn Grader.set_policy(edit self, take policy: Policy) {
+  // A limit never moves back a student whom it doesn't hold, or gives a turn to anyone.
+  claim every student: Student { keeps_turn((old @turns)[student], @turns[student], @now) }
+
   @policy = policy
   for student in 0..class_size { @turns[student].set_limit(@policy.is_limited[student], @now) }
   if not @policy.skips_superseded { return }
   for student in 0..class_size { @skip_superseded(student) }
+}
+
+spec fn keeps_turn(before: Turn, after: Turn, now: Int) -> Bool {
+  after.at == before.at
+    and after.number == before.number
+    and (before.has_hold or not after.has_hold or now < after.at + 900)
 }
 
 pub fn Grader.replace_test(edit self, test: Test, expected: Int) -> Bool {
@@ -303,6 +325,20 @@ spec fn Grader.has_none_in_line(self, kind: Kind) -> Bool {
   }
 }
 
+spec fn has_started_held_work(
+  before: [Run?; machine_count],
+  after: [Run?; machine_count],
+  turns: [Turn; class_size],
+  now: Int,
+) -> Bool {
+  any machine in 0..machine_count {
+    before[machine] is none
+      and after[machine] is some(run)
+      and run.job.kind == :first_run
+      and turns[run.job.student].is_holding(now)
+  }
+}
+
 // This is the one place where a job is started.
 fn Grader.fill_machines(edit self) {
   spec share = old @policy.rerun_share
@@ -320,6 +356,11 @@ fn Grader.fill_machines(edit self) {
 
   // An audit is never started ahead of either.
   claim if machines_on(:audit, @machines) > machines_on(:audit, earlier) {
+    @has_none_in_line(:first_run) and @has_none_in_line(:regrade)
+  }
+
+  // Nor is the new attempt of a student who was held.
+  claim if has_started_held_work(earlier, @machines, old @turns, @now) {
     @has_none_in_line(:first_run) and @has_none_in_line(:regrade)
   }
 
@@ -348,6 +389,16 @@ fn Grader.fill_machines(edit self) {
 
     invariant if machines_on(:audit, @machines) > machines_on(:audit, earlier) {
       every job in jobs { job.kind == :audit }
+    }
+
+    invariant every student: Student {
+      if (old @turns)[student].is_holding(@now) { @turns[student].is_holding(@now) }
+    }
+
+    invariant if has_started_held_work(earlier, @machines, old @turns, @now) {
+      every job in jobs {
+        job.kind == :audit or (job.kind == :first_run and @is_held(job.student))
+      }
     }
 
     if @machines[machine] is not none { continue }

@@ -170,6 +170,13 @@ pub fn Policy.lane(self, job: Job, last_turn: Turn, now: Int, regrading: Int) ->
 // given a machine goes to the back of the line, along with all their other attempts. With them or
 // without, so does one whose hold ends. A rerun is no fault of theirs, so neither moves it.
 pub fn Policy.place(self, job: Job, last_turn: Turn, now: Int) -> (Int, Reason) {
+  spec usual = if @is_fair { max(job.in_line_since, last_turn.at) } else { job.in_line_since }
+  spec was_held = last_turn.has_hold and now >= last_turn.at + 900
+  claim result.0 == match job.kind {
+    :first_run => if was_held { max(usual, last_turn.at + 900) } else { usual }
+    :regrade | :audit => job.in_line_since
+  }
+
   since = job.in_line_since
   if job.kind == :first_run {
     if last_turn.hold_end() is some(end) and since < end <= now { return (end, :hold) }
