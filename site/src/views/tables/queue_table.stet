@@ -20,7 +20,6 @@ pub data QueueRow {
   kind: Text,
   submitted_at: Int,
   ends_at: Int,
-  why: Text,
   can_skip: Bool,
 }
 
@@ -33,7 +32,7 @@ const columns = [
   column("submitted_at", "Submitted", searchable: false),
   column("place", "Place in line"),
   column("ends_at", "Result due", searchable: false),
-  column("why", "Why there", sortable: false, searchable: false),
+  column("why", "Why there", cell_class: "wrap", has_data: false),
   data_table.actions_column("Skip", width: 80),
 ]
 
@@ -48,7 +47,6 @@ fn row_for(place: Int, slot: Slot, grader: Grader) -> QueueRow {
     kind: look.label,
     submitted_at: slot.job.submitted_at,
     ends_at: slot.ends_at,
-    why: explain_place(slot, grader),
     can_skip: slot.job.kind == :first_run and slot.job.is_superseded,
   }
 }
@@ -75,7 +73,10 @@ pub view QueueTable() {
         "kind" => <span class="keyed look-{row.look.name}">{row.kind}</span>
         "submitted_at" => "{exact_clock(row.submitted_at)}"
         "ends_at" => "{clock(row.ends_at)}"
-        "why" => <span class="hint why">{row.why}</span>
+        // This isn't in the row, so that it's only worded for the few that are showing.
+        "why" => if @slots.get(row.place - 1) is some(slot) {
+          <span class="hint">{explain_place(slot, shift.night.grader)}</span>
+        }
         "actions" => if row.can_skip { <SkipButton student={row.student} index={row.index}/> }
         else => "{@table.cell_text(row, field)}"
       }

@@ -53,8 +53,9 @@ test "a row says when a hold ends, and then that its place counts from there" {
   )
 
   grader = play(crowded, minutes: minutes)
-  row = row_for(1, Plan.of(grader).slot_of(ann, 1) else panic("she's waiting"), grader)
-  expect row.why == why and exact_clock(row.submitted_at) == "10:00:30 pm"
+  slot = Plan.of(grader).slot_of(ann, 1) else panic("she's waiting")
+  row = row_for(1, slot, grader)
+  expect explain_place(slot, grader) == why and exact_clock(row.submitted_at) == "10:00:30 pm"
 
   // At 10:10, the six who will go ahead of her haven't submitted.
   expect clock(row.ends_at) == if minutes == 10 { "10:21 pm" } else { "10:22 pm" }
@@ -98,7 +99,7 @@ test "a held student's rows and sheet say when the hold ends, until the limit is
     tab.click("Limit this student")
     expect text_of(tab, "#hold") == if is_limited { hold } else { "" }
     tab.click("Close")
-    expect tab.texts(css(".why")).count(it => it.starts_with(hold))
+    expect tab.texts(css("#records td .hint")).count(it => it.starts_with(hold))
       == if is_limited { waiting.count(it => it == run.job.student) } else { 0 }
   }
 }

@@ -1,1 +1,0 @@
-.why { display: block; max-width: 26rem; white-space: normal }
