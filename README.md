@@ -8,9 +8,9 @@ It's a web page with no server, written in Stet. Stet's pages are experimental, 
     stet prove
     stet test
 
-## Questions for the owner
+## A question for the owner
 
-1. **Should a limit that comes 15 minutes or more after a student's last turn move them back in line?** Today it doesn't: they were never held, so they keep their usual place until their next turn. Counting from when a hold would have ended could give someone else two turns while they wait, which must never happen to a student who isn't held.
+**Should a limit that comes 15 minutes or more after a student's last turn move them back in line?** Today it doesn't: they were never held, so they keep their usual place until their next turn. Counting from when a hold would have ended could give someone else two turns while they wait, which must never happen to a student who isn't held.
 
 ## Using it
 
@@ -34,8 +34,9 @@ These are proved, for every input. The claims are in site/src/rules, apart from 
 These smaller things are proved too.
 
 - **What's rerun.** A replacement changes no other test and no stored result. An attempt that has been reported needs a rerun just when a result in it isn't current, and it either counts toward a grade or was reported by midnight. No other graded attempt is put in the list of work, and nor is a skipped one. An attempt that's on a machine isn't in the queue, and a skip of it is refused. The test that's picked to run next is in its current version, and is never one whose result is still current.
-- **The regrades' share.** Whenever free machines are given work, regrades go beyond their share only if no new work is left in line, apart from limited students'. New work is started while they're short of their share only if no regrade is left in line. An audit is started only if neither is. That machines are given work as soon as they're free is only tested.
-- **Fair turns.** With them on, the job that's picked never gives a student a second turn ahead of someone who isn't limited and has been waiting since their first, however many of that person's attempts were skipped meanwhile. Keeping the record of turns, and starting the job that's picked, are only tested.
+- **The regrades' share.** Whenever free machines are given work, regrades go beyond their share only if no new work is left in line, apart from held students'. New work is started while they're short of their share only if no regrade is left in line. An audit is started only if neither is. That machines are given work as soon as they're free is only tested.
+- **Fair turns.** With them on, the job that's picked never gives a student a second turn ahead of someone who has been waiting, and not held, since their first, however many of that person's attempts were skipped meanwhile. Keeping the record of turns, and starting the job that's picked, are only tested.
+- **Holds.** A student is held just when they're limited, and their last turn on record was less than 15 minutes ago. A held attempt is never picked while a regrade, or new work that isn't held, is in line, and an audit is never picked ahead of it. Once the hold is over, its place counts from the hold's end, or from its usual place if that's later. Someone who isn't limited has no hold, and a limit that comes too late to hold them gives them none. The three rules above are proved whoever is limited. That the earliest place goes first, and so that a limited student gets a turn in the end, is only tested.
 - **A place in line.** In the list of work, an attempt's wait counts from the earliest of those that were skipped in a row just before it, and it keeps its own time of submission. A rerun's counts from its own.
 - **Misled.** Each row quotes a report to that student which came by midnight, and which the current test contradicts. Everyone who had such a report of a replaced test has a row, once that attempt has no reruns left. No report is ever removed or rewritten. The rest is only tested: when reports are sent, that no row is repeated, that none is missed for a test that was never replaced, and what a row says of the last on-time attempt.
 - **Changed grades.** A result is only ever stored if it comes from the version in force. Storing a result adds one row if it moves that student's grade, with the points before and after, and otherwise adds none. No row is ever removed or rewritten. That nothing else adds a row, and the points of a grade that isn't final yet, are only tested.
@@ -45,8 +46,12 @@ These smaller things are proved too.
 - That the machines get through all the work. Generated runs of submissions, skips, limits and replacements have to end with every grade final, and equal to a plain model's.
 - That the proved parts fit together when tests are replaced again and again, while reruns are under way. A logbook watches the machines through generated runs, and keeps its own record of results and reports. Each job that starts has to be needed, and in turn. Changed grades and Misled have to match the logbook's after every second, and Misled has to end up whole.
 - That a skip leaves its student's next result when it was, with fair turns on or off.
-- That the machines really do take fair turns. A referee watches them through generated runs, and through a whole night of skipping.
-- That the plan, and the wait that's quoted for a newcomer, are just what the grader goes on to do.
+- That the machines really do take fair turns. A referee watches them through generated runs, and through whole nights.
+- That new work starts in just the order that the rules give, ties and all, as limits come and go. The logbook checks that against its own record of turns and holds.
+- That the plan, and the wait that's quoted for a newcomer, are just what the grader goes on to do, with holds or without.
+- What a row of the queue says about its place, and what a sheet says about a hold.
+- The longest silence. It has to match a stopwatch's, in generated runs and whole nights.
+- That nothing panics. Four whole nights, each with up to 60 generated decisions, have to end with every grade final and deserved, and to replay the same. The page draws one of them, at its end and at several earlier times.
 - The preview of a replacement. Its counts of what's obsolete and what's left alone are checked in generated runs, and the rest in hand-picked cases.
 - The downloaded file. It's read back through generated runs, and on the page before, during and after the reruns of a replacement.
 - How the students behave. That includes stopping at 12:30 am.
