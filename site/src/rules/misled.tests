@@ -58,9 +58,12 @@ test "the first wrong report is the one that came first, even if it was of a new
   expect find_misled(grader).map(it => (it.told_at, it.told_passed)) == [(65, true)]
 }
 
+// Both lists are worked out after every second, so the cost goes up with the square of the steps.
+type FewSteps = List<Step> where it.size <= 40
+
 test "however tests are replaced, the list is what the reruns have shown, and ends up whole" (
   seed: u32,
-  steps: List<Step>,
+  steps: FewSteps,
 ) {
   set_time_limit(120s)
   var logbook = Logbook()
