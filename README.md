@@ -8,10 +8,6 @@ It's a web page with no server, written in Stet. Stet's pages are experimental, 
     stet prove
     stet test
 
-## A question for the owner
-
-**Should a limit that comes 15 minutes or more after a student's last turn move them back in line?** Today it doesn't: they were never held, so they keep their usual place until their next turn. Counting from when a hold would have ended could give someone else two turns while they wait, which must never happen to a student who isn't held.
-
 ## Using it
 
 Press **Start the shift**. The line at the top always suggests a next step.
@@ -70,9 +66,27 @@ A limit slows a student down without shutting them out. It never refuses a submi
 - A limited student is *held* for 15 minutes from their last turn, even one taken before the limit. Someone who has had no turn isn't held. Their rows in the queue, and their sheet, say when a hold ends.
 - While they're held, their attempts wait behind other new work and regrades, and ahead of audits. A turn on a spare machine starts the 15 minutes again.
 - At exactly 15 minutes, their attempts become ordinary new work until their next turn. Each stands in line from the end of the hold, or from its usual place if that's later. Ties go as they do for anyone.
+- A limit that comes 15 minutes or more after a student's last turn is too late to hold them, and leaves their place alone.
 - This applies with fair turns on or off, and after midnight. Lifting a limit ends the hold and gives back the usual place.
 - With fair turns on, while a student is waiting and isn't held, nobody else gets two turns before they get one.
 - The plan, "Result due" and a newcomer's wait allow for holds that will end. "Longest in the queue" takes no account of holds.
+
+## Credit
+
+Under Misled, each replaced test has a choice of who gets credit: "Nobody", which is the default, "Right code failed" or "Anyone misled". It can be changed at any time, even once the night is over. It outlasts further replacements, and is saved, listed and rewound like any decision.
+
+- A student has credit when an attempt's stored result in that test contradicts any report on that attempt which came by midnight. For "Right code failed", that report must have said failed. A regrade's correction is a report too.
+- A credited test counts as passed in both attempts that count. Late work still loses 20 points, and the grade is still the better of the two.
+- Like points, credit goes by stored results, even obsolete ones, until they're rerun.
+- A grade that would be "Provisional" or "Final" is "Awaiting audit" while an attempt with a report that could earn credit has an obsolete result in that test, unless a current result has earned that credit already.
+- Credit changes no stored result or report, nor who is listed as misled, nor the queue, the plan or what the students do.
+- "Credit", in the Students table and the download, is the points that credit adds to the grade. "Credited tests" names a test even where it adds nothing. "Wrong grades", at the end, goes by points before credit.
+
+These must always hold.
+
+- Only a student whom the choice covers gets credit. It never takes a grade below what it would be without, counts a test twice, or changes what's late.
+- A grade is final only when every result behind it or its credit is current. It's then what the current tests, run afresh, and the choices in force would give.
+- Only a replacement or a change of choice reopens or moves a final grade.
 
 ## What the brief left open
 
@@ -84,7 +98,7 @@ A limit slows a student down without shutting them out. It never refuses a submi
 - Skipping costs a student nothing in line, whether it's by the switch or by hand. The next attempt that isn't skipped stands where the first of the skipped ones stood, and "Longest in the queue" counts from then. The attempt keeps its own time of submission, which is what's shown and what decides lateness. A limited student keeps that place too, among held work and once the limit is lifted. A rerun takes no skipped attempt's place.
 - Where an attempt's place doesn't count from its own submission, its row in the queue says from when, and why: a skipped attempt, the student's last turn, or a hold. The queue is in the planned order, so for a student's later attempts that can be a turn or a hold that's still to come.
 - A rerun is of the replaced test alone. A *regrade* is a rerun of an attempt that counts, and its student is told the result. An *audit* is a rerun of an older attempt that was reported by midnight. Audits use only idle machines and tell nobody, so Misled may not be whole by midnight. New results matter more then.
-- Changed grades has a row each time that a regrade moves a grade, even if it moves back. Someone whose newer attempt was already waiting isn't regraded, and so appears only under Misled. If a test is replaced while a machine is running it, that result is thrown away, and the new version is run.
+- Changed grades has a row each time that a regrade, an audit or a choice of credit moves a grade, even if it moves back, and says which did. Someone whose newer attempt was already waiting isn't regraded, and so appears only under Misled. If a test is replaced while a machine is running it, that result is thrown away, and the new version is run.
 - Misled has one row for each student and test, with the earliest wrong report, whichever attempt it was of.
 - No job is taken off a machine. So regrades that borrowed idle machines can be over their share until they finish. One that's superseded meanwhile still finishes, and runs any other test that has been replaced by then.
 - A night lasts as long as its tab. There's no Redo, and a finished night restarts without asking. A replay drops a skip that the grader refuses.
