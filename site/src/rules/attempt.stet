@@ -116,6 +116,11 @@ pub fn Attempt.reports(self) -> List<Report> {
   if @stage is :reported(first) { [first] + @corrections } else { [] }
 }
 
+// This is asked of every attempt for every grade, so it builds no list.
+pub fn Attempt.has_report(self, matches: fn(Report) -> Bool) -> Bool {
+  @stage is :reported(first) and (matches(first) or @corrections.any(matches))
+}
+
 pub fn Attempt.skip(edit self) {
   require @stage is :waiting
 
