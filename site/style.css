@@ -71,6 +71,7 @@ html { scroll-padding-top: 7.5rem }
 .grade-missing { --look: var(--accent) }
 .grade-waiting { --look: var(--new-work) }
 .grade-obsolete { --look: var(--rerun) }
+.grade-awaiting_audit { --look: var(--audit) }
 .grade-provisional, .grade-final { --look: var(--good) }
 
 .legend {

@@ -81,9 +81,12 @@ pub fn Attempt.seconds_needed(self, suite: Suite) -> Int {
   Test.all.sum(test => if @has_current(test, suite) { 0 } else { Int(test.seconds) })
 }
 
-// The points for the stored results, less any penalty.
-pub fn Attempt.score(self) -> Int {
-  earned = Test.all.sum(test => if @passed(test) { Int(test.points) } else { 0 })
+// The points for the stored results, less any penalty. A credited test counts as passed.
+pub fn Attempt.score(self, credited: [Test] = []) -> Int {
+  earned = Test.all.sum(test => {
+    if @passed(test) or credited.has(test) { Int(test.points) } else { 0 }
+  })
+
   if @is_late() { max(0, earned - late_penalty) } else { earned }
 }
 

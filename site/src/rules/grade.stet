@@ -2,18 +2,21 @@
 // stored results whenever it's wanted, so there is no "final" mark that could be left behind.
 import ./assignment { Test }
 import ./attempt { Attempt }
+import ./credit { Credits, credited_tests, is_in_doubt }
 import ./deadline { closing, midnight }
 import ./folder { Folder, decides_grade }
 import ./suite { Suite }
 
 pub type Status =
-  | missing      // Nothing has been submitted.
-  | waiting      // An attempt that counts hasn't been graded yet.
-  | obsolete     // An attempt that counts has a result from a test that has been replaced.
-  | provisional  // All is up to date, but the student may still submit.
+  | missing         // Nothing has been submitted.
+  | waiting         // An attempt that counts hasn't been graded yet.
+  | obsolete        // An attempt that counts has a result from a test that has been replaced.
+  | awaiting_audit  // A rerun of an older attempt could give credit, or take it away.
+  | provisional     // All is up to date, but the student may still submit.
   | final
 
-pub data Grade { points: Int?, status: Status }
+// `credit` is how many of the points are thanks to credit.
+pub data Grade { points: Int?, credit: Int = 0, status: Status }
 
 // What an attempt would score if every test were run again, in its current version.
 spec fn fresh_score(attempt: Attempt, suite: Suite) -> Int {
@@ -45,7 +48,7 @@ spec fn is_best_of_first(count: Int, all: [Attempt], suite: Suite, points: Int) 
     }
 }
 
-pub fn grade(folder: Folder, suite: Suite, now: Int) -> Grade {
+pub fn grade(folder: Folder, suite: Suite, credits: Credits, now: Int) -> Grade {
   spec all = folder.attempts
   claim (result.status == :final) == (is_settled(all, suite) and all.size > 0 and now > closing)
 
@@ -54,30 +57,38 @@ pub fn grade(folder: Folder, suite: Suite, now: Int) -> Grade {
     result.points is some(points) and is_best_of_first(all.size, all, suite, points)
   }
 
-  var best: Int? = none, is_waiting = false, is_obsolete = false
+  credited = credited_tests(folder, credits)
+  var best: Int? = none, best_without = 0, is_waiting = false, is_obsolete = false
   for index, attempt in folder.attempts {
-    invariant is_obsolete or is_waiting or match best {
-      some(points) => is_best_of_first(index, all, suite, points)
-      none => every i in 0..index { not decides_grade(all, i) }
-    }
-
     if folder.is_superseded(index) { continue }
     if attempt.stage is :reported(_) {
-      best = max(best else 0, attempt.score())
+      best = max(best else 0, attempt.score(credited))
+      best_without = max(best_without, attempt.score())
       if not attempt.is_current(suite) { is_obsolete = true }
     } else {
       is_waiting = true
     }
   }
 
-  status = status_of(folder.attempts.is_empty(), is_obsolete, is_waiting, now > closing)
-  Grade { points: best, status }
+  awaits_audit = Test.all.any(test => is_in_doubt(folder, test, credits.of(test), suite))
+  status =
+    status_of(folder.attempts.is_empty(), is_obsolete, is_waiting, awaits_audit, now > closing)
+  Grade { points: best, credit: (best else 0) - best_without, status }
 }
 
-table status_of(is_empty: Bool, is_obsolete: Bool, is_waiting: Bool, is_closed: Bool) -> Status {
-  true | _    | _    | _     => :missing
-  _    | true | _    | _     => :obsolete
-  _    | _    | true | _     => :waiting
-  _    | _    | _    | false => :provisional
-  _    | _    | _    | true  => :final
+pub fn Grade.points_before_credit(self) -> Int? { @points.map(points => points - @credit) }
+
+table status_of(
+  is_empty: Bool,
+  is_obsolete: Bool,
+  is_waiting: Bool,
+  awaits_audit: Bool,
+  is_closed: Bool,
+) -> Status {
+  true | _    | _    | _    | _     => :missing
+  _    | true | _    | _    | _     => :obsolete
+  _    | _    | true | _    | _     => :waiting
+  _    | _    | _    | true | _     => :awaiting_audit
+  _    | _    | _    | _    | false => :provisional
+  _    | _    | _    | _    | true  => :final
 }

@@ -1,6 +1,7 @@
 // The automatic grader. It takes submissions, and runs the queue on its machines a test at a time.
-import ./assignment { Program, Student, Test, class_size }
+import ./assignment { Program, Student, Test, class_size, everyone }
 import ./attempt { Attempt }
+import ./credit { Coverage, Credits }
 import ./deadline { closing }
 import ./folder { Folder, keeps_reports, keeps_submissions }
 import ./grade { Grade, grade, is_settled }
@@ -10,7 +11,17 @@ import ./suite { Suite, Version }
 // A job that a machine took at `started_at`, and the test that it's running until `ends_at`.
 pub data Run { job: Job, started_at: Int, test: Test, version: Version, ends_at: Int }
 
-pub data GradeChange { student: Student, test: Test, at: Int, before: Int, after: Int }
+// What moved a grade.
+pub type Cause = regrade | audit | choice
+
+pub data GradeChange {
+  student: Student,
+  test: Test,
+  cause: Cause,
+  at: Int,
+  before: Int,
+  after: Int,
+}
 
 // A submission came after closing time.
 pub data Closed {}
@@ -21,6 +32,7 @@ pub type Grader {
   pub readonly folders: List<Folder>,
   pub readonly machines: [Run?; machine_count] = [none; machine_count],
   pub readonly policy: Policy = Policy {},
+  pub readonly credits: Credits = Credits {},
   pub readonly turns: [Turn; class_size] = [Turn {}; class_size],
   pub readonly changes: List<GradeChange> = [],
   pub readonly turn_count: Int = 0,
@@ -42,8 +54,8 @@ pub type Grader {
   }
   // The tests in force only change when one is replaced.
   claim every method except [replace_test] { @suite == old @suite }
-  // Nothing but a replacement reopens a final grade, or moves it.
-  claim every method except [replace_test] {
+  // Nothing but a replacement or a choice of credit reopens a final grade, or moves it.
+  claim every method except [replace_test, give_credit] {
     every student: Student {
       (old self).grade(student).status != :final or @grade(student) == (old self).grade(student)
     }
@@ -97,7 +109,7 @@ pub fn Grader.grade(self, student: Student) -> Grade {
   spec all = @folders[student].attempts
   claim (result.status == :final) == (@now > 16_200 and all.size > 0 and is_settled(all, @suite))
 
-  grade(@folders[student], @suite, @now)
+  grade(@folders[student], @suite, @credits, @now)
 }
 
 // The owner's rule: a limited student is held for 15 minutes from their last turn, if they've had
@@ -237,6 +249,15 @@ pub fn Grader.replace_test(edit self, test: Test, expected: Int) -> Bool {
   true
 }
 
+// Returns false, and does nothing, if the test was never replaced or that's the choice already.
+pub fn Grader.give_credit(edit self, test: Test, coverage: Coverage) -> Bool {
+  if not @suite.was_replaced(test) or @credits.of(test) == coverage { return false }
+  earlier = everyone.map(student => @grade(student).points)
+  @credits.coverages[Int(test)] = coverage
+  for student in 0..class_size { @note_change(student, earlier[student], test, :choice) }
+  true
+}
+
 // Lets a second pass, and returns the jobs whose results were sent to a student in it.
 pub fn Grader.tick(edit self) -> List<Job> {
   claim @now == old @now + 1
@@ -273,8 +294,16 @@ fn Grader.store_result(edit self, run: Run) {
   // A result adds one row if it moves a grade, and otherwise none.
   claim match ((old self).grade(run.job.student).points, @grade(run.job.student).points) {
     (some(before), some(after)) if before != after => @changes
-      == old @changes
-        + [GradeChange { student: run.job.student, test: run.test, at: @now, before, after }]
+      == old @changes + [
+        GradeChange {
+          student: run.job.student,
+          test: run.test,
+          cause: if run.job.kind == :audit { :audit } else { :regrade },
+          at: @now,
+          before,
+          after,
+        },
+      ]
     else => @changes == old @changes
   }
 
@@ -282,8 +311,12 @@ fn Grader.store_result(edit self, run: Run) {
   student = run.job.student
   earlier = @grade(student).points
   @folders[student].record(run.job.index, run.test, run.version)
+  @note_change(student, earlier, run.test, if run.job.kind == :audit { :audit } else { :regrade })
+}
+
+fn Grader.note_change(edit self, student: Student, earlier: Int?, test: Test, cause: Cause) {
   if earlier is some(before) and @grade(student).points is some(after) and before != after {
-    @changes.push(GradeChange { student, test: run.test, at: @now, before, after })
+    @changes.push(GradeChange { student, test, cause, at: @now, before, after })
   }
 }
 

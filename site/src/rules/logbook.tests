@@ -110,7 +110,14 @@ fn Logbook.end_test(edit self, machine: Size, run: Run, grader: Grader) {
   }
 
   if earlier is some(before) and points_of(@entries[student]) is some(after) and before != after {
-    @changes.push(GradeChange { student, test: run.test, at: grader.now, before, after })
+    @changes.push(GradeChange {
+      student,
+      test: run.test,
+      cause: :regrade,
+      at: grader.now,
+      before,
+      after,
+    })
   }
 
   edit entry = @entries[student][run.job.index]

@@ -14,6 +14,8 @@ pub fn Suite.new(reference: Program) -> Suite {
 
 pub fn Suite.current(self, test: Test) -> Version { @versions[Int(test)] }
 
+pub fn Suite.was_replaced(self, test: Test) -> Bool { @current(test).number > 1 }
+
 // A replacement that changes nothing is refused, since it would cause reruns for no reason.
 pub fn Suite.replace(edit self, test: Test, expected: Int) -> Bool {
   claim result == (expected != old @current(test).expected)

@@ -2,11 +2,12 @@
 import ../rules/grade { Grade, Status }
 
 pub table status_label(status: Status) -> Str {
-  :missing     => "Nothing yet"
-  :waiting     => "Waiting"
-  :obsolete    => "Needs a rerun"
-  :provisional => "Provisional"
-  :final       => "Final"
+  :missing        => "Nothing yet"
+  :waiting        => "Waiting"
+  :obsolete       => "Needs a rerun"
+  :awaiting_audit => "Awaiting audit"
+  :provisional    => "Provisional"
+  :final          => "Final"
 }
 
 pub fn describe_grade(grade: Grade) -> Text {

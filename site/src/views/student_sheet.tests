@@ -10,7 +10,8 @@ test "the class is counted by status" {
   folders = night_after(0).grader.folders
   missing = folders.count(it => it.attempts.is_empty())
   waiting = folders.count(it => it.attempts.last()?.stage == :waiting)
-  expect text_of(tab, "#class li b") == "{missing} | {waiting} | 0 | {300 - missing - waiting} | 0"
+  expect text_of(tab, "#class li b")
+    == "{missing} | {waiting} | 0 | 0 | {300 - missing - waiting} | 0"
   expect tab.count(css(".seat.grade-waiting")) == waiting
 
   open_student(tab, folders.find_where(it => it.attempts.is_empty()) else 0)

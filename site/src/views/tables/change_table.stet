@@ -62,7 +62,7 @@ pub view ChangeTable() {
 }
 
 fn row_for(id: Int, take change: GradeChange) -> ChangeRow {
-  GradeChange { student, test, at, before, after } = take change
+  GradeChange { student, test, at, before, after, .. } = take change
   name = name_of(student)
   ChangeRow { id, student, name, test: test.name, at, before, after, difference: after - before }
 }
