@@ -1,4 +1,9 @@
+import ./assignment { Student }
+import ./deadline { closing }
+import ./logbook { Logbook }
+import ./misled { find_misled }
 import ./samples { correct, folder_of, has_no_cap, rounds_down, run }
+import ./steps { Step, after_steps, deserved_points, storm, watch_to_the_end }
 
 // Does for one attempt what an audit would.
 fn audit(edit folder: Folder, index: Size, suite: Suite) {
@@ -57,4 +62,51 @@ test "each test has its own choice, and credit from an obsolete result stands un
   expect credited_tests(folder, credits) == [:daily_cap, :whole_week]
   run(edit folder, 0, suite, midnight + 2)
   expect credited_tests(folder, credits) == [:whole_week]
+}
+
+// A storm across midnight, and then another once submissions have closed.
+pub fn two_storms(seed: u32) -> List<Step> {
+  quiet = List.filled<Step>(8, :wait(255))
+  storm(seed)
+    + quiet
+    + storm(seed +% 1).filter(it => it is :flip(_) | :give_credit(_, _) | :wait(_))
+}
+
+// Generated steps give the first three students varied nights, and the fourth is in any crowd.
+const watched: List<Student> = [0, 1, 2, 3]
+
+test "however tests and choices change, each grade and its credit are the logbook's" (seed: u32) {
+  set_time_limit(120s)
+  var logbook = Logbook()
+  _ = watch_to_the_end(two_storms(seed), grader => {
+    logbook.watch(grader)
+    for student in watched {
+      expect grader.grade(student) == logbook.grade(student, grader.suite, grader.now)
+      expect credited_tests(grader.folders[student], grader.credits)
+        == logbook.credited(student, grader.credits)
+    }
+  })
+}
+
+test "a final grade is the deserved one, even while audits are left" (seed: u32) {
+  set_time_limit(120s)
+  last = watch_to_the_end(two_storms(seed), grader => {
+    if grader.now <= closing { return }
+    for student in watched {
+      (grade, folder) = (grader.grade(student), grader.folders[student])
+      if grade.status != :final { continue }
+      expect grade.points == deserved_points(folder, grader.suite, grader.credits)
+      expect grade.points_before_credit() == deserved_points(folder, grader.suite)
+    }
+  })
+
+  expect watched.all(it => last.grade(it).status is :final | :missing)
+}
+
+test "choices change no result, report or job, nor who was misled" (seed: u32) {
+  set_time_limit(120s)
+  chosen = after_steps(storm(seed))
+  plain = after_steps(storm(seed).filter(it => it is not :give_credit(_, _)))
+  expect chosen.folders == plain.folders and chosen.machines == plain.machines
+  expect chosen.queue() == plain.queue() and find_misled(chosen) == find_misled(plain)
 }

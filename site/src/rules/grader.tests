@@ -89,13 +89,13 @@ test "whatever is done to the queue, everyone ends with the grade they deserve" 
   var grader = after_steps(steps)
   while grader.now <= closing or not grader.is_idle() { _ = grader.tick() }
   for student in 0..class_size {
-    points = deserved_points(grader.folders[student], grader.suite)
+    points = deserved_points(grader.folders[student], grader.suite, grader.credits)
     expect grader.grade(student).points == points
     expect grader.grade(student).status == if points is none { :missing } else { :final }
   }
 }
 
-test "however tests are replaced, each move of a grade by a rerun has one row" (
+test "however tests are replaced, each move of a grade by a rerun or a choice has one row" (
   seed: u32,
   steps: List<Step>,
 ) {
@@ -113,9 +113,13 @@ test "once nobody submits, a student's rows lead from the grade they had to the 
 ) {
   set_time_limit(120s)
   var grader = watch_to_the_end(storm(seed), _ => {})
-  var points = grader.folders.map(folder => deserved_points(folder, grader.suite))
+  var points = grader.folders.map(folder => deserved_points(folder, grader.suite, grader.credits))
   listed = grader.changes.size
-  take_steps(edit grader, storm(later_seed).filter(it => it is :flip(_) | :wait(_)), _ => {})
+  take_steps(
+    edit grader,
+    storm(later_seed).filter(it => it is :flip(_) | :give_credit(_, _) | :wait(_)),
+    _ => {},
+  )
   while not grader.is_idle() { _ = grader.tick() }
   for change in grader.changes[listed..] {
     expect points[change.student] == change.before
@@ -123,5 +127,6 @@ test "once nobody submits, a student's rows lead from the grade they had to the 
     points[change.student] = change.after
   }
 
-  expect points == grader.folders.map(folder => deserved_points(folder, grader.suite))
+  expect points
+    == grader.folders.map(folder => deserved_points(folder, grader.suite, grader.credits))
 }

@@ -1,7 +1,9 @@
 // A plain model of the stored results, kept by watching the machines. From the folders it takes
 // only what was submitted, when, and whether it was skipped. It calls none of the grader's rules.
 import ./assignment { Program, Student, Test }
-import ./grader { GradeChange, Grader, Run }
+import ./credit { Coverage, Credits }
+import ./grade { Grade, Status }
+import ./grader { Cause, GradeChange, Grader, Run }
 import ./misled { Misled, Upshot }
 import ./queue { Kind }
 import ./suite { Suite, Version }
@@ -42,6 +44,7 @@ pub type Logbook {
   entries: Map<Student, List<Entry>> = Map(),
   machines: [Run?; 6] = [none; 6],
   turns: Map<Student, LastTurn> = Map(),
+  credits: Credits = Credits {},
 }
 
 pub fn Logbook.new() -> Logbook { Logbook {} }
@@ -50,6 +53,7 @@ pub fn Logbook.new() -> Logbook { Logbook {} }
 pub fn Logbook.watch(edit self, grader: Grader) {
   @note_submissions(grader)
   @note_holds(grader)
+  @note_choice(grader)
   for machine in 0..6 {
     run = copy @machines[machine] else continue
     if run.ends_at <= grader.now { @end_test(machine, run, grader) }
@@ -102,23 +106,29 @@ fn Logbook.note_holds(edit self, grader: Grader) {
   }
 }
 
+fn Logbook.note_choice(edit self, grader: Grader) {
+  test = Test.all.first_where(it => @credits.of(it) != grader.credits.of(it)) else return
+  earlier = replace(edit @credits, grader.credits)
+  for student in @entries.keys().sorted() {
+    @note_move(student, @points_of(student, earlier), test, :choice, grader.now)
+  }
+}
+
+fn Logbook.note_move(edit self, student: Student, from: Int?, test: Test, cause: Cause, at: Int) {
+  if from is some(before) and @points_of(student, @credits) is some(after) and before != after {
+    @changes.push(GradeChange { student, test, cause, at, before, after })
+  }
+}
+
 fn Logbook.end_test(edit self, machine: Size, run: Run, grader: Grader) {
   student = run.job.student
-  earlier = points_of(@entries[student])
+  earlier = @points_of(student, @credits)
   if run.version == grader.suite.current(run.test) {
     @entries[student][run.job.index].ran[run.test] = run.version
   }
 
-  if earlier is some(before) and points_of(@entries[student]) is some(after) and before != after {
-    @changes.push(GradeChange {
-      student,
-      test: run.test,
-      cause: :regrade,
-      at: grader.now,
-      before,
-      after,
-    })
-  }
+  cause: Cause = if run.job.kind == :regrade { :regrade } else { :audit }
+  @note_move(student, earlier, run.test, cause, grader.now)
 
   edit entry = @entries[student][run.job.index]
   if has_run_all(entry, grader.suite) {
@@ -212,15 +222,67 @@ fn need_of(entries: [Entry], index: Size, suite: Suite) -> Kind? {
   if entry.hearings.any(it => it.at <= 14_400) { :audit } else { none }
 }
 
-fn points_of(entries: [Entry]) -> Int? {
+// What the student heard of a test on this attempt, in the reports that could earn credit.
+fn covered_verdicts(entry: Entry, test: Test, coverage: Coverage) -> List<Bool> {
+  if coverage == :nobody { return [] }
+  heard = entry.hearings.filter(it => it.at <= 14_400).map(it => passes(entry, test, it.suite))
+  heard.filter(passed => coverage == :anyone_misled or not passed)
+}
+
+fn stored_verdict(entry: Entry, test: Test) -> Bool {
+  entry.program.answer(test) == entry.ran[test].expected
+}
+
+fn earns_credit(entry: Entry, test: Test, coverage: Coverage) -> Bool {
+  covered_verdicts(entry, test, coverage).any(heard => heard != stored_verdict(entry, test))
+}
+
+pub fn Logbook.credited(self, student: Student, credits: Credits) -> List<Test> {
+  Test.all.filter(test => {
+    @entries.get(student) is some(entries)
+      and entries.any(entry => earns_credit(entry, test, credits.of(test)))
+  })
+}
+
+fn Logbook.points_of(self, student: Student, credits: Credits) -> Int? {
+  entries = @entries[student]
+  credited = @credited(student, credits)
   var scores = List<Int>()
   for index, entry in entries {
     if not counts(entries, index) or entry.hearings.is_empty() { continue }
-    passed = Test.all.filter(test => entry.program.answer(test) == entry.ran[test].expected)
+    passed = Test.all.filter(test => credited.has(test) or stored_verdict(entry, test))
     scores.push(max(0, passed.sum(test => Int(test.points)) - if entry.is_late { 20 } else { 0 }))
   }
 
   scores.max()
+}
+
+fn awaits_audit(entries: [Entry], test: Test, coverage: Coverage, suite: Suite) -> Bool {
+  covered = entries.filter(entry => not covered_verdicts(entry, test, coverage).is_empty())
+  current = covered.filter(entry => has_run(entry, test, suite))
+  current.size < covered.size and not current.any(entry => earns_credit(entry, test, coverage))
+}
+
+pub fn Logbook.grade(self, student: Student, suite: Suite, now: Int) -> Grade {
+  entries = @entries.get(student) else return Grade { points: none, status: :missing }
+  needs = [false, true].filter_map(is_late => {
+    need_of(entries, try entries.find_last_where(it => it.is_late == is_late), suite)
+  })
+
+  status: Status = if needs.has(:regrade) {
+    :obsolete
+  } else if needs.has(:first_run) {
+    :waiting
+  } else if Test.all.any(test => awaits_audit(entries, test, @credits.of(test), suite)) {
+    :awaiting_audit
+  } else if now <= 16_200 {
+    :provisional
+  } else {
+    :final
+  }
+
+  points = @points_of(student, @credits)
+  Grade { points, credit: (points else 0) - (@points_of(student, Credits {}) else 0), status }
 }
 
 fn passes(entry: Entry, test: Test, suite: Suite) -> Bool {

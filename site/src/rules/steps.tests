@@ -1,6 +1,7 @@
 // Things that can happen to a grader, for tests to generate.
 import random
 import ./assignment { Program, Student, Test }
+import ./credit { Coverage, Credits }
 import ./deadline { midnight }
 import ./folder { Folder }
 import ./grader { Grader }
@@ -41,6 +42,9 @@ pub type Step =
   | flip(test: Few)  // A replacement that's never refused, of a test that the programs differ in.
   | set_policy(is_fair: Bool, skips: Bool, share: RerunShare, limited: Few?)
   | limit(student: Few, is_limited: Bool)
+  | give_credit(test: Few, Coverage)
+
+const flipped_tests = [Test.part_hour, :daily_cap, :whole_week]
 
 // A grader that has taken these steps, from a few minutes before midnight on.
 pub fn after_steps(steps: [Step]) -> Grader {
@@ -73,7 +77,7 @@ pub fn take_steps(edit grader: Grader, steps: [Step], watch: fn(Grader)) {
         _ = grader.skip(student, max(0, grader.folders[student].attempts.size - 1 - from_end))
       :replace(test, program) => _ = grader.replace_test(test, programs[program].answer(test))
       :flip(which) => {
-        test = [Test.part_hour, :daily_cap, :whole_week][which]
+        test = flipped_tests[which]
         other = programs.first_where(it => it.answer(test) != grader.suite.current(test).expected)
           else panic("the programs differ in this test")
         expect grader.replace_test(test, other.answer(test))
@@ -84,6 +88,7 @@ pub fn take_steps(edit grader: Grader, steps: [Step], watch: fn(Grader)) {
         grader.set_policy(policy)
       }
       :limit(student, is_limited) => set_limit(edit grader, student, is_limited)
+      :give_credit(which, coverage) => _ = grader.give_credit(flipped_tests[which], coverage)
     }
 
     watch(grader)
@@ -114,6 +119,7 @@ pub fn storm(seed: u32) -> List<Step> {
       else => :wait(60)
     })
 
+    if rng.chance(0.25) { steps.push(:give_credit(a, Coverage.all[rng.below(3)])) }
     steps.push(:wait(u8(rng.below(15))))
   }
 
@@ -143,11 +149,28 @@ pub fn siege(seed: u32) -> List<Step> {
   steps
 }
 
-// The grade that the spec asks for, from nothing but what was submitted, and when.
-pub fn deserved_points(folder: Folder, suite: Suite) -> Int? {
+// Whether running the current test afresh would contradict a report that the choice covers.
+fn deserves_credit(folder: Folder, test: Test, suite: Suite, credits: Credits) -> Bool {
+  folder.attempts.any(attempt => {
+    is_right = attempt.program.answer(test) == suite.current(test).expected
+    was_misled = attempt.reports().any(it => it.at <= 14_400 and it.passed[Int(test)] != is_right)
+    match credits.of(test) {
+      :nobody => false
+      :right_code_failed => was_misled and is_right
+      :anyone_misled => was_misled
+    }
+  })
+}
+
+// The grade that the spec asks for, from nothing but what was submitted and reported, and when.
+pub fn deserved_points(folder: Folder, suite: Suite, credits: Credits = Credits {}) -> Int? {
+  credited = Test.all.filter(test => deserves_credit(folder, test, suite, credits))
   var on_time: Int? = none, late: Int? = none
   for attempt in folder.attempts {
-    passes = Test.all.filter(test => attempt.program.answer(test) == suite.current(test).expected)
+    passes = Test.all.filter(test => {
+      credited.has(test) or attempt.program.answer(test) == suite.current(test).expected
+    })
+
     points = passes.sum(test => Int(test.points))
     if attempt.submitted_at <= 14_400 { on_time = points } else { late = max(0, points - 20) }
   }
