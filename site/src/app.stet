@@ -6,6 +6,7 @@ import ./dialogs
 import ./views/briefing { Briefing }
 import ./views/chart { Chart }
 import ./views/controls { Controls }
+import ./views/credit_choice { CreditDialog }
 import ./views/ending { Ending }
 import ./views/figures { Figures }
 import ./views/help { Help }
@@ -40,6 +41,7 @@ view Page() {
     match dialogs.subject {
       some(:student(student)) => <StudentSheet student={student}/>
       some(:test(test)) => <TestDialog test={test}/>
+      some(:credit(test, coverage)) => <CreditDialog test={test} coverage={coverage}/>
       some(:help) => <Help/>
       none => {}
     }

@@ -3,6 +3,7 @@
 import json { Json }
 import random
 import ../rules/assignment { Student, Test, class_size, full_run_seconds }
+import ../rules/credit { Coverage }
 import ../rules/deadline { closing, hour, minute }
 import ../rules/grader { Grader, keeps_folders }
 import ../rules/plan { Plan }
@@ -24,6 +25,7 @@ pub type Choice =
   | limit(students: List<Student>, is_limited: Bool)
   | share_with_reruns(RerunShare)
   | replace(test: Test, expected: Int)
+  | give_credit(test: Test, coverage: Coverage)
 
 pub Choice is Json
 
@@ -106,6 +108,7 @@ pub fn Night.decide(edit self, choice: Choice) -> Bool {
   is_done = match choice {
     :skip(student, index) => @grader.skip(student, index)
     :replace(test, expected) => @grader.replace_test(test, expected)
+    :give_credit(test, coverage) => @grader.give_credit(test, coverage)
     :take_turns(is_fair) => @change_policy(Policy { ..policy, is_fair })
     :skip_superseded(skips_superseded) => @change_policy(Policy { ..policy, skips_superseded })
     :share_with_reruns(rerun_share) => @change_policy(Policy { ..policy, rerun_share })

@@ -1,6 +1,7 @@
 // Whole nights of generated decisions. Freedom from panics isn't proved, so it rests on these.
 import random { Rng }
 import ../rules/assignment { Student, Test, everyone }
+import ../rules/credit { Coverage }
 import ../rules/deadline { minute }
 import ../rules/flooding { unlimited_flooders }
 import ../rules/misled { find_misled }
@@ -19,7 +20,7 @@ fn some_students(edit rng: Rng) -> List<Student> {
 }
 
 fn any_choice(night: Night, edit rng: Rng) -> Choice {
-  match rng.below(10) {
+  match rng.below(12) {
     0 => :take_turns(rng.chance(0.7))
     1 => :skip_superseded(rng.chance(0.5))
     2 => :share_with_reruns(rng.below(6))
@@ -28,6 +29,11 @@ fn any_choice(night: Night, edit rng: Rng) -> Choice {
     7 => {
       test = Test.all[rng.below(Test.all.size)]
       :replace(test, right_answer(test) + rng.below(2))
+    }
+    8 | 9 => {
+      replaced = Test.all.filter(test => night.grader.suite.was_replaced(test))
+      if replaced.is_empty() { return :give_credit(:part_hour, :anyone_misled) }
+      :give_credit(replaced[rng.below(replaced.size)], Coverage.all[rng.below(3)])
     }
     else => {
       jobs = night.grader.queue()
@@ -70,9 +76,11 @@ test "a whole night of generated decisions is fair, and ends with every grade fi
   })
 
   expect last.decisions.size >= 20 and referee.fouls.first() == none
+  expect last.decisions.any(it => it.choice is :give_credit(_, _))
   expect Summary.of(last).longest_silence == stopwatch.longest
   for student, folder in last.grader.folders {
-    expect last.grader.grade(student).points == deserved_points(folder, last.grader.suite)
+    expect last.grader.grade(student).points
+      == deserved_points(folder, last.grader.suite, last.grader.credits)
     expect last.grader.grade(student).status == :final
   }
 

@@ -55,6 +55,18 @@ pub fn replace_test(tab: BrowserTab, name: Str, expected: Int) {
   tab.click("Replace and rerun")
 }
 
+// Opens the preview of a choice for part_hour, and returns what it says.
+pub fn preview_credit(tab: BrowserTab, label: Str) -> Text {
+  open_records(tab, "Misled")
+  tab.click(css("#credit-part_hour button", text: label))
+  text_of(tab, ".preview li")
+}
+
+pub fn give_credit(tab: BrowserTab, label: Str) {
+  _ = preview_credit(tab, label)
+  tab.click("Make this choice")
+}
+
 // Has someone with nothing in the queue submit, and times how long their result takes.
 pub fn measure_wait(take grader: Grader) -> Int {
   newcomer = grader.folders.find_where(it => it.attempts.all(a => a.stage is :reported(_)))

@@ -5,6 +5,7 @@ import ../rules/assignment { Student }
 import ../shift
 import ../simulation/names { name_of }
 import ../simulation/night { Choice, shift_start }
+import ./credit_choice { coverage_label }
 import ./wording { clock }
 
 pub fn describe_choice(choice: Choice) -> Text {
@@ -18,6 +19,7 @@ pub fn describe_choice(choice: Choice) -> Text {
     :limit(students, false) => "Lifted the limit on {name_or_count(students)}"
     :share_with_reruns(share) => "Gave regrades {share.with_noun("machine", "machines")}"
     :replace(test, expected) => "Replaced {test.name}, to expect ${expected}"
+    :give_credit(test, coverage) => "Credit for {test.name}: {coverage_label(coverage)}"
   }
 }
 

@@ -4,6 +4,7 @@ import ../../rules/assignment { Student }
 import ../../rules/misled { Misled, Upshot }
 import ../../shift
 import ../../simulation/names { name_of }
+import ../credit_choice { CreditChoices }
 import ../wording { clock }
 import ./parts { StudentLink, first_page }
 
@@ -60,6 +61,7 @@ pub view MisledTable() {
   )
   live to_come = shift.plan.count(:regrade) + shift.plan.count(:audit)
 
+  <CreditChoices/>
   <p class="hint">
     "By midnight, these students had been given a result that the test now contradicts."
     if @to_come > 0 {
