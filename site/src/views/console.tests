@@ -1,6 +1,7 @@
 // Steps that the page tests share.
 import test_tabs { BrowserTab, css, open_tab }
 import ../rules/deadline { minute }
+import ../rules/flooding { unlimited_flooders }
 import ../rules/grader { Grader }
 import ../rules/samples { correct }
 import ../simulation/night { Decision, Night, shift_start }
@@ -30,6 +31,17 @@ pub fn open_owners_night(minutes: Int) -> BrowserTab {
   replace_test(tab, "part_hour", 9)
   forward(tab, minutes)
   tab
+}
+
+// The same night, as the grader has it at `until`, with any further decisions.
+pub fn owners_night(until: Int, further: List<Decision> = []) -> Night {
+  decisions = [
+    Decision { at: 9600, choice: :skip_superseded(true) },
+    Decision { at: 9600, choice: :limit(unlimited_flooders(night_after(10).grader), true) },
+    Decision { at: 10_800, choice: :replace(:part_hour, 9) },
+  ]
+
+  Night.replay(5, decisions + further, until)
 }
 
 // The night that the page should be showing, for a test to work out its own answers from.

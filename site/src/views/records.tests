@@ -1,10 +1,13 @@
-import test_tabs { css }
+import test_tabs { css, wait }
 import ../rules/assignment { everyone }
 import ../rules/attempt { Attempt }
 import ../rules/steps { deserved_points }
 import ../simulation/names { name_of }
 import ../simulation/night { Decision, shift_start }
-import ./console { finish, night_after, open_after, open_records, replace_test, row_of, text_of }
+import ./console {
+  finish, give_credit, night_after, open_after, open_owners_night, owners_night, open_records,
+  replace_test, row_of, text_of,
+}
 import ./wording { clock }
 
 with test_tabs
@@ -64,10 +67,37 @@ test "after a correction, the lists say whose grade changed and who was misled" 
   }
 
   expect row_of(tab, 1)
-    == "{name_of(oldest)} | part_hour | 10:30 pm | {regraded.score()} | {after} "
+    == "{name_of(oldest)} | part_hour | A regrade | 10:30 pm | {regraded.score()} | {after} "
       + "| {change} | {in_the_end} points · Final"
 
   rises = grader.changes.count(it => early[it.student].attempts.last() is some(a) and answers(a, 9))
   expect text_of(tab, "#records .hint")
     == "A regrade has raised a grade {rises} times, and lowered one {grader.changes.size - rises} times."
+}
+
+test "each row of Changed grades says what moved the grade" {
+  set_time_limit(240s)
+  tab = open_owners_night(0)
+  give_credit(tab, "Right code failed")
+  finish(tab)
+  give_credit(tab, "Nobody")
+  open_records(tab, "Changed grades")
+
+  choice = Decision { at: 10_800, choice: :give_credit(:part_hour, :right_code_failed) }
+  changes = owners_night(20_000, [choice]).grader.changes
+  (audits, regrades) =
+    (changes.filter(it => it.cause == :audit), changes.filter(it => it.cause == :regrade))
+  rises = regrades.count(it => it.after > it.before)
+  expect text_of(tab, "#records .hint")
+    == "A regrade has raised a grade {rises} times, and lowered one {regrades.size - rises} times. "
+      + "An audit has raised a grade {audits.size} times, and lowered one 0 times. "
+      + "Your choice has raised a grade 0 times, and lowered one 35 times."
+  expect text_of(tab, "[aria-selected=true] .badge") == "{changes.size + 35}"
+
+  // The student whom the first audit raised was lowered again by the last choice.
+  name = name_of(audits[0].student)
+  tab.type(css("#records input[type=search]"), name)
+  wait(1s)
+  expect text_of(tab, "#records tbody tr > :nth-child(3)").ends_with("An audit | Your choice")
+  expect text_of(tab, "#records tbody .badge").ends_with("+15 | −15")
 }

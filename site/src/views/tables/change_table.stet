@@ -1,7 +1,7 @@
 import fields
 import extra/data_table { DataTable, column }
 import ../../rules/assignment { Student }
-import ../../rules/grader { GradeChange }
+import ../../rules/grader { Cause, GradeChange }
 import ../../shift
 import ../../simulation/names { name_of }
 import ../statuses { describe_grade }
@@ -13,6 +13,7 @@ pub data ChangeRow {
   student: Student,
   name: Text,
   test: Text,
+  moved_by: Text,
   at: Int,
   before: Int,
   after: Int,
@@ -24,12 +25,26 @@ pub ChangeRow is fields.Fields
 const columns = [
   column("name", "Student"),
   column("test", "Test"),
-  column("at", "Regraded", searchable: false),
+  column("moved_by", "Moved by", filter: true),
+  column("at", "At", searchable: false),
   column("before", "Before"),
   column("after", "After"),
   column("difference", "Change"),
   column("grade", "Grade now", has_data: false),
 ]
+
+table cause_label(cause: Cause) -> Str {
+  :regrade => "A regrade"
+  :audit   => "An audit"
+  :choice  => "Your choice"
+}
+
+fn describe_moves(cause: Cause, changes: [GradeChange]) -> Text {
+  rises = changes.count(it => it.cause == cause and it.after > it.before)
+  falls = changes.count(it => it.cause == cause and it.after < it.before)
+  "{cause_label(cause)} has raised a grade {rises.with_noun("time", "times")}, "
+    + "and lowered one {falls.with_noun("time", "times")}."
+}
 
 pub view ChangeTable() {
   var query = first_page
@@ -37,12 +52,11 @@ pub view ChangeTable() {
   live changes = shift.night.grader.changes
   live rows = List.filled_by(@changes.size, id => row_for(id, @changes[id]))
   live table = data_table.table(@rows, row => "{row.id}", columns, @query, on.query: @query = value)
-  live rises = @rows.count(row => row.difference > 0)
+  live causes = Cause.all.filter(cause => cause == :regrade or @changes.any(it => it.cause == cause))
   live to_come = shift.plan.count(:regrade)
 
   <p class="hint">
-    "A regrade has raised a grade {@rises.with_noun("time", "times")}, "
-    "and lowered one {(@rows.size - @rises).with_noun("time", "times")}."
+    {@causes.map(cause => describe_moves(cause, @changes)).join(" ")}
     if @to_come > 0 {
       " {@to_come.with_noun("regrade is", "regrades are")} still to come."
     }
@@ -62,7 +76,7 @@ pub view ChangeTable() {
 }
 
 fn row_for(id: Int, take change: GradeChange) -> ChangeRow {
-  GradeChange { student, test, at, before, after, .. } = take change
-  name = name_of(student)
-  ChangeRow { id, student, name, test: test.name, at, before, after, difference: after - before }
+  GradeChange { student, test, cause, at, before, after } = take change
+  (name, moved_by) = (name_of(student), cause_label(cause))
+  ChangeRow { id, student, name, test: test.name, moved_by, at, before, after, difference: after - before }
 }
