@@ -3,6 +3,7 @@ import csv
 import fields
 import extra/data_table { DataTable, column }
 import ../../rules/assignment { Student, everyone }
+import ../../rules/credit { credited_tests }
 import ../../rules/flooding { is_flooding }
 import ../../rules/grade { Status }
 import ../../rules/grader { Grader }
@@ -16,6 +17,8 @@ pub data StudentRow {
   name: Text,
   attempts: Int,
   points: Int?,
+  credit: Int,
+  credited_tests: Text,
   status: Status,
   standing: Text,
   is_flooding: Bool,
@@ -28,6 +31,7 @@ const columns = [
   column("name", "Student"),
   column("attempts", "Attempts"),
   column("points", "Points"),
+  column("credit", "Credit"),
   column("standing", "Grade", filter: true),
   column("is_flooding", "Flooding", filter: true),
   column("is_limited", "Limited", filter: true),
@@ -37,13 +41,17 @@ fn row_for(student: Student, grader: Grader) -> StudentRow {
   // The table and the download both show these, and the word is all that the download has.
   claim (result.standing == "Final") == (grader.grade(student).status == :final)
   claim result.points == grader.grade(student).points
+  claim result.credit == grader.grade(student).credit
 
   grade = grader.grade(student)
+  credited = credited_tests(grader.folders[student], grader.credits)
   StudentRow {
     student,
     name: name_of(student),
     attempts: grader.folders[student].attempts.size,
     points: grade.points,
+    credit: grade.credit,
+    credited_tests: credited.map(test => "{test.name}").join(" "),
     status: grade.status,
     standing: status_label(grade.status),
     is_flooding: is_flooding(grader.folders[student], grader.now),
@@ -53,9 +61,10 @@ fn row_for(student: Student, grader: Grader) -> StudentRow {
 
 fn spreadsheet_of(rows: [StudentRow]) -> Text {
   var writer = csv.Writer.for_people(',')
-  writer.write_row(["Student", "Points", "Grade"])
+  writer.write_row(["Student", "Points", "Grade", "Credit", "Credited tests"])
   for row in rows {
-    writer.write_row([row.name, row.points.map(points => "{points}") else "", row.standing])
+    points = row.points.map(it => "{it}") else ""
+    writer.write_row([row.name, points, row.standing, "{row.credit}", row.credited_tests])
   }
 
   writer.take_text()
@@ -75,7 +84,8 @@ pub view StudentTable() {
   )
 
   <p class="hint">
-    "A grade is the better of the last on-time attempt and the last late one, after its penalty."
+    "A grade is the better of the last on-time attempt and the last late one, after its penalty. "
+    "Its points include any credit."
   </p>
   <DataTable table={@table} label="Students">
     view buttons() {

@@ -1,12 +1,14 @@
-import test_tabs { BrowserTab, css }
+import test_tabs { BrowserTab, css, wait }
 import ../../rules/assignment { Test }
 import ../../rules/attempt { Attempt }
+import ../../rules/credit_cases { after_choosing, seven }
 import ../../rules/samples { correct }
 import ../../rules/steps { Step, after_steps, deserved_points, pass_time, storm, take_steps }
 import ../../rules/suite { Suite }
 import ../../simulation/night { Decision }
 import ../console {
-  finish, forward, night_after, open_after, open_records, replace_test, row_of, text_of,
+  finish, forward, give_credit, night_after, open_after, open_owners_night, owners_night,
+  open_records, replace_test, row_of, text_of,
 }
 
 test "the busiest student is listed first, and can be limited from their row" with test_tabs {
@@ -24,8 +26,15 @@ test "the busiest student is listed first, and can be limited from their row" wi
   expect tab.is_checked("Limit this student")
 }
 
-data Line { name: Text, points: Int?, standing: Text }
-Line is csv.Csv { name as "Student", points as "Points", standing as "Grade" }
+data Line { name: Text, points: Int?, standing: Text, credit: Int = 0, credited: Text = "" }
+
+Line is csv.Csv {
+  name as "Student",
+  points as "Points",
+  standing as "Grade",
+  credit as "Credit",
+  credited as "Credited tests"
+}
 
 test "the download has everyone's grade, whatever is being searched for" with test_tabs {
   set_time_limit(120s)
@@ -47,9 +56,28 @@ test "the download has everyone's grade, whatever is being searched for" with te
   }
 }
 
-fn stored_points(attempt: Attempt) -> Int {
-  points = Test.all.filter(test => attempt.passed(test)).sum(test => Int(test.points))
+fn stored_points(attempt: Attempt, credited: [Test]) -> Int {
+  passed = Test.all.filter(test => attempt.passed(test) or credited.has(test))
+  points = passed.sum(test => Int(test.points))
   if attempt.submitted_at > 14_400 { max(0, points - 20) } else { points }
+}
+
+// Each report that could earn credit for a test: whether its attempt's stored result contradicts
+// it, and whether that result is current.
+fn covered_reports(attempts: [Attempt], test: Test, grader: Grader) -> List<(Bool, Bool)> {
+  coverage = grader.credits.of(test)
+  var found = List<(Bool, Bool)>()
+  for attempt in attempts {
+    for report in attempt.reports() {
+      said_passed = report.passed[Int(test)]
+      if report.at > 14_400 or coverage == :nobody { continue }
+      if coverage == :right_code_failed and said_passed { continue }
+      is_current = attempt.outcome(test)?.version == grader.suite.current(test)
+      found.push((said_passed != attempt.passed(test), is_current))
+    }
+  }
+
+  found
 }
 
 // The line that the rules call for, from the stored results alone.
@@ -67,19 +95,34 @@ fn expected_line(student: Student, grader: Grader) -> Line {
     Test.all.any(test => it.outcome(test)?.version != grader.suite.current(test))
   })
 
+  credited = Test.all.filter(test => covered_reports(attempts, test, grader).any(it => it.0))
+  awaits_audit = Test.all.any(test => {
+    reports = covered_reports(attempts, test, grader)
+    reports.any(((_, is_current)) => not is_current) and not reports.has((true, true))
+  })
+
   standing = if counted.is_empty() {
     "Nothing yet"
   } else if is_obsolete {
     "Needs a rerun"
   } else if graded.size < counted.size {
     "Waiting"
+  } else if awaits_audit {
+    "Awaiting audit"
   } else if grader.now <= 16_200 {
     "Provisional"
   } else {
     "Final"
   }
 
-  Line { name: name_of(student), points: graded.map(stored_points).max(), standing }
+  points = graded.map(it => stored_points(it, credited)).max()
+  Line {
+    name: name_of(student),
+    points,
+    standing,
+    credit: (points else 0) - (graded.map(it => stored_points(it, [])).max() else 0),
+    credited: credited.map(test => "{test.name}").join(" "),
+  }
 }
 
 // Generated steps give the first three students varied nights. The fourth is in any crowd, and the
@@ -90,7 +133,8 @@ fn check_spreadsheet(grader: Grader) {
   expect lines == students.map(it => expected_line(it, grader))
   for at, line in lines {
     if line.standing != "Final" { continue }
-    expect line.points == deserved_points(grader.folders[students[at]], grader.suite)
+    expect line.points
+      == deserved_points(grader.folders[students[at]], grader.suite, grader.credits)
   }
 }
 
@@ -104,7 +148,8 @@ test "the spreadsheet is right after each step, before submissions close and aft
 
   pass_time(edit grader, 16_200 - grader.now)
   last_moment: List<Step> = [:submit(0, 0, 0), :wait(1)]
-  for step in last_moment + storm(seed).filter(it => it is :flip(_) | :wait(_)) {
+  for step in last_moment
+      + storm(seed).filter(it => it is :flip(_) | :give_credit(_, _) | :wait(_)) {
     take_steps(edit grader, [step], _ => {})
     check_spreadsheet(grader)
   }
@@ -145,4 +190,38 @@ test "a replacement takes Final out of the download, until each grade is rerun" 
     points = deserved_points(closed.folders[student], Suite(correct))
     Line { name: name_of(student), points, standing: "Final" }
   })
+}
+
+test "case 1: the download gives the credit, and names its test even where it adds nothing" {
+  grader = after_choosing(:right_code_failed)
+  text = spreadsheet_of(seven.map(it => row_for(it, grader)))
+  expect text.lines().map(line => "{line.cut(',').1 else ""}") == [
+    "Points,Grade,Credit,Credited tests",
+    "100,Final,15,part_hour",
+    "85,Final,0,",
+    "85,Final,0,",
+    "100,Final,0,part_hour",
+    "100,Final,15,part_hour",
+    "85,Final,0,",
+    "80,Final,15,part_hour",
+  ]
+}
+
+test "case 7: the table and the download show what credit adds to each grade" with test_tabs {
+  set_time_limit(240s)
+  tab = open_owners_night(0)
+  finish(tab)
+  give_credit(tab, "Anyone misled")
+  lines = download(tab)
+  var night = owners_night(20_000)
+  expect night.decide(:give_credit(:part_hour, :anyone_misled))
+  expect lines == everyone.map(it => expected_line(it, night.grader))
+  expect lines.count(it => it.credit == 15) == 43
+
+  // An on-time 75 becomes 90, and overtakes a late 80.
+  overtaken = lines.first_where(it => it.credit == 10) else panic("one student gains just 10")
+  tab.type(css("#records input[type=search]"), overtaken.name)
+  wait(1s)
+  expect tab.texts(css("#records thead th"))[3] == "Credit"
+  expect row_of(tab, 1).contains(" | 90 | 10 | Final | ")
 }
