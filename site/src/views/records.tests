@@ -1,6 +1,7 @@
 import test_tabs { css, wait }
 import ../rules/assignment { everyone }
 import ../rules/attempt { Attempt }
+import ../rules/misled { find_misled }
 import ../rules/steps { deserved_points }
 import ../simulation/names { name_of }
 import ../simulation/night { Decision, shift_start }
@@ -52,7 +53,7 @@ test "after a correction, the lists say whose grade changed and who was misled" 
   upshot = if last is some(attempt) and answers(attempt, 9) { "Passes" } else { "Fails" }
   expect text_of(tab, "[aria-selected=true] .badge") == "{told.size}"
   expect row_of(tab, 1)
-    == "{name_of(first)} | part_hour | {verdict} | {clock(report.at)} | {upshot}"
+    == "{name_of(first)} | part_hour | {verdict} | {clock(report.at)} | {upshot} | No"
 
   // Regrades begin with the oldest attempt that counts.
   open_records(tab, "Changed grades")
@@ -100,4 +101,29 @@ test "each row of Changed grades says what moved the grade" {
   wait(1s)
   expect text_of(tab, "#records tbody tr > :nth-child(3)").ends_with("An audit | Your choice")
   expect text_of(tab, "#records tbody .badge").ends_with("+15 | −15")
+}
+
+fn failed_by_midnight_though_right(attempt: Attempt) -> Bool {
+  answers(attempt, 9) and attempt.reports().any(it => it.at <= 14_400 and not it.passed[4])
+}
+
+test "Misled shows who has credit, even while another replacement has emptied its list" {
+  set_time_limit(240s)
+  tab = open_owners_night(0)
+  finish(tab)
+  give_credit(tab, "Right code failed")
+  grader = owners_night(20_000).grader
+  covered = everyone.filter(it => grader.folders[it].attempts.any(failed_by_midnight_though_right))
+  listed = find_misled(grader).map(it => it.student).sorted_by(it => name_of(it))
+  marks = listed[..10].map(it => if covered.has(it) { "Yes" } else { "No" })
+  expect marks.has("Yes") and marks.has("No")
+  expect text_of(tab, "#records tbody tr > :last-child") == marks.join(" | ")
+  expect tab.count(css(".unlisted")) == 0
+
+  replace_test(tab, "part_hour", 10)
+  open_records(tab, "Misled")
+  expect text_of(tab, ".unlisted summary")
+    == "{covered.size} more students have credit for part_hour, from results that are yet to be rerun"
+  tab.press_in(css(".unlisted summary"), "enter")
+  expect tab.texts(css(".unlisted button")) == covered.map(it => name_of(it)).sorted()
 }

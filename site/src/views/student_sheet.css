@@ -17,3 +17,4 @@ ol { margin: 0; padding: 0; list-style: none }
 .attempt > div { display: flex; align-items: center; gap: 0.5rem }
 .badge, .score, .attempt :global(button) { margin-left: auto }
 .misled { color: var(--rerun); font-size: 0.8125rem }
+.with-credit { color: var(--good); font-size: 0.8125rem }

@@ -5,6 +5,8 @@ import widgets/dialog
 import ../dialogs
 import ../rules/assignment { Student, Test, test_count }
 import ../rules/attempt { Attempt, late_penalty }
+import ../rules/credit { credited_tests, earliest_grounds }
+import ../rules/grader { Grader }
 import ../rules/misled { was_misleading }
 import ../rules/queue { hold_length }
 import ../shift
@@ -46,6 +48,9 @@ pub view StudentSheet(student: Student) {
       if describe_hold(student, shift.night.grader) is some(hold) {
         <p class="keyed look-limited" id="hold">{hold}</p>
       }
+      for words in describe_credit(student, shift.night.grader) {
+        <p class="keyed grade-final credit">{words}</p>
+      }
       if @count == 0 { <p class="empty">"They haven't submitted anything yet."</p> }
       <ol>
         for back in 1..=@count key @count - back {
@@ -56,10 +61,25 @@ pub view StudentSheet(student: Student) {
   </dialog.Sheet>
 }
 
+// A sentence for each test that the student has credit for.
+fn describe_credit(student: Student, grader: Grader) -> List<Text> {
+  folder = grader.folders[student]
+  Test.all.filter_map(test => {
+    grounds = try earliest_grounds(folder, test, grader.credits.of(test))
+    verdict = if grounds.report.passed[Int(test)] { "passed" } else { "failed" }
+    is_obsolete = folder.attempts[grounds.index].has_obsolete(test, grader.suite)
+    caveat = if is_obsolete { " That goes by a result that's yet to be rerun." } else { "" }
+    "They have credit for {test.name}, since the report on attempt {grounds.index + 1} "
+      + "at {clock(grounds.report.at)} wrongly said that it {verdict}.{caveat}"
+  })
+}
+
 view AttemptRow(student: Student, index: Size) {
   folder = shift.night.grader.folders[student]
   attempt = folder.attempts.get(index) else return
   run = shift.night.grader.run_of(student, index)
+  counts = attempt.stage is :reported(_) and not folder.is_superseded(index)
+  credited = if counts { credited_tests(folder, shift.night.grader.credits) } else { [] }
 
   <li class="attempt">
     <div>
@@ -80,6 +100,9 @@ view AttemptRow(student: Student, index: Size) {
       }
     </div>
     <ResultNames attempt={attempt} running={run?.test}/>
+    if attempt.score(credited) > attempt.score() {
+      <small class="with-credit">"With credit, it scores {attempt.score(credited)}."</small>
+    }
     <p class="hint">{progress(attempt, shift.plan.slot_of(student, index)?.ends_at)}</p>
     for test in Test.all if was_misleading(attempt, test, shift.night.grader.suite) {
       verdict = if attempt.passed(test) { "failed" } else { "passed" }

@@ -1,6 +1,9 @@
 import test_tabs { css, wait }
 import ../simulation/programs { with_bugs }
-import ./console { forward, night_after, open_after, open_student, replace_test, text_of }
+import ../rules/credit_cases { after_choosing, bob, eve }
+import ./console {
+  finish, forward, give_credit, night_after, open_after, open_student, replace_test, text_of,
+}
 
 with test_tabs
 
@@ -67,4 +70,43 @@ test "a sheet shows what the student was told, and the clock holds while it's op
   open_student(tab, student)
   expect text_of(tab, "dialog hgroup p, .score") == "100 points · Provisional | 100 points"
   expect text_of(tab, ".misled") == "They were wrongly told that part_hour failed."
+}
+
+test "case 1: Eve's sheet names her second attempt and its report, unless an earlier one counts" {
+  var grader = after_choosing(:right_code_failed)
+  since = "They have credit for part_hour, since the report on attempt"
+  expect describe_credit(eve, grader) == ["{since} 2 at 10:11 pm wrongly said that it failed."]
+  expect describe_credit(bob, grader) == []
+
+  expect grader.give_credit(:part_hour, :anyone_misled) and grader.replace_test(:part_hour, 10)
+  expect describe_credit(eve, grader) == [
+    "{since} 1 at 10:01 pm wrongly said that it passed. That goes by a result that's yet to be rerun.",
+  ]
+}
+
+test "a sheet says what earned credit, and what an attempt scores with it" {
+  set_time_limit(120s)
+  tab = open_after(0)
+
+  // This student's only attempt was run at once, and has just the bug that the faulty test passes.
+  folders = night_after(0).grader.folders
+  student = folders.find_where(it => {
+    it.attempts is [only] and only.submitted_at < 5400 and only.program == with_bugs([:part_hour])
+  }) else panic("someone shared the staff's bug")
+
+  // They'd revise once they heard of a regrade, so it's left until they can't.
+  forward(tab, 130)
+  replace_test(tab, "part_hour", 9)
+  finish(tab)
+  open_student(tab, student)
+  shown = "dialog hgroup p, .credit, .score, .with-credit"
+  expect text_of(tab, shown) == "85 points · Final | 85 points"
+  tab.press("escape")
+
+  give_credit(tab, "Anyone misled")
+  open_student(tab, student)
+  told_at = clock(folders[student].attempts[0].submitted_at + 60)
+  expect text_of(tab, shown)
+    == "100 points · Final | They have credit for part_hour, since the report on attempt 1 at "
+      + "{told_at} wrongly said that it passed. | 85 points | With credit, it scores 100."
 }

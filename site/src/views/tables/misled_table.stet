@@ -1,6 +1,8 @@
 import fields
 import extra/data_table { DataTable, column }
-import ../../rules/assignment { Student }
+import ../../rules/assignment { Student, Test, everyone }
+import ../../rules/credit { has_credit }
+import ../../rules/grader { Grader }
 import ../../rules/misled { Misled, Upshot }
 import ../../shift
 import ../../simulation/names { name_of }
@@ -16,6 +18,7 @@ pub data MisledRow {
   told_at: Int,
   upshot: Upshot,
   outcome: Text,
+  credit: Text,
 }
 
 pub MisledRow is fields.Fields
@@ -26,6 +29,7 @@ const columns = [
   column("told", "First told that", filter: true),
   column("told_at", "At", searchable: false),
   column("outcome", "Last on-time attempt", filter: true),
+  column("credit", "Has credit", filter: true),
 ]
 
 table describe(upshot: Upshot) -> Str {
@@ -35,7 +39,11 @@ table describe(upshot: Upshot) -> Str {
   :kept_a_bug         => "Fails"
 }
 
-fn row_for(misled: Misled) -> MisledRow {
+fn is_credited(student: Student, test: Test, grader: Grader) -> Bool {
+  has_credit(grader.folders[student], test, grader.credits.of(test))
+}
+
+fn row_for(misled: Misled, grader: Grader) -> MisledRow {
   MisledRow {
     student: misled.student,
     name: name_of(misled.student),
@@ -44,13 +52,14 @@ fn row_for(misled: Misled) -> MisledRow {
     told_at: misled.told_at,
     upshot: misled.upshot,
     outcome: describe(misled.upshot),
+    credit: if is_credited(misled.student, misled.test, grader) { "Yes" } else { "No" },
   }
 }
 
 pub view MisledTable() {
   var query = first_page
 
-  live rows = shift.misled.map(row_for)
+  live rows = shift.misled.map(it => row_for(it, shift.night.grader))
   live table = data_table.table(
     @rows,
     row => "{row.student} {row.test}",
@@ -82,8 +91,30 @@ pub view MisledTable() {
             {row.outcome}
           </span>
         }
+        "credit" if row.credit == "Yes" => <span class="badge success">{row.credit}</span>
         else => "{@table.cell_text(row, field)}"
       }
     }
   </DataTable>
+  for test in Test.all { <UnlistedCredit test={test}/> }
+}
+
+// Credit outlasts a replacement until it's rerun, but a row above needs a current result.
+view UnlistedCredit(test: Test) {
+  live listed = Set.of(shift.misled.filter(it => it.test == test).map(it => it.student))
+  live unlisted = everyone
+    .filter(it => is_credited(it, test, shift.night.grader) and not @listed.has(it))
+    .sorted_by(it => name_of(it))
+
+  if not @unlisted.is_empty() {
+    <details class="unlisted">
+      <summary>
+        "{@unlisted.size.with_noun("more student has", "more students have")} credit for {test.name}, "
+        "from results that are yet to be rerun"
+      </summary>
+      <div class="row">
+        for student in @unlisted { <StudentLink student={student}/> }
+      </div>
+    </details>
+  }
 }
