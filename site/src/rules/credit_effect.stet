@@ -13,6 +13,16 @@ pub fn Effect.of(grader: Grader, test: Test, coverage: Coverage) -> Effect {
   effect_of(grader, credits)
 }
 
+// How many grades would rise, if every replaced test gave credit to anyone misled.
+pub fn could_rise(grader: Grader) -> Int {
+  var credits = copy grader.credits
+  for test in Test.all {
+    if grader.suite.was_replaced(test) { credits.coverages[Int(test)] = :anyone_misled }
+  }
+
+  if credits == grader.credits { 0 } else { effect_of(grader, credits).risen }
+}
+
 fn effect_of(grader: Grader, credits: Credits) -> Effect {
   var effect = Effect {}
   for student, folder in grader.folders {

@@ -1,5 +1,7 @@
 import ./assignment { everyone }
 import ./credit_cases { after_choosing, just_replaced }
+import ./samples { correct, has_no_cap }
+import ./suite { Suite }
 import ./steps { after_steps, pass_time, storm }
 
 test "cases 1 and 2: the preview counts the grades that would move, and their points" {
@@ -32,4 +34,23 @@ test "a choice does just what its preview says" (seed: u32, coverage: Coverage) 
     points_moved: gains.sum().abs(),
     awaiting_audit: everyone.count(it => grader.grade(it).status == :awaiting_audit),
   }
+}
+
+test "the grades that could rise are those that the choice in force leaves out" {
+  expect Coverage.all.map(it => could_rise(after_choosing(it))) == [4, 1, 0]
+}
+
+test "a grade that several tests could raise is counted once" {
+  var grader = Grader(Suite(has_no_cap))
+  grader.submit(0, has_no_cap)
+  pass_time(edit grader, 14_400)
+  expect could_rise(grader) == 0
+  for test in [Test.daily_cap, :overnight] {
+    expect grader.replace_test(test, correct.answer(test))
+  }
+
+  pass_time(edit grader, 60)
+  expect could_rise(grader) == 1
+  expect grader.give_credit(:daily_cap, :anyone_misled) and could_rise(grader) == 1
+  expect grader.give_credit(:overnight, :anyone_misled) and could_rise(grader) == 0
 }

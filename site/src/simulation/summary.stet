@@ -13,7 +13,11 @@ pub data Summary {
 
   // The average, over each student's last on-time attempt.
   deciding_wait: Int,
+
+  // This goes by the points before credit.
   wrong_grades: Int,
+  raised_by_credit: Int,
+  points_of_credit: Int,
   wrong_tests: List<Test>,
   ended_at: Int,
 }
@@ -21,11 +25,14 @@ pub data Summary {
 pub fn Summary.of(night: Night) -> Summary {
   grader = night.grader
   waits = grader.folders.filter_map(deciding_wait)
+  grades = everyone.map(student => grader.grade(student))
   Summary {
     peak_wait: night.peak_wait(),
     longest_silence: longest_silence(grader.folders),
     deciding_wait: waits.sum() / max(1, waits.size),
-    wrong_grades: everyone.count(it => grader.grade(it).points != true_points(grader.folders[it])),
+    wrong_grades: everyone.count(it => grades[it].points_before_credit() != true_points(grader.folders[it])),
+    raised_by_credit: grades.count(it => it.credit > 0),
+    points_of_credit: grades.sum(it => it.credit),
     wrong_tests: Test.all.filter(test => grader.suite.current(test).expected != right_answer(test)),
     ended_at: night.now(),
   }

@@ -15,8 +15,8 @@
 
 p { margin: 0 }
 b { font-variant-numeric: tabular-nums }
-button { flex: none; background: var(--tone); color: var(--background); font-weight: 600 }
-button:hover { filter: brightness(1.1) }
+.briefing > button { flex: none; background: var(--tone); color: var(--background); font-weight: 600 }
+.briefing > button:hover { filter: brightness(1.1) }
 
 /* The height is steady, so that the controls below don't move when the news changes. */
 @media (max-width: 40rem) {

@@ -1,5 +1,6 @@
 // The line at the top, which says what's going on and offers the obvious next step.
 import ../dialogs
+import ../rules/credit_effect { could_rise }
 import ../rules/queue { hold_length }
 import ../shift
 import ../simulation/advice { advise }
@@ -74,6 +75,18 @@ pub fn describe_fallout() -> Text {
     + "{hedge}{misled.with_noun("student was", "students were")} misled before the deadline."
 }
 
+// Whatever else is going on, this follows it once the regrades are done.
+pub view CreditOffer() {
+  live count = if shift.plan.count(:regrade) > 0 { 0 } else { could_rise(shift.night.grader) }
+
+  if @count > 0 {
+    <span class="offer">
+      " {@count.with_noun("grade", "grades")} would rise with credit for anyone misled. "
+      <button class="link" on.click={records.show(:misled)}>"Choose who gets credit"</button>
+    </span>
+  }
+}
+
 view News(title: Str, children: view()) {
-  <p><b>{title}</b>" "<span>children()</span></p>
+  <p><b>{title}</b>" "<span>children()</span><CreditOffer/></p>
 }

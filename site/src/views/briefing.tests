@@ -1,5 +1,8 @@
 import test_tabs { css, wait }
-import ./console { forward, night_after, open_after, replace_test, text_of }
+import ./console {
+  forward, give_credit, night_after, open_after, open_owners_night, owners_night, replace_test,
+  text_of,
+}
 
 with test_tabs
 
@@ -45,4 +48,24 @@ test "a mistaken replacement is soon disputed in its turn" {
   replace_test(tab, "daily_cap", 21)
   forward(tab, 10)
   expect text_of(tab, ".briefing b").ends_with(" students say that daily_cap is wrong.")
+}
+
+test "once the regrades are done, the briefing offers credit beside its other news" {
+  set_time_limit(240s)
+  tab = open_owners_night(0)
+  expect text_of(tab, ".briefing b").contains("regrades to go") and tab.count(css(".offer")) == 0
+
+  forward(tab, 70)
+  var night = owners_night(15_000)
+  listed = night.grader.changes.size
+  expect night.decide(:give_credit(:part_hour, :anyone_misled))
+  expect text_of(tab, ".briefing b") == "The deadline has passed."
+  expect text_of(tab, ".offer").trim()
+    == "{night.grader.changes.size - listed} grades would rise with credit for anyone misled. "
+      + "Choose who gets credit"
+
+  tab.click("Choose who gets credit")
+  expect tab.is_visible("Who gets credit for part_hour?")
+  give_credit(tab, "Anyone misled")
+  expect tab.count(css(".offer")) == 0
 }

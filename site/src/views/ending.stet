@@ -2,7 +2,7 @@
 import ../dialogs
 import ../shift
 import ../simulation/summary { Summary }
-import ./briefing { describe_fallout }
+import ./briefing { CreditOffer, describe_fallout }
 import ./decisions { RestartButtons }
 import ./records
 import ./wording { clock, span }
@@ -33,6 +33,7 @@ pub view Ending() {
         </div>
       }
     </header>
+    <p id="credit-given">{describe_credit(@mine)}<CreditOffer/></p>
     <dl>
       <Versus
         label="Peak wait for a newcomer"
@@ -53,6 +54,12 @@ pub view Ending() {
       <Versus label="Finished at" mine={clock(@mine.ended_at)} other={clock(@other.ended_at)}/>
     </dl>
   </section>
+}
+
+fn describe_credit(summary: Summary) -> Text {
+  if summary.raised_by_credit == 0 { return "Credit raised no grades." }
+  "Credit raised {summary.raised_by_credit.with_noun("grade", "grades")}, "
+    + "by {summary.points_of_credit.with_commas()} points in all."
 }
 
 view Versus(label: Str, mine: Str, other: Str) {

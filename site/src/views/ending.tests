@@ -5,7 +5,10 @@ import ../rules/silence { Stopwatch }
 import ../rules/steps { deserved_points }
 import ../rules/suite { Suite }
 import ../simulation/night { Night }
-import ./console { finish, night_after, open_after, open_owners_night, replace_test, text_of }
+import ./console {
+  finish, give_credit, night_after, open_after, open_owners_night, open_records, replace_test,
+  text_of,
+}
 import ../rules/attempt { Attempt }
 
 with test_tabs
@@ -80,4 +83,35 @@ test "on the owner's night, nobody goes 50 minutes without a result" {
     == "Longest silence | {span(stopwatch.longest)} | 27 min with nobody on duty"
   expect text_of(tab, ".ending h2") == "Every grade is final, and right. Get some sleep."
   expect tab.texts(css(".mine"))[3] == "0" and text_of(tab, "#final .value") == "300"
+}
+
+test "cases 7 and 8: the ending offers credit, and says what it gave, whenever that was chosen" {
+  set_time_limit(240s)
+  offer = "grades would rise with credit for anyone misled. Choose who gets credit"
+  raised = "Credit raised 35 grades, by 520 points in all. 9 {offer}"
+  tab = open_owners_night(0)
+  finish(tab)
+  expect text_of(tab, "#credit-given") == "Credit raised no grades. 44 {offer}"
+  figures = text_of(tab, ".mine, #final .value")
+  expect figures.ends_with(" | 0 | 12:47 am | 300")
+  tab.click("Choose who gets credit")
+  expect tab.is_visible("Who gets credit for part_hour?")
+
+  give_credit(tab, "Right code failed")
+  expect text_of(tab, "#credit-given") == raised and text_of(tab, ".mine, #final .value") == figures
+  give_credit(tab, "Anyone misled")
+  expect text_of(tab, "#credit-given") == "Credit raised 44 grades, by 655 points in all."
+  expect text_of(tab, ".mine, #final .value") == figures
+
+  early = open_owners_night(0)
+  give_credit(early, "Right code failed")
+  finish(early)
+  early.reload()
+  expect text_of(early, "#credit-given") == raised
+  expect text_of(early, ".mine, #final .value") == figures
+
+  open_records(early, "Your decisions")
+  early.click(css("#decisions li:last-child button"))
+  finish(early)
+  expect text_of(early, "#credit-given") == "Credit raised no grades. 44 {offer}"
 }
