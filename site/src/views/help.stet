@@ -2,8 +2,10 @@ import widgets/dialog
 import widgets/shortcuts
 import ../dialogs
 import ../rules/attempt { late_penalty }
+import ../rules/credit { Coverage }
 import ../rules/deadline { closing }
 import ../rules/queue { hold_length }
+import ./credit_choice { coverage_label, describe_coverage }
 import ./job_looks { Look }
 import ./keys { commands }
 import ./wording { clock, span }
@@ -27,7 +29,8 @@ pub view Help() {
         </li>
         <li>
           <b>"A final grade rests on current tests alone. "</b>
-          "Replace a test, and the grade reopens until that test has been rerun."
+          "Replace a test, and the grade reopens until that test has been rerun. "
+          "Only that, or a choice of credit, can move it."
         </li>
       </ol>
       <h3>"What the machines run"</h3>
@@ -41,6 +44,18 @@ pub view Help() {
         "A turn is the start of a new attempt on a machine. For {span(hold_length)} from their last "
         "one, a limited student is held, and their attempts wait behind other new work and regrades. "
         "Then they join the back of the ordinary line. A limit refuses nothing, and makes nothing late."
+      </p>
+      <h3>"What credit does"</h3>
+      <p>"Under Misled, you choose who gets credit for each replaced test, and can change that at any time."</p>
+      <ul id="coverages">
+        for coverage in Coverage.all {
+          <li><b>"{coverage_label(coverage)}. "</b>{describe_coverage(coverage)}</li>
+        }
+      </ul>
+      <p>
+        "Credit applies to both attempts that count, and late work still loses {late_penalty} points. "
+        "It goes by stored results, so a grade is “Awaiting audit”, and not final, while a rerun of "
+        "an older attempt could give its student credit or take it away."
       </p>
       <h3>"Keys"</h3>
       <shortcuts.Sheet commands={commands}/>

@@ -6,7 +6,7 @@ pub table Look | label: Str       | meaning: Str {
   superseded   | "Superseded"     | "Its student has sent a newer one, so it can be skipped."
   limited      | "Limited"        | "Held back for 15 min after each of its student's turns."
   regrade      | "Regrade"        | "A replaced test, rerun on an attempt that counts."
-  audit        | "Audit"          | "A rerun of an older attempt, to see if its report misled."
+  audit        | "Audit"          | "A rerun of an older attempt, to see if its report misled and earns credit."
 }
 
 pub fn look_of(job: Job, policy: Policy) -> Look {
