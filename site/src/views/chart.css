@@ -43,17 +43,21 @@ rect:hover { fill: var(--new-work) }
 .deadline { padding-left: 0.3125rem; color: var(--bad) }
 .now { color: var(--foreground) }
 
-.flag {
+/* More than fit in the plot's height go on in another column. */
+.flags {
   position: absolute;
   top: 0;
-  width: 0.5625rem;
-  height: 0.5625rem;
-  background: var(--foreground);
-  translate: -50% -50%;
-  rotate: 45deg;
+  display: grid;
+  grid-auto-flow: column;
+  grid-template-rows: repeat(9, 0.5625rem);
+  gap: 0.3125rem;
+  translate: -50% -0.28125rem;
+  pointer-events: none;
 }
 
-.flag.replacement { top: 0.875rem; background: var(--rerun) }
+.flag { width: 0.5625rem; background: var(--foreground); rotate: 45deg; pointer-events: auto }
+.flag.replacement { background: var(--rerun) }
+.flag.replacement:first-child { grid-row: 2 }
 
 details { margin: 0; padding: 0; border: 0 }
 summary { padding: 0; font-weight: 400 }

@@ -32,14 +32,7 @@ pub view Chart() {
       <Arrivals/>
       <span class="deadline" style.left="{percent(midnight, @end)}%">"Deadline"</span>
       <span class="now" style.left="{percent(shift.now, @end)}%"></span>
-      for i, decision in shift.night.decisions key i {
-        <i
-          class="flag"
-          class.replacement={decision.choice is :replace(_, _)}
-          style.left="{percent(decision.at, @end)}%"
-          data-tip="{clock(decision.at)}: {describe_choice(decision.choice)}"
-        ></i>
-      }
+      <Flags/>
       <div class="hours" aria-hidden="true">
         for at in 0..@end by hour {
           <span style.left="{percent(at, @end)}%">{clock_hour(at)}</span>
@@ -53,6 +46,23 @@ pub view Chart() {
       </ol>
     </details>
   </section>
+}
+
+// The decisions that were made in one second hang below one another.
+view Flags() {
+  live times = Set.of(shift.night.decisions.map(decision => decision.at))
+
+  for at in @times {
+    <div class="flags" style.left="{percent(at, @end)}%">
+      for i, decision in shift.night.decisions.filter(it => it.at == at) key i {
+        <i
+          class="flag"
+          class.replacement={decision.choice is :replace(_, _)}
+          data-tip="{clock(at)}: {describe_choice(decision.choice)}"
+        ></i>
+      }
+    </div>
+  }
 }
 
 // Up is negative in SVG.

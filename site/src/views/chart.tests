@@ -1,6 +1,6 @@
 import test_tabs { BrowserTab, css }
 import ../simulation/night { Decision, Night, shift_start }
-import ./console { forward, night_after, open_after, text_of }
+import ./console { forward, night_after, open_after, replace_test, text_of }
 
 with test_tabs
 
@@ -49,4 +49,21 @@ test "the bars' counts can be read without a pointer" {
   folders = night_after(0).grader.folders
   sent = folders.sum(it => it.attempts.count(a => 7200 <= a.submitted_at < 7500))
   expect tab.is_visible(css("li", text: "{sent} submitted from 10:00 pm"))
+}
+
+test "decisions that were made in the same second each have a flag in the clear" {
+  set_time_limit(120s)
+  tab = open_after(0)
+  replace_test(tab, "part_hour", 9)
+  for _ in 0..11 { tab.click("Fair turns") }
+  boxes = List.filled_by(12, i => tab.bounding_box(css(".flag:nth-child({i + 1})")))
+  plot = tab.bounding_box(css(".waits"))
+  for i, box in boxes {
+    expect box.y + box.height <= plot.y + plot.height
+    for other in boxes[..i] {
+      expect (box.x - other.x).abs() >= box.width or (box.y - other.y).abs() >= box.height
+    }
+  }
+
+  expect tab.attribute(css(".flag:nth-child(2)"), "data-tip") == "10:30 pm: Turned fair turns off"
 }
