@@ -13,4 +13,6 @@
 dl { display: grid; grid-template-columns: repeat(auto-fit, minmax(9rem, 1fr)); gap: 0.5rem; margin: 0 }
 dl > div { display: block; padding: 0.625rem 0.875rem; border-radius: 0.5rem; background: var(--background) }
 dd { margin: 0 }
-.mine { color: var(--tone); font-size: 1.625rem; font-weight: 700; line-height: 1.25 }
+.mine { font-size: 1.625rem; font-weight: 700; line-height: 1.25 }
+.better { color: var(--good) }
+.worse { color: var(--bad) }

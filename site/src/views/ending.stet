@@ -37,21 +37,29 @@ pub view Ending() {
     <dl>
       <Versus
         label="Peak wait for a newcomer"
-        mine={span(@mine.peak_wait)}
-        other={span(@other.peak_wait)}
+        unit={:wait}
+        mine={@mine.peak_wait}
+        other={@other.peak_wait}
       />
       <Versus
         label="Longest silence"
-        mine={span(@mine.longest_silence)}
-        other={span(@other.longest_silence)}
+        unit={:wait}
+        mine={@mine.longest_silence}
+        other={@other.longest_silence}
       />
       <Versus
         label="Average wait, last on-time attempt"
-        mine={span(@mine.deciding_wait)}
-        other={span(@other.deciding_wait)}
+        unit={:wait}
+        mine={@mine.deciding_wait}
+        other={@other.deciding_wait}
       />
-      <Versus label="Wrong grades" mine="{@mine.wrong_grades}" other="{@other.wrong_grades}"/>
-      <Versus label="Finished at" mine={clock(@mine.ended_at)} other={clock(@other.ended_at)}/>
+      <Versus
+        label="Wrong grades"
+        unit={:count}
+        mine={@mine.wrong_grades}
+        other={@other.wrong_grades}
+      />
+      <Versus label="Finished at" unit={:time} mine={@mine.ended_at} other={@other.ended_at}/>
     </dl>
   </section>
 }
@@ -62,10 +70,29 @@ fn describe_credit(summary: Summary) -> Text {
     + "by {summary.points_of_credit.with_commas()} points in all."
 }
 
-view Versus(label: Str, mine: Str, other: Str) {
+type Unit = wait | count | time
+
+fn describe(figure: Int, unit: Unit) -> Text {
+  match unit {
+    :wait => span(figure)
+    :count => "{figure}"
+    :time => clock(figure)
+  }
+}
+
+// Less is better in every figure. Two that read the same are a tie, whatever was rounded away.
+view Versus(label: Str, unit: Unit, mine: Int, other: Int) {
+  is_tie = describe(mine, unit) == describe(other, unit)
+
   <div>
     <dt class="hint">{label}</dt>
-    <dd class="mine">{mine}</dd>
-    <dd class="hint"><b>{other}</b>" with nobody on duty"</dd>
+    <dd
+      class="mine"
+      class.better={mine < other and not is_tie}
+      class.worse={mine > other and not is_tie}
+    >
+      {describe(mine, unit)}
+    </dd>
+    <dd class="hint"><b>{describe(other, unit)}</b>" with nobody on duty"</dd>
   </div>
 }

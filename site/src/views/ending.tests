@@ -52,6 +52,9 @@ test "a faulty test that's replaced after the end reopens every grade, and then 
     == "{wrong} grades changed, and {told} students were misled before the deadline."
   expect text_of(tab, ".mine").starts_with("{waits} | 0 | 2:")
   expect text_of(tab, ".ending dd b") == unattended and text_of(tab, "#final .value") == "300"
+
+  // The waits are ties, and the reruns made the night longer.
+  expect text_of(tab, ".better") == "0" and tab.texts(css(".worse")) == [tab.texts(css(".mine"))[4]]
 }
 
 test "a decision after submissions have closed doesn't move the peak wait" {
@@ -81,6 +84,7 @@ test "on the owner's night, nobody goes 50 minutes without a result" {
     == "Peak wait for a newcomer | {span(night.waits.max() else 0)} | 27 min with nobody on duty"
   expect text_of(tab, ".ending dl > :nth-child(2) > *")
     == "Longest silence | {span(stopwatch.longest)} | 27 min with nobody on duty"
+  expect text_of(tab, ".worse") == span(stopwatch.longest) and tab.count(css(".better")) == 4
   expect text_of(tab, ".ending h2") == "Every grade is final, and right. Get some sleep."
   expect tab.texts(css(".mine"))[3] == "0" and text_of(tab, "#final .value") == "300"
 }
