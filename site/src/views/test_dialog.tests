@@ -77,3 +77,13 @@ test "giving regrades more machines makes new work wait longer" {
   expect measure_wait(night.grader) > 600
   expect text_of(tab, "#wait .value") == span(measure_wait(night.grader))
 }
+
+test "on a phone, a pass rate stands clear of its bar" {
+  set_time_limit(120s)
+  tab = open_after(0)
+  tab.resize(360, 740)
+  gauge = "#records tbody tr:first-child .gauge"
+
+  // The bar is 96 pixels wide.
+  expect tab.bounding_box(css("{gauge} span")).x - tab.bounding_box(css(gauge)).x >= 102.0
+}

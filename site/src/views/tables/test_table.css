@@ -1,4 +1,4 @@
-.gauge { display: inline-grid; grid-template-columns: 6rem 2.75rem; align-items: center }
+.gauge { display: inline-grid; grid-template-columns: 6rem 2.75rem; align-items: center; gap: 0.5rem }
 
 .gauge::before {
   content: "";

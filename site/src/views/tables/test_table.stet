@@ -57,7 +57,7 @@ pub view TestTable() {
         "test" => <b>{row.test.name}</b>
         "check" => <code>{row.check}</code>
         "pass_percent" => if row.pass_percent is some(percent) {
-          <span class="gauge" style.--percent="{percent}%">"{percent}%"</span>
+          <span class="gauge" style.--percent="{percent}%"><span>"{percent}%"</span></span>
         } else {
           "Not run yet"
         }
