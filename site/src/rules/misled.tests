@@ -58,18 +58,22 @@ test "the first wrong report is the one that came first, even if it was of a new
   expect find_misled(grader).map(it => (it.told_at, it.told_passed)) == [(65, true)]
 }
 
-// Both lists are worked out after every second, so the cost goes up with the square of the steps.
-type FewSteps = List<Step> where it.size <= 40
-
 test "however tests are replaced, the list is what the reruns have shown, and ends up whole" (
   seed: u32,
-  steps: FewSteps,
+  steps: List<Step>,
 ) {
-  set_time_limit(120s)
-  var logbook = Logbook()
+  set_time_limit(480s)
+  var logbook = Logbook(), looks = 0
   last = watch_to_the_end(storm(seed) + steps, grader => {
     logbook.watch(grader)
-    expect find_misled(grader) == logbook.misled(grader.suite)
+
+    // Working out both lists takes longer as attempts pile up, so a big class is compared less
+    // often.
+    looks += 1
+    attempts = grader.folders.sum(folder => folder.attempts.size)
+    if attempts <= 300 or looks % (attempts / 10) == 0 {
+      expect find_misled(grader) == logbook.misled(grader.suite)
+    }
   })
 
   expect find_misled(last) == logbook.misled(last.suite, sees_all: true)

@@ -30,7 +30,9 @@ pub fn Summary.of(night: Night) -> Summary {
     peak_wait: night.peak_wait(),
     longest_silence: longest_silence(grader.folders),
     deciding_wait: waits.sum() / max(1, waits.size),
-    wrong_grades: everyone.count(it => grades[it].points_before_credit() != true_points(grader.folders[it])),
+    wrong_grades: everyone.count(
+      it => grades[it].points_before_credit() != true_points(grader.folders[it])
+    ),
     raised_by_credit: grades.count(it => it.credit > 0),
     points_of_credit: grades.sum(it => it.credit),
     wrong_tests: Test.all.filter(test => grader.suite.current(test).expected != right_answer(test)),

@@ -46,7 +46,9 @@ pub view Help() {
         "Then they join the back of the ordinary line. A limit refuses nothing, and makes nothing late."
       </p>
       <h3>"What credit does"</h3>
-      <p>"Under Misled, you choose who gets credit for each replaced test, and can change that at any time."</p>
+      <p>
+        "Under Misled, you choose who gets credit for each replaced test, and can change that at any time."
+      </p>
       <ul id="coverages">
         for coverage in Coverage.all {
           <li><b>"{coverage_label(coverage)}. "</b>{describe_coverage(coverage)}</li>

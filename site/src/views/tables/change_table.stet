@@ -52,7 +52,8 @@ pub view ChangeTable() {
   live changes = shift.night.grader.changes
   live rows = List.filled_by(@changes.size, id => row_for(id, @changes[id]))
   live table = data_table.table(@rows, row => "{row.id}", columns, @query, on.query: @query = value)
-  live causes = Cause.all.filter(cause => cause == :regrade or @changes.any(it => it.cause == cause))
+  live causes =
+    Cause.all.filter(cause => cause == :regrade or @changes.any(it => it.cause == cause))
   live to_come = shift.plan.count(:regrade)
 
   <p class="hint">
@@ -78,5 +79,15 @@ pub view ChangeTable() {
 fn row_for(id: Int, take change: GradeChange) -> ChangeRow {
   GradeChange { student, test, cause, at, before, after } = take change
   (name, moved_by) = (name_of(student), cause_label(cause))
-  ChangeRow { id, student, name, test: test.name, moved_by, at, before, after, difference: after - before }
+  ChangeRow {
+    id,
+    student,
+    name,
+    test: test.name,
+    moved_by,
+    at,
+    before,
+    after,
+    difference: after - before,
+  }
 }
