@@ -94,6 +94,10 @@ test "every table fits a small phone" {
     open_records(tab, label)
     expect not tab.overflows_horizontally(css("html"))
   }
+
+  replace_test(tab, "part_hour", 9)
+  open_records(tab, "Misled")
+  expect not tab.overflows_horizontally(css(".choice"))
 }
 
 test "clicking about at random breaks nothing" {

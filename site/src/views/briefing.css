@@ -5,6 +5,7 @@
   align-items: center;
   justify-content: space-between;
   gap: 0.5rem 1rem;
+  min-height: 3.75rem;
   padding: 0.5rem 0.5rem 0.5rem 1rem;
   border: 1px solid color-mix(in srgb, var(--tone) 40%, var(--background));
   border-radius: 0.75rem;
@@ -20,5 +21,5 @@ b { font-variant-numeric: tabular-nums }
 
 /* The height is steady, so that the controls below don't move when the news changes. */
 @media (max-width: 40rem) {
-  .briefing { flex-direction: column; align-items: stretch; min-height: 8.5rem; padding: 0.75rem }
+  .briefing { flex-direction: column; align-items: stretch; min-height: 10.25rem; padding: 0.75rem }
 }
