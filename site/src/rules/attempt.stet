@@ -83,6 +83,9 @@ pub fn Attempt.seconds_needed(self, suite: Suite) -> Int {
 
 // The points for the stored results, less any penalty. A credited test counts as passed.
 pub fn Attempt.score(self, credited: [Test] = []) -> Int {
+  // Credit can't take a score past full marks, or lift the penalty for being late.
+  claim 0 <= result <= if @submitted_at > deadline.midnight { 80 } else { 100 }
+
   earned = Test.all.sum(test => {
     if @passed(test) or credited.has(test) { Int(test.points) } else { 0 }
   })
@@ -116,6 +119,13 @@ pub fn Attempt.report(edit self, now: Int) {
 
 // All that the student has been told of this attempt, oldest first.
 pub fn Attempt.reports(self) -> List<Report> {
+  claim result == @told()
+
+  if @stage is :reported(first) { [first] + @corrections } else { [] }
+}
+
+// The same, for claims, which can't take it for granted that a list can be built.
+pub spec fn Attempt.told(self) -> [Report] {
   if @stage is :reported(first) { [first] + @corrections } else { [] }
 }
 

@@ -2,7 +2,7 @@
 import ./assignment { Program, Test }
 import ./attempt { Attempt }
 import ./deadline { midnight }
-import ./suite { Version }
+import ./suite { Suite, Version }
 
 pub type Folder { pub readonly attempts: List<Attempt> }
   claim every later in 0..@attempts.size {
@@ -49,6 +49,19 @@ pub spec fn keeps_reports(before: [Attempt], after: [Attempt]) -> Bool {
           after[i].corrections[n] == before[i].corrections[n]
         }
     }
+  }
+}
+
+// Whether all that has happened is that results were brought up to date, attempts were skipped, and
+// reports were sent after midnight.
+pub spec fn only_catches_up(before: [Attempt], after: [Attempt], suite: Suite) -> Bool {
+  before.size == after.size and keeps_submissions(before, after) and every i in 0..before.size {
+    (before[i].stage is not :reported(_) or after[i].stage is :reported(_))
+      and every test: Test {
+        after[i].outcome(test) == before[i].outcome(test) or after[i].has_current(test, suite)
+      }
+      and every report in before[i].told() { after[i].told().has(report) }
+      and every report in after[i].told() { report.at > midnight or before[i].told().has(report) }
   }
 }
 

@@ -4,7 +4,7 @@ import ./attempt { Attempt }
 import ./credit { Coverage, Credits }
 import ./deadline { closing }
 import ./folder { Folder, keeps_reports, keeps_submissions }
-import ./grade { Grade, grade, is_settled }
+import ./grade { Grade, final_grade_stays, grade, has_settled_credit, is_settled }
 import ./queue { Job, Kind, Policy, Turn, all_jobs, came_during_wait, machine_count, work_needed }
 import ./suite { Suite, Version }
 
@@ -54,6 +54,8 @@ pub type Grader {
   }
   // The tests in force only change when one is replaced.
   claim every method except [replace_test] { @suite == old @suite }
+  // Who gets credit only changes when the assistant chooses.
+  claim every method except [give_credit] { @credits == old @credits }
   // Nothing but a replacement or a choice of credit reopens a final grade, or moves it.
   claim every method except [replace_test, give_credit] {
     every student: Student {
@@ -107,7 +109,11 @@ pub fn Grader.new(take suite: Suite) -> Grader {
 pub fn Grader.grade(self, student: Student) -> Grade {
   // Every grade on the page comes from here. None is final early, or by another student's results.
   spec all = @folders[student].attempts
-  claim (result.status == :final) == (@now > 16_200 and all.size > 0 and is_settled(all, @suite))
+  claim (result.status == :final)
+    == (@now > 16_200
+      and all.size > 0
+      and is_settled(all, @suite)
+      and has_settled_credit(all, @suite, @credits))
 
   grade(@folders[student], @suite, @credits, @now)
 }
@@ -212,7 +218,9 @@ pub fn Grader.submit(edit self, student: Student, program: Program) {
 pub fn Grader.skip(edit self, student: Student, index: Size) -> Bool {
   claim if old @is_running(student, index) { identical(self, old self) }
 
-  not @is_running(student, index) and @folders[student].skip(index)
+  is_skipped = not @is_running(student, index) and @folders[student].skip(index)
+  proof final_grade_stays((old @folders)[student], @folders[student], @suite, @credits, @now)
+  is_skipped
 }
 
 fn Grader.skip_superseded(edit self, student: Student) {
@@ -251,6 +259,15 @@ pub fn Grader.replace_test(edit self, test: Test, expected: Int) -> Bool {
 
 // Returns false, and does nothing, if the test was never replaced or that's the choice already.
 pub fn Grader.give_credit(edit self, test: Test, coverage: Coverage) -> Bool {
+  claim result == (@suite.current(test).number > 1 and coverage != (old @credits).of(test))
+  claim if result { @credits.of(test) == coverage } else { identical(self, old self) }
+  claim every other: Test {
+    other == test or @credits.of(other) == (old @credits).of(other)
+  }
+
+  // No result, report, time of submission, turn or job is touched.
+  claim identical(self, Grader { ..old self, credits: @credits, changes: @changes })
+
   if not @suite.was_replaced(test) or @credits.of(test) == coverage { return false }
   earlier = everyone.map(student => @grade(student).points)
   @credits.coverages[Int(test)] = coverage
@@ -283,7 +300,16 @@ pub fn Grader.tick(edit self) -> List<Job> {
   finished.filter(job => job.kind != :audit)
 }
 
-fn Grader.send_report(edit self, job: Job) { @folders[job.student].report(job.index, @now) }
+fn Grader.send_report(edit self, job: Job) {
+  @folders[job.student].report(job.index, @now)
+  proof final_grade_stays(
+    (old @folders)[job.student],
+    @folders[job.student],
+    @suite,
+    @credits,
+    @now,
+  )
+}
 
 // The result is thrown away if its test was replaced while it ran.
 fn Grader.store_result(edit self, run: Run) {
@@ -311,6 +337,7 @@ fn Grader.store_result(edit self, run: Run) {
   student = run.job.student
   earlier = @grade(student).points
   @folders[student].record(run.job.index, run.test, run.version)
+  proof final_grade_stays((old @folders)[student], @folders[student], @suite, @credits, @now)
   @note_change(student, earlier, run.test, if run.job.kind == :audit { :audit } else { :regrade })
 }
 
