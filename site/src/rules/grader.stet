@@ -268,10 +268,37 @@ pub fn Grader.give_credit(edit self, test: Test, coverage: Coverage) -> Bool {
   // No result, report, time of submission, turn or job is touched.
   claim identical(self, Grader { ..old self, credits: @credits, changes: @changes })
 
+  // Each grade that moves gets a row, with its points before and after, and no other does.
+  claim every row in @changes[old @changes.size..] {
+    row.cause == :choice
+      and row.test == test
+      and row.at == @now
+      and row.before != row.after
+      and (old self).grade(row.student).points == row.before
+      and @grade(row.student).points == row.after
+  }
+
+  claim every student: Student {
+    if (old self).grade(student).points is some(before)
+        and @grade(student).points is some(after)
+        and before != after {
+      any row in @changes[old @changes.size..] { row.student == student }
+    }
+  }
+
   if not @suite.was_replaced(test) or @credits.of(test) == coverage { return false }
   earlier = everyone.map(student => @grade(student).points)
   @credits.coverages[Int(test)] = coverage
-  for student in 0..class_size { @note_change(student, earlier[student], test, :choice) }
+  moves = everyone.filter_map(student => @change_since(earlier[student], student, test, :choice))
+  prove every student: Student { everyone[student] == student }
+  prove every student: Student { earlier[student] == (old self).grade(student).points }
+  prove every row in moves { earlier[row.student] == row.before }
+  prove every student: Student {
+    if @change_since(earlier[student], student, test, :choice) is some(row) { moves.has(row) }
+  }
+
+  @changes.extend(moves)
+  prove @changes[old @changes.size..] == moves
   true
 }
 
@@ -338,13 +365,22 @@ fn Grader.store_result(edit self, run: Run) {
   earlier = @grade(student).points
   @folders[student].record(run.job.index, run.test, run.version)
   proof final_grade_stays((old @folders)[student], @folders[student], @suite, @credits, @now)
-  @note_change(student, earlier, run.test, if run.job.kind == :audit { :audit } else { :regrade })
+  cause: Cause = if run.job.kind == :audit { :audit } else { :regrade }
+  if @change_since(earlier, student, run.test, cause) is some(change) { @changes.push(change) }
 }
 
-fn Grader.note_change(edit self, student: Student, earlier: Int?, test: Test, cause: Cause) {
-  if earlier is some(before) and @grade(student).points is some(after) and before != after {
-    @changes.push(GradeChange { student, test, cause, at: @now, before, after })
-  }
+// The row for a grade that had `earlier` points, if it has moved.
+fn Grader.change_since(
+  self,
+  earlier: Int?,
+  student: Student,
+  test: Test,
+  cause: Cause,
+) -> GradeChange? {
+  before = try earlier
+  after = try @grade(student).points
+  if before == after { return none }
+  GradeChange { student, test, cause, at: @now, before, after }
 }
 
 // A job keeps its machine until every result is current, so a test that's replaced in the middle
