@@ -130,17 +130,6 @@ pub proof fn settled_credit_stays(
   claim is_credit_settled(after, test, coverage, suite)
   claim deserves_credit(after, test, coverage, suite)
     == deserves_credit(before, test, coverage, suite)
-
-  prove every i in 0..after.size {
-    every passes: Bool {
-      was_told_otherwise(after[i], test, coverage, passes)
-        == was_told_otherwise(before[i], test, coverage, passes)
-    }
-  }
-
-  prove every i in 0..after.size {
-    if before[i].has_current(test, suite) { after[i].outcome(test) == before[i].outcome(test) }
-  }
 }
 
 // A report that earned credit, and the index of the attempt that it was on.

@@ -77,8 +77,6 @@ fn best_score(folder: Folder, credited: [Test]) -> Int? {
 
   var best: Int? = none
   for index, attempt in folder.attempts {
-    invariant is_best_of_first(index, folder.attempts, credited, best)
-
     if folder.is_superseded(index) or attempt.stage is not :reported(_) { continue }
     best = max(best else 0, attempt.score(credited))
   }
@@ -129,6 +127,7 @@ pub fn grade(folder: Folder, suite: Suite, credits: Credits, now: Int) -> Grade 
   status = status_in(folder, suite, credits, now)
   proof best_gains_at_most_its_worth(all, credited, points, without)
   if status == :final {
+    // With nothing left to rerun, the stored results are what fresh runs would give.
     proof is_best_when_settled(all, suite, credited, deserved_tests(all, suite, credits), points)
     proof is_best_when_settled(all, suite, [], [], without)
   }
@@ -149,7 +148,6 @@ proof fn best_gains_at_most_its_worth(all: [Attempt], credited: [Test], best: In
   require is_best_of_first(all.size, all, [], without)
   claim 0 <= (best else 0) - (without else 0) <= worth(credited)
 
-  prove worth(credited) >= 0
   prove every i in 0..all.size {
     0 <= all[i].score(credited) - all[i].score([]) <= worth(credited)
   } by {
@@ -177,7 +175,6 @@ proof fn is_best_when_settled(
   require every test: Test { credited.has(test) == deserved.has(test) }
   claim best is some(points) and is_best_afresh(all, suite, deserved, points)
 
-  prove is_scored(all, all.size - 1)
   prove every i in 0..all.size {
     if decides_grade(all, i) {
       all[i].score(credited) == fresh_score(all[i], suite, deserved)
@@ -257,9 +254,4 @@ proof fn best_afresh_stays(
   require is_best_afresh(was, suite, credited, earlier)
     and is_best_afresh(all, suite, credited, later)
   claim later == earlier
-
-  prove every i in 0..all.size { decides_grade(all, i) == decides_grade(was, i) }
-  prove every i in 0..all.size {
-    fresh_score(all[i], suite, credited) == fresh_score(was[i], suite, credited)
-  }
 }

@@ -291,8 +291,6 @@ pub fn Grader.give_credit(edit self, test: Test, coverage: Coverage) -> Bool {
   @credits.coverages[Int(test)] = coverage
   moves = everyone.filter_map(student => @change_since(earlier[student], student, test, :choice))
   prove every student: Student { everyone[student] == student }
-  prove every student: Student { earlier[student] == (old self).grade(student).points }
-  prove every row in moves { earlier[row.student] == row.before }
   prove every student: Student {
     if @change_since(earlier[student], student, test, :choice) is some(row) { moves.has(row) }
   }
