@@ -15,6 +15,7 @@ Press **Start the shift**. The line at the top always suggests a next step.
 - **Keep waits down.** Skip superseded attempts, limit the students who flood the queue, or turn fair turns off to see what they were doing for you. The dashed line is the same night with nobody on duty.
 - **Replace the faulty test.** The clock stops at 11 pm when it comes to light, though the Tests table gives it away sooner. You see what the reruns will cost before you agree, and then watch them planned in among the new work. You can replace any test, at any time, rightly or wrongly.
 - **See who was affected** under Changed grades and Misled. Click a seat, a block or a name for that student's night.
+- **Give credit** under Misled, to those whom a replaced test led astray. You see what a choice will do before you agree.
 - **Try it another way.** Go back ten minutes, or to before any decision, or take a new class. A tab keeps its night through a reload, but not once it's closed. It's replayed from your decisions, leaving out any that the grader refuses.
 
 K plays and pauses, J and L go back and forward, and ? explains the page.
@@ -25,7 +26,7 @@ These are proved, for every input. The claims are in site/src/rules, apart from 
 
 1. **Lateness depends only on when a student submitted.** A submission is stamped with the time that it arrives, and it's late just when the stamp is after midnight. It goes in its own student's folder and no other. It stays there, with that stamp and its program, through every tick, skip, change of policy and replacement.
 2. **A student's last on-time submission is never skipped,** even if a late one follows it. It also stays in the list of work to do until it has been reported and all its results are current.
-3. **A grade is final only when every result in it comes from the current version of its test.** It's final exactly when that's so, the student has submitted, the attempts that count have been reported and submissions have closed. A final grade is the one that running the current tests afresh would give, and nothing but a replacement reopens or moves it. The grader refuses a submission just when it comes after 12:30 am. The rows behind the Students table and the download have each grade's points, and say "Final" just when it is. Writing them into the file is only tested.
+3. **A grade is final only when every result in it comes from the current version of its test.** It's final exactly when that's so, the student has submitted, the attempts that count have been reported, no rerun could give them credit or take it away, and submissions have closed. A final grade is the one that running the current tests afresh would give with the choices of credit in force, and its points before credit are what they'd give with none. Nothing but a replacement or a change of choice reopens or moves it. The grader refuses a submission just when it comes after 12:30 am. The rows behind the Students table and the download have each grade's points and credit, and say "Final" just when it is. Writing them into the file is only tested.
 
 These smaller things are proved too.
 
@@ -35,12 +36,15 @@ These smaller things are proved too.
 - **Holds.** A student is held just when they're limited, and their last turn on record was less than 15 minutes ago. A held attempt is never picked while a regrade, or new work that isn't held, is in line, and an audit is never picked ahead of it. Once the hold is over, its place counts from the hold's end, or from its usual place if that's later. Someone who isn't limited has no hold, and a limit that comes too late to hold them gives them none. The three rules above are proved whoever is limited. That the earliest place goes first, and so that a limited student gets a turn in the end, is only tested.
 - **A place in line.** In the list of work, an attempt's wait counts from the earliest of those that were skipped in a row just before it, and it keeps its own time of submission. A rerun's counts from its own.
 - **Misled.** Each row quotes a report to that student which came by midnight, and which the current test contradicts. Everyone who had such a report of a replaced test has a row, once that attempt has no reruns left. No report is ever removed or rewritten. The rest is only tested: when reports are sent, that no row is repeated, that none is missed for a test that was never replaced, and what a row says of the last on-time attempt.
-- **Changed grades.** A result is only ever stored if it comes from the version in force. Storing a result adds one row if it moves that student's grade, with the points before and after, and otherwise adds none. No row is ever removed or rewritten. That nothing else adds a row, and the points of a grade that isn't final yet, are only tested.
+- **Credit.** A student has credit for a test just when a stored result contradicts a report on that attempt which the choice covers. Final or not, credit takes no points away, and adds no more than the credited tests are worth, once each. A late attempt never scores over 80. A grade is "Awaiting audit" just when the rule under Credit says so. The report that's picked for a student's sheet earned the credit, and none that did came earlier. A choice changes no other test's choice, and no result, report, time of submission, turn or job, and nothing else changes a choice.
+- **Changed grades.** A result is only ever stored if it comes from the version in force. Storing a result adds one row if it moves that student's grade, with the points before and after, and otherwise adds none. The row names an audit just when the job was one. A choice of credit adds a row, with the points before and after, for each grade that it moves and for no other. No row is ever removed or rewritten. That a choice gives nobody two rows, that nothing else adds a row, and the points of a grade that isn't final yet, are only tested.
 
 ## What's only tested
 
-- That the machines get through all the work. Generated runs of submissions, skips, limits and replacements have to end with every grade final, and equal to a plain model's.
-- That the proved parts fit together when tests are replaced again and again, while reruns are under way. A logbook watches the machines through generated runs, and keeps its own record of results and reports. Each job that starts has to be needed, and in turn. Changed grades and Misled have to match the logbook's after every second, and Misled has to end up whole.
+- That the machines get through all the work. Generated runs of submissions, skips, limits, replacements and choices of credit have to end with every grade final, and equal to a plain model's.
+- That the proved parts fit together when tests are replaced again and again, while reruns are under way. A logbook watches the machines through generated runs, and keeps its own record of results and reports. Each job that starts has to be needed, and in turn. Changed grades and Misled have to match the logbook's after every second, and Misled has to end up whole. Past 300 attempts, Misled is compared less often. Four students' grades, statuses and credit have to match the logbook's too, as choices change before and after submissions close.
+- The preview of a choice of credit, which has to be what the choice then does in generated runs. The counts of grades that would rise, and that credit raised, are checked in hand-picked cases.
+- That credit leaves the queue and Misled as they'd be without it, in generated runs, and the waits too, on the first night.
 - That a skip leaves its student's next result when it was, with fair turns on or off.
 - That the machines really do take fair turns. A referee watches them through generated runs, and through whole nights.
 - That new work starts in just the order that the rules give, ties and all, as limits come and go. The logbook checks that against its own record of turns and holds.
@@ -81,6 +85,10 @@ Under Misled, each replaced test has a choice of who gets credit: "Nobody", whic
 - A grade that would be "Provisional" or "Final" is "Awaiting audit" while an attempt with a report that could earn credit has an obsolete result in that test, unless a current result has earned that credit already.
 - Credit changes no stored result or report, nor who is listed as misled, nor the queue, the plan or what the students do.
 - "Credit", in the Students table and the download, is the points that credit adds to the grade. "Credited tests" names a test even where it adds nothing. "Wrong grades", at the end, goes by points before credit.
+- Once the regrades are done, the line at the top adds how many grades would rise to whatever else it says. That counts the grades that would rise at once, from where they stand, if every replaced test gave credit to anyone misled.
+- The preview counts every grade that would be awaiting audit, including any that already is. The clock holds while it's open.
+- Straight after another replacement, a student can have credit and no row under Misled, since a row needs a current result. They're named below that table.
+- An audit tells its student nothing, even when it moves their grade.
 
 These must always hold.
 
@@ -93,6 +101,7 @@ These must always hold.
 - 12:00:00 is on time. Late work is taken until 12:30 am and loses 20 points. A grade is the better of the last on-time attempt and the last late one, so none is final before 12:30.
 - The wait on the chart, and its peak at the end, is a newcomer's: what a student who isn't held, and has nothing in the queue, would wait, at each minute until 12:30 am. Someone who has several attempts waiting, or is limited, can wait much longer.
 - "Longest silence", at the end, is the longest stretch in which any one student had a new attempt waiting or running, and got no result for one. A skip or a regrade's correction doesn't end it.
+- A figure in the ending is green if it's better than with nobody on duty, red if it's worse, and plain if the two read the same. Its count of grades that changed is of everyone with a row in Changed grades.
 - "Told after", and the ending's average wait, count from the attempt's own submission.
 - An attempt is superseded only by a newer one on the same side of midnight. One that's already on a machine is left to finish.
 - Skipping costs a student nothing in line, whether it's by the switch or by hand. The next attempt that isn't skipped stands where the first of the skipped ones stood, and "Longest in the queue" counts from then. The attempt keeps its own time of submission, which is what's shown and what decides lateness. A limited student keeps that place too, among held work and once the limit is lifted. A rerun takes no skipped attempt's place.
@@ -107,7 +116,7 @@ These must always hold.
 
 | In site/src | |
 |-|-|
-| rules/ | The grader: attempts, grades, the queue, the plan and who was misled. It has no vars or views. |
+| rules/ | The grader: attempts, grades, credit, the queue, the plan and who was misled. It has no vars or views. |
 | simulation/ | The made-up class, and a night that's replayed from a seed and your decisions. |
 | shift.stet, dialogs.stet | The page's state. |
 | views/ | What's drawn, each part with its styles and its page tests. |
