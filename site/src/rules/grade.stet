@@ -127,6 +127,12 @@ pub fn grade(folder: Folder, suite: Suite, credits: Credits, now: Int) -> Grade 
   status = status_in(folder, suite, credits, now)
   proof best_gains_at_most_its_worth(all, credited, points, without)
   if status == :final {
+    // With no credit in doubt, the student has just the credit that they deserve.
+    prove every test: Test {
+      not is_in_doubt(folder, test, credits.of(test), suite)
+        and credited.has(test) == deserves_credit(all, test, credits.of(test), suite)
+    }
+
     // With nothing left to rerun, the stored results are what fresh runs would give.
     proof is_best_when_settled(all, suite, credited, deserved_tests(all, suite, credits), points)
     proof is_best_when_settled(all, suite, [], [], without)

@@ -114,6 +114,8 @@ pub fn Grader.grade(self, student: Student) -> Grade {
       and all.size > 0
       and is_settled(all, @suite)
       and has_settled_credit(all, @suite, @credits))
+  claim (result.status == :awaiting_audit)
+    == (all.size > 0 and is_settled(all, @suite) and not has_settled_credit(all, @suite, @credits))
 
   grade(@folders[student], @suite, @credits, @now)
 }
