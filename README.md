@@ -8,11 +8,15 @@ It's a web page with no server, written in Stet. Stet's pages are experimental, 
     stet prove
     stet test
 
+## Open question
+
+**Should resent code take results that a replacement has made obsolete?** The ticket for "Reuse results" makes no exception, but a result is only ever stored if it comes from the version in force, and reusing one would tell a student what a replaced test said. So for now an attempt with an obsolete result isn't a match until it has been rerun. If no other matches, the submission waits for a machine and runs all eight tests.
+
 ## Using it
 
 Press **Start the shift**. The line at the top always suggests a next step.
 
-- **Keep waits down.** Skip superseded attempts, limit the students who flood the queue, or turn fair turns off to see what they were doing for you. The dashed line is the same night with nobody on duty.
+- **Keep waits down.** Skip superseded attempts, reuse the results of code that's sent again, limit the students who flood the queue, or turn fair turns off to see what they were doing for you. The dashed line is the same night with nobody on duty.
 - **Replace the faulty test.** The clock stops at 11 pm when it comes to light, though the Tests table gives it away sooner. You see what the reruns will cost before you agree, and then watch them planned in among the new work. You can replace any test, at any time, rightly or wrongly.
 - **See who was affected** under Changed grades and Misled. Click a seat, a block or a name for that student's night.
 - **Give credit** under Misled, to those whom a replaced test led astray. You see what a choice will do before you agree.
@@ -66,7 +70,7 @@ A proof says nothing of a call that panics or never ends, and neither has been r
 
 A limit slows a student down without shutting them out. It never refuses a submission, makes it late, or keeps the last on-time one from being graded. A flooder who is limited submits less often.
 
-- A *turn* is the start of a student's new attempt on a machine. A rerun isn't one.
+- A *turn* is the start of a student's new attempt on a machine. A rerun isn't one, and nor is a reuse of results.
 - A limited student is *held* for 15 minutes from their last turn, even one taken before the limit. Someone who has had no turn isn't held. Their rows in the queue, and their sheet, say when a hold ends.
 - While they're held, their attempts wait behind other new work and regrades, and ahead of audits. A turn on a spare machine starts the 15 minutes again.
 - At exactly 15 minutes, their attempts become ordinary new work until their next turn. Each stands in line from the end of the hold, or from its usual place if that's later. Ties go as they do for anyone.
@@ -74,6 +78,23 @@ A limit slows a student down without shutting them out. It never refuses a submi
 - This applies with fair turns on or off, and after midnight. Lifting a limit ends the hold and gives back the usual place.
 - With fair turns on, while a student is waiting and isn't held, nobody else gets two turns before they get one.
 - The plan, "Result due" and a newcomer's wait allow for holds that will end. "Longest in the queue" takes no account of holds.
+
+## Reusing results
+
+"Reuse results" starts off, and is saved, listed and rewound like any decision.
+
+- While it's on, a submission with the same code as one of that student's reported attempts takes that attempt's results, with no machine, and is reported in the same second. Code is the same when it gives the same eight answers.
+- An attempt is a match only while all its results are current (see the open question). Of several matches, the newest is used. It gives its stored results, which after an audit may not be what its student was told.
+- Otherwise it's an attempt like any other. It has its own time, supersedes older attempts, counts toward flooding, and is rerun after a replacement. The student hears its report and acts on it. It adds no row to Changed grades.
+- It isn't a turn. It doesn't start or lengthen a hold, and a held student gets it at once too.
+- It never stands in line, so a skipped attempt's place passes over it, to the next attempt that had been sent by the second of the skip. If there's none, the student has stopped waiting, and the place is gone.
+- This is decided only as a submission arrives. Attempts in the queue stay there when the switch goes on, or when a match is reported later. Turning it off takes nothing back.
+- The student's sheet names the attempt that it matched. "Submitted" adds how many were reused, if any were. A newcomer's wait is for code that has to be run.
+
+These must always hold.
+
+- An attempt only ever takes results from the same student's identical code.
+- With the switch left off, every night goes just as it did before there was one.
 
 ## Credit
 
@@ -100,11 +121,11 @@ These must always hold.
 
 - 12:00:00 is on time. Late work is taken until 12:30 am and loses 20 points. A grade is the better of the last on-time attempt and the last late one, so none is final before 12:30.
 - The wait on the chart, and its peak at the end, is a newcomer's: what a student who isn't held, and has nothing in the queue, would wait, at each minute until 12:30 am. Someone who has several attempts waiting, or is limited, can wait much longer.
-- "Longest silence", at the end, is the longest stretch in which any one student had a new attempt waiting or running, and got no result for one. A skip or a regrade's correction doesn't end it.
+- "Longest silence", at the end, is the longest stretch in which any one student had a new attempt waiting or running, and got no result for one. A reused result ends it. A regrade's correction doesn't, and nor does a skip, unless it leaves them with nothing waiting.
 - A figure in the ending is green if it's better than with nobody on duty, red if it's worse, and plain if the two read the same. Its count of grades that changed is of everyone with a row in Changed grades.
 - "Told after", and the ending's average wait, count from the attempt's own submission.
 - An attempt is superseded only by a newer one on the same side of midnight. One that's already on a machine is left to finish.
-- Skipping costs a student nothing in line, whether it's by the switch or by hand. The next attempt that isn't skipped stands where the first of the skipped ones stood, and "Longest in the queue" counts from then. The attempt keeps its own time of submission, which is what's shown and what decides lateness. A limited student keeps that place too, among held work and once the limit is lifted. A rerun takes no skipped attempt's place.
+- Skipping costs a student nothing in line, whether it's by the switch or by hand. The next attempt that's waiting stands where the first of the skipped ones stood, and "Longest in the queue" counts from then. The attempt keeps its own time of submission, which is what's shown and what decides lateness. A limited student keeps that place too, among held work and once the limit is lifted. A rerun takes no skipped attempt's place.
 - Where an attempt's place doesn't count from its own submission, its row in the queue says from when, and why: a skipped attempt, the student's last turn, or a hold. The queue is in the planned order, so for a student's later attempts that can be a turn or a hold that's still to come.
 - A rerun is of the replaced test alone. A *regrade* is a rerun of an attempt that counts, and its student is told the result. An *audit* is a rerun of an older attempt that was reported by midnight. Audits use only idle machines and tell nobody, so Misled may not be whole by midnight. New results matter more then.
 - Changed grades has a row each time that a regrade, an audit or a choice of credit moves a grade, even if it moves back, and says which did. Someone whose newer attempt was already waiting isn't regraded, and so appears only under Misled. If a test is replaced while a machine is running it, that result is thrown away, and the new version is run.
