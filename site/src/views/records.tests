@@ -127,3 +127,19 @@ test "Misled shows who has credit, even while another replacement has emptied it
   tab.press_in(css(".unlisted summary"), "enter")
   expect tab.texts(css(".unlisted button")) == covered.map(it => name_of(it)).sorted()
 }
+
+test "on a phone, Misled has room for the whole of its longest outcome" {
+  set_time_limit(120s)
+  tab = open_owners_night(30)
+  open_records(tab, "Misled")
+  tab.type(css("#records input[type=search]"), "though")
+  wait(1s)
+  outcome = css("#records tbody tr:first-child .status")
+  expect tab.texts(outcome) == ["Fails, though an earlier one worked"]
+  for width in [320, 360, 390] {
+    tab.resize(width, 740)
+    (words, row) =
+      (tab.bounding_box(outcome), tab.bounding_box(css("#records tbody tr:first-child")))
+    expect words.x + words.width <= row.x + row.width and not tab.overflows_horizontally(outcome)
+  }
+}
