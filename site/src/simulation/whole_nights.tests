@@ -1,5 +1,7 @@
 // Whole nights of generated decisions. Freedom from panics isn't proved, so it rests on these.
+import codec
 import random { Rng }
+import sha256
 import ../rules/assignment { Student, Test, everyone }
 import ../rules/credit { Coverage }
 import ../rules/deadline { minute }
@@ -85,4 +87,34 @@ test "a whole night of generated decisions is fair, and ends with every grade fi
   }
 
   expect Night.replay(seed, last.decisions, last.now()).grader == last.grader
+}
+
+// This moves with any submission, report, wait or complaint, and with the night's summary.
+fn fingerprint(night: Night) -> Text {
+  summary = Summary.of(night)
+  var story = List<Int>()
+  for student, folder in night.grader.folders {
+    for attempt in folder.attempts {
+      story.extend([student, attempt.submitted_at, attempt.score()])
+      story.extend(attempt.program.answers)
+      for report in attempt.reports() { story.extend([report.at, report.passed.count(it => it)]) }
+    }
+  }
+
+  story.extend(night.waits + night.complaints.map(it => it.at))
+  story.extend([summary.longest_silence, summary.deciding_wait, summary.ended_at])
+  codec.hex(sha256.sha256(story.map(it => "{it}").join(" "))[..6])
+}
+
+// These were taken before there was a switch for reusing results.
+test "with no results reused, a night goes just as it always has" {
+  set_time_limit(120s)
+  expect fingerprint(Night.unattended(5)) == "c2c99170b59c"
+}
+
+test "with no results reused, so does a night of generated decisions" {
+  set_time_limit(240s)
+  (seed, expected) =
+    each((5, "39829fedd2b2"), (6, "9989319c7457"), (7, "57d79aa51e97"), (8, "1e3a923991eb"))
+  expect fingerprint(meddle(u32(seed), _ => {})) == expected
 }
