@@ -18,6 +18,9 @@ pub type Attempt {
   pub readonly program: Program,
   pub readonly stage: Stage = :waiting,
 
+  // The earlier attempt whose results this one took, in place of a run.
+  pub readonly same_as: Size? = none,
+
   // What they were told after each regrade.
   pub readonly corrections: List<Report> = [],
   outcomes: [Outcome?; test_count] = [none; test_count],
@@ -31,10 +34,22 @@ pub type Attempt {
   claim every correction in @corrections {
     @stage is :reported(first) and first.at <= correction.at
   }
+  // An attempt that took another's results was reported in the second that it was sent.
+  claim @same_as is none or (@stage is :reported(first) and first.at == @submitted_at)
 
 pub fn Attempt.new(submitted_at: Int, program: Program) -> Attempt {
   Attempt { submitted_at, program }
 }
+
+// The code of `source`, which is attempt `index`, sent again and reported with its stored results.
+pub fn Attempt.reusing(source: Attempt, index: Size, now: Int) -> Attempt {
+  var attempt = Attempt { submitted_at: now, program: source.program, outcomes: source.outcomes }
+  attempt.report(now)
+  attempt.same_as = index
+  attempt
+}
+
+pub fn Attempt.is_reused(self) -> Bool { @same_as is not none }
 
 pub fn Attempt.is_late(self) -> Bool {
   claim result == (@submitted_at > deadline.midnight)

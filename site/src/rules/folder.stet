@@ -98,6 +98,22 @@ pub fn Folder.submit(edit self, now: Int, program: Program) {
   @attempts.push(Attempt(now, program))
 }
 
+// The newest reported attempt with this code. One with an obsolete result is left out, since
+// reusing that would tell the student what a replaced test said.
+pub fn Folder.newest_match(self, program: Program, suite: Suite) -> Size? {
+  @attempts.find_last_where(it => {
+    it.program == program and it.stage is :reported(_) and it.is_current(suite)
+  })
+}
+
+// Adds an attempt with the code and the results of attempt `source`.
+pub fn Folder.reuse(edit self, now: Int, source: Size) {
+  require source < @attempts.size and @attempts[source].stage is :reported(_)
+  require @attempts[@attempts.size - 1].submitted_at <= now
+
+  @attempts.push(Attempt.reusing(@attempts[source], source, now))
+}
+
 // Returns false, and does nothing, unless the attempt is both waiting and superseded.
 pub fn Folder.skip(edit self, index: Size) -> Bool {
   claim result == old (@is_superseded(index) and @attempts[index].stage is :waiting)

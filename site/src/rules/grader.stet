@@ -211,9 +211,14 @@ pub fn Grader.submit(edit self, student: Student, program: Program) {
   }
 
   if @now > closing { fail Closed {} }
-  @folders[student].submit(@now, program)
+  source = if @policy.reuses_results { @folders[student].newest_match(program, @suite) } else { none }
+  match source {
+    some(index) => @folders[student].reuse(@now, index)
+    none => @folders[student].submit(@now, program)
+  }
+
   if @policy.skips_superseded { @skip_superseded(student) }
-  @fill_machines()
+  if source is none { @fill_machines() }
 }
 
 // An attempt that's on a machine is left to finish.

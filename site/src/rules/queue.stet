@@ -34,6 +34,7 @@ pub type RerunShare = Int where 0 <= it < machine_count
 pub data Policy {
   is_fair: Bool = true,
   skips_superseded: Bool = false,
+  reuses_results: Bool = false,
   rerun_share: RerunShare = 2,
   is_limited: [Bool; class_size] = [false; class_size],
 }
