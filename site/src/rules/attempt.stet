@@ -11,7 +11,7 @@ pub data Outcome { version: Version, passed: Bool }
 // What the student was told. It's never rewritten, so that it shows who was misled.
 pub data Report { at: Int, passed: [Bool; test_count] }
 
-pub type Stage = waiting | skipped | reported(Report)
+pub type Stage = waiting | skipped(at: Int) | reported(Report)
 
 pub type Attempt {
   pub readonly submitted_at: Int,
@@ -149,8 +149,8 @@ pub fn Attempt.has_report(self, matches: fn(Report) -> Bool) -> Bool {
   @stage is :reported(first) and (matches(first) or @corrections.any(matches))
 }
 
-pub fn Attempt.skip(edit self) {
+pub fn Attempt.skip(edit self, now: Int) {
   require @stage is :waiting
 
-  @stage = :skipped
+  @stage = :skipped(now)
 }

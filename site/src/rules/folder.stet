@@ -10,13 +10,15 @@ pub type Folder { pub readonly attempts: List<Attempt> }
       @attempts[earlier].submitted_at <= @attempts[later].submitted_at
     }
   }
-  // Only a superseded attempt is ever skipped.
+  // Only a superseded attempt is ever skipped, and not before the next was sent.
   claim every i in 0..@attempts.size {
-    if @attempts[i].stage is :skipped { has_successor(@attempts, i) }
+    if @attempts[i].stage is :skipped(at) {
+      has_successor(@attempts, i) and @attempts[i + 1].submitted_at <= at
+    }
   }
   // The last on-time attempt is never skipped, and nor is the last of all.
   claim every i in 0..@attempts.size {
-    if decides_grade(@attempts, i) { @attempts[i].stage is not :skipped }
+    if decides_grade(@attempts, i) { @attempts[i].stage is not :skipped(_) }
   }
   // Nothing that happens to an attempt removes it, or changes its time, its program or a report.
   claim every method { keeps_submissions(old @attempts, @attempts) }
@@ -80,14 +82,23 @@ pub fn Folder.is_superseded(self, index: Size) -> Bool {
 }
 
 // The earliest attempt whose place in line this one has taken, or else its own index. A skipped
-// attempt leaves its place to the next, however many are skipped in a row.
+// attempt leaves its place to the next, however many are skipped in a row. A reused one never
+// stands in line, so the place passes over it, but not to an attempt that came after the skip.
 pub fn Folder.place_taken_by(self, index: Size) -> Size {
   require index < @attempts.size
-  claim result <= index and every i in result..index { @attempts[i].stage is :skipped }
-  claim result == 0 or @attempts[result - 1].stage is not :skipped
+  claim result <= index and every i in result..index {
+    @attempts[i].stage is :skipped(_) or @attempts[i].is_reused()
+  }
+
+  claim result == 0 or @attempts[result - 1].stage is not :skipped(_)
 
   var first = index
-  while first > 0 and @attempts[first - 1].stage is :skipped { first -= 1 }
+  for earlier in reverse 0..index {
+    if @attempts[earlier].is_reused() { continue }
+    :skipped(at) = @attempts[earlier].stage else break
+    if @attempts[first].submitted_at <= at { first = earlier }
+  }
+
   first
 }
 
@@ -115,12 +126,13 @@ pub fn Folder.reuse(edit self, now: Int, source: Size) {
 }
 
 // Returns false, and does nothing, unless the attempt is both waiting and superseded.
-pub fn Folder.skip(edit self, index: Size) -> Bool {
+pub fn Folder.skip(edit self, index: Size, now: Int) -> Bool {
+  require @attempts.is_empty() or @attempts[@attempts.size - 1].submitted_at <= now
   claim result == old (@is_superseded(index) and @attempts[index].stage is :waiting)
-  claim if result { @attempts[index].stage is :skipped } else { identical(self, old self) }
+  claim if result { @attempts[index].stage == :skipped(now) } else { identical(self, old self) }
 
   if not @is_superseded(index) or @attempts[index].stage is not :waiting { return false }
-  @attempts[index].skip()
+  @attempts[index].skip(now)
   true
 }
 

@@ -5,14 +5,14 @@ test "the last attempt on each side of midnight can't be skipped" {
   times = [10, midnight, midnight, midnight + 1, midnight + 2]
   var folder = folder_of(times.map(at => (at, correct)))
   var answers = List<Bool>()
-  for index in 0..6 { answers.push(folder.skip(index)) }
+  for index in 0..6 { answers.push(folder.skip(index, midnight + 2)) }
   expect answers == [true, true, false, true, false, false]
 }
 
 test "an attempt that has been graded isn't skipped" {
   var folder = folder_of([(10, correct), (20, correct)])
   run(edit folder, 0, Suite(correct), 70)
-  expect not folder.skip(0)
+  expect not folder.skip(0, 70)
 }
 
 test "replacing a test makes just that test's result obsolete" {

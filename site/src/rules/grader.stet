@@ -163,7 +163,7 @@ pub proof fn nobody_is_passed_twice(
 
   require grader.policy.is_fair and not grader.is_held(student)
   require first <= index < attempts.size
-  require every i in first..index { attempts[i].stage is :skipped }
+  require every i in first..index { attempts[i].stage is :skipped(_) }
   require attempts[index].stage is :waiting and not grader.is_running(student, index)
 
   spec turns = grader.turns
@@ -211,7 +211,12 @@ pub fn Grader.submit(edit self, student: Student, program: Program) {
   }
 
   if @now > closing { fail Closed {} }
-  source = if @policy.reuses_results { @folders[student].newest_match(program, @suite) } else { none }
+  source = if @policy.reuses_results {
+    @folders[student].newest_match(program, @suite)
+  } else {
+    none
+  }
+
   match source {
     some(index) => @folders[student].reuse(@now, index)
     none => @folders[student].submit(@now, program)
@@ -225,7 +230,7 @@ pub fn Grader.submit(edit self, student: Student, program: Program) {
 pub fn Grader.skip(edit self, student: Student, index: Size) -> Bool {
   claim if old @is_running(student, index) { identical(self, old self) }
 
-  is_skipped = not @is_running(student, index) and @folders[student].skip(index)
+  is_skipped = not @is_running(student, index) and @folders[student].skip(index, @now)
   proof final_grade_stays((old @folders)[student], @folders[student], @suite, @credits, @now)
   is_skipped
 }

@@ -29,7 +29,7 @@ test "skipping leaves what's running, and the last attempt on each side of midni
   pass_time(edit grader, 1)
   for _ in 0..2 { grader.submit(0, correct) }
   attempts = grader.folders[0].attempts
-  expect List.filled_by(11, i => i).filter(i => attempts[i].stage is :skipped) == [6, 7, 9]
+  expect List.filled_by(11, i => i).filter(i => attempts[i].stage is :skipped(_)) == [6, 7, 9]
 }
 
 test "a test that's replaced while it's running is run again before the student is told" {

@@ -88,7 +88,7 @@ fn Logbook.note_submissions(edit self, grader: Grader) {
         })
       }
 
-      entries[index].is_skipped = attempt.stage is :skipped
+      entries[index].is_skipped = attempt.stage is :skipped(_)
     }
   }
 }

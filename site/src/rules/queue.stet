@@ -100,7 +100,7 @@ pub fn work_needed(folder: Folder, index: Size, suite: Suite) -> Kind? {
   attempt = folder.attempts[index]
   match attempt.stage {
     :waiting => :first_run
-    :skipped => none
+    :skipped(_) => none
     :reported(_) if attempt.is_current(suite) => none
     :reported(_) if not folder.is_superseded(index) => :regrade
     :reported(report) if report.at <= deadline.midnight => :audit

@@ -5,7 +5,7 @@ test "a replaced test is rerun where it could change a grade or have misled, and
   var suite = Suite(rounds_down)
   var folder = folder_of([10, 20, 30, 40, midnight + 1].map(at => (at, correct)))
   run(edit folder, 0, suite, midnight)
-  _ = folder.skip(1)
+  _ = folder.skip(1, midnight + 1)
   run(edit folder, 2, suite, midnight + 1)
   run(edit folder, 3, suite, midnight + 2)
   expect all_jobs([folder], suite).map(job => job.index) == [4]
@@ -18,7 +18,7 @@ test "a replaced test is rerun where it could change a grade or have misled, and
 test "a first run takes the place of those skipped just before it, and a rerun takes none" {
   var suite = Suite(rounds_down)
   var folder = folder_of([10, 20, 30, 40, 50, 60].map(at => (at, correct)))
-  for index in [0, 4, 3] { expect folder.skip(index) }
+  for index in [0, 4, 3] { expect folder.skip(index, 60) }
   expect all_jobs([folder], suite).map(job => (job.submitted_at, job.in_line_since))
     == [(20, 10), (30, 30), (60, 40)]
 

@@ -165,3 +165,42 @@ test "a reused attempt is regraded like any other, and its report can have misle
   expect grader.changes.map(it => (it.cause, it.before, it.after)) == [(:regrade, 85, 100)]
   expect grader.folders[ann].attempts.all(it => was_misleading(it, :overnight, grader.suite))
 }
+
+// Ann's B has waited since 10:05:10 behind twelve others, and her A was reused 10 s later.
+fn reused_while_waiting(policy: Policy) -> Grader {
+  var grader = after_sending([(ten, code_a)], policy: policy)
+  others_send(edit grader, ten + 300, 12)
+  send(edit grader, ten + 310, code_b)
+  send(edit grader, ten + 320, code_a)
+  grader
+}
+
+fn places(grader: Grader) -> List<Int> {
+  grader.queue().filter(job => job.student == ann).map(job => job.in_line_since)
+}
+
+test "a skipped attempt's place passes over a reused one, to the next that's waiting" {
+  var grader = reused_while_waiting(Policy { ..reusing, is_fair: each(true, false) })
+  others_send(edit grader, ten + 330, 6)
+  send(edit grader, ten + 340, code_b)
+  expect grader.skip(ann, 1)
+  expect places(grader) == [ten + 310]
+  expect told_at(grader) == [ten + 60, none, ten + 320, ten + 480]
+}
+
+test "a student who was left with nothing waiting has no place to come back to" {
+  var grader = reused_while_waiting(Policy { ..reusing, skips_superseded: true })
+  send(edit grader, ten + 321, code_b)
+  expect places(grader) == [ten + 321]
+}
+
+test "a place passes over a skipped attempt that had nobody to leave its own to" {
+  var grader = reused_while_waiting(reusing)
+  send(edit grader, ten + 325, code_b)
+  send(edit grader, ten + 330, code_a)
+  expect grader.skip(ann, 3)
+  send(edit grader, ten + 340, code_b)
+  expect places(grader) == [ten + 310, ten + 340]
+  expect grader.skip(ann, 1)
+  expect places(grader) == [ten + 310]
+}

@@ -43,7 +43,7 @@ test "neither a skip nor a correction ends a silence" {
   var folder = folder_of([0, 100, 300].map(at => (at, correct)))
   run(edit folder, 0, Suite(correct), 60)
   folder.report(0, 105)
-  expect folder.skip(1)
+  expect folder.skip(1, 300)
   run(edit folder, 2, Suite(correct), 400)
   expect longest_silence([folder]) == 300
 }

@@ -53,7 +53,7 @@ fn report_times(take grader: Grader, student: Student) -> List<Int?> {
   while not grader.is_idle() { _ = grader.tick() }
   grader.folders[student].attempts.map(attempt => match attempt.stage {
     :reported(report) => some(report.at)
-    :skipped => none
+    :skipped(_) => none
     :waiting => panic("the machines have stopped with work to do")
   })
 }

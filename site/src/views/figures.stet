@@ -10,7 +10,7 @@ pub view Figures() {
   live students = Set.of(@waiting.map(job => job.student)).size
   live folders = shift.night.grader.folders
   live late = @folders.sum(folder => folder.attempts.count(it => it.is_late()))
-  live skipped = @folders.sum(folder => folder.attempts.count(it => it.stage is :skipped))
+  live skipped = @folders.sum(folder => folder.attempts.count(it => it.stage is :skipped(_)))
 
   <dl class="figures">
     if shift.now <= closing {

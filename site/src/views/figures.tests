@@ -40,7 +40,7 @@ test "the longest wait counts from the earliest attempt whose place was taken" {
   for student, folder in grader.folders {
     for index, attempt in reverse folder.attempts {
       if attempt.stage is :reported(_) or grader.is_running(student, index) { break }
-      unanswered.push((attempt.submitted_at, student, attempt.stage is :skipped))
+      unanswered.push((attempt.submitted_at, student, attempt.stage is :skipped(_)))
     }
   }
 

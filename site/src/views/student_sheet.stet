@@ -113,7 +113,7 @@ view AttemptRow(student: Student, index: Size) {
 
 fn progress(attempt: Attempt, due_at: Int?) -> Text {
   match (attempt.stage, due_at) {
-    (:skipped, _) => "Skipped for a newer attempt."
+    (:skipped(_), _) => "Skipped for a newer attempt."
     (:waiting, some(at)) => "Result due at {clock(at)}."
     (:waiting, none) => panic("the plan has every attempt that's waiting")
     (:reported(report), _) => {
