@@ -13,6 +13,9 @@ pub type Stopwatch {
 
   // For each student who is waiting, since when, and how many results they'd had by then.
   waiting: Map<Student, (Int, Int)> = Map(),
+
+  // When a skip left a student with nothing waiting. Their silence ends with that second.
+  emptied_at: Map<Student, Int> = Map(),
 }
 
 pub fn Stopwatch.new() -> Stopwatch { Stopwatch {} }
@@ -21,13 +24,19 @@ pub fn Stopwatch.watch(edit self, grader: Grader) {
   for student, folder in grader.folders {
     if folder.attempts.is_empty() { continue }
     results = folder.attempts.count(it => it.stage is :reported(_))
+    is_waiting = folder.attempts.any(it => it.stage is :waiting)
+    if @emptied_at.swap_remove(student) is some(at) and at < grader.now {
+      _ = @waiting.swap_remove(student)
+    }
+
     if @waiting.get(student) is some((since, earlier_results)) {
       @longest = max(@longest, grader.now - since)
+      if not is_waiting { @emptied_at[student] = grader.now }
       if results == earlier_results { continue }
       _ = @waiting.swap_remove(student)
     }
 
-    if folder.attempts.any(it => it.stage is :waiting) { @waiting[student] = (grader.now, results) }
+    if is_waiting { @waiting[student] = (grader.now, results) }
   }
 }
 
@@ -53,6 +62,17 @@ test "a newer attempt's result ends a silence, while an older one is still runni
   run(edit folder, 1, Suite(correct), 65)
   run(edit folder, 0, Suite(correct), 70)
   expect longest_silence([folder]) == 65
+}
+
+test "a reused result ends a silence, and so does a skip that leaves nothing waiting" {
+  (skipped_at, longest) = each((300, 200), (550, 250))
+  var folder = folder_of([0, 100].map(at => (at, correct)))
+  run(edit folder, 0, Suite(correct), 60)
+  folder.reuse(300, 0)
+  expect folder.skip(1, skipped_at)
+  folder.submit(2000, correct)
+  run(edit folder, 3, Suite(correct), 2060)
+  expect longest_silence([folder]) == longest
 }
 
 test "the longest silence is what a stopwatch makes it" (seed: u32, has_limits: Bool) {
