@@ -1,6 +1,7 @@
 // A plain model of the stored results, kept by watching the machines. From the folders it takes
 // only what was submitted, when, and whether it was skipped. It calls none of the grader's rules.
 import ./assignment { Program, Student, Test }
+import ./attempt { Attempt }
 import ./credit { Coverage, Credits }
 import ./grade { Grade, Status }
 import ./grader { Cause, GradeChange, Grader, Run }
@@ -15,6 +16,7 @@ data Entry {
   program: Program,
   submitted_at: Int,
   is_late: Bool,
+  in_line_since: Int,
   is_skipped: Bool = false,
   ran: Map<Test, Version> = Map(),
   hearings: List<Hearing> = [],
@@ -45,6 +47,9 @@ pub type Logbook {
   machines: [Run?; 6] = [none; 6],
   turns: Map<Student, LastTurn> = Map(),
   credits: Credits = Credits {},
+
+  // The place of a skipped attempt that had no heir, by its student and the second of the skip.
+  spare_places: Map<(Student, Int), Int> = Map(),
 }
 
 pub fn Logbook.new() -> Logbook { Logbook {} }
@@ -78,19 +83,63 @@ pub fn Logbook.watch(edit self, grader: Grader) {
 fn Logbook.note_submissions(edit self, grader: Grader) {
   for student, folder in grader.folders {
     for index, attempt in folder.attempts {
-      edit entries = @entries.get_or_insert(student, [])
-      if index == entries.size {
-        submitted_at = attempt.submitted_at
-        entries.push(Entry {
-          program: attempt.program,
-          submitted_at,
-          is_late: submitted_at > 14_400,
-        })
+      if index == @entries.get_or_insert(student, []).size {
+        @note_arrival(student, attempt, grader)
+      }
+    }
+
+    for index, attempt in folder.attempts {
+      if attempt.stage is :skipped(_) and not @entries[student][index].is_skipped {
+        @note_skip(student, index, grader.now)
       }
 
-      entries[index].is_skipped = attempt.stage is :skipped(_)
+      expect @entries[student][index].is_skipped == (attempt.stage is :skipped(_))
     }
   }
+}
+
+// The logbook decides for itself whether an attempt should take another's results.
+fn Logbook.note_arrival(edit self, student: Student, attempt: Attempt, grader: Grader) {
+  at = attempt.submitted_at
+  var entry = Entry {
+    program: attempt.program,
+    submitted_at: at,
+    is_late: at > 14_400,
+    in_line_since: at,
+  }
+
+  var source: Size? = none
+  for index, earlier in @entries[student] {
+    is_same = Test.all.all(test => earlier.program.answer(test) == entry.program.answer(test))
+    is_known = not earlier.hearings.is_empty() and has_run_all(earlier, grader.suite)
+    if grader.policy.reuses_results and is_same and is_known { source = index }
+  }
+
+  if source is some(index) {
+    entry.ran = @entries[student][index].ran
+    entry.hearings.push(Hearing { at, suite: grader.suite })
+  } else {
+    entry.in_line_since = @spare_places.swap_remove((student, at)) else at
+  }
+
+  expect attempt.same_as == source
+  expect attempt.reports().map(it => (it.at, Test.all.map(test => it.passed[Int(test)])))
+    == entry.hearings.map(it => (it.at, Test.all.map(test => passes(entry, test, it.suite))))
+  @entries[student].push(entry)
+}
+
+// A skipped attempt hands its place to the next that's waiting.
+fn Logbook.note_skip(edit self, student: Student, index: Size, now: Int) {
+  @entries[student][index].is_skipped = true
+  place = @entries[student][index].in_line_since
+  for later in index + 1..@entries[student].size {
+    edit heir = @entries[student][later]
+    if heir.is_skipped or not heir.hearings.is_empty() { continue }
+    heir.in_line_since = place
+    return
+  }
+
+  @spare_places[(student, now)] = min(place, @spare_places.get((student, now)) else place)
 }
 
 fn Logbook.is_held(self, student: Student, grader: Grader) -> Bool {
@@ -175,8 +224,7 @@ fn Logbook.first_of_new_work(self, grader: Grader) -> (Student, Size)? {
         continue
       }
 
-      first = entries[..index].find_last_where(it => not it.is_skipped).map(at => at + 1) else 0
-      since = entries[first].submitted_at
+      since = entry.in_line_since
       places.push((is_held, max(released_at, max(turn_at, since)), tie, since, (student, index)))
     }
   }

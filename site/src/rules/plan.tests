@@ -18,14 +18,14 @@ fn what_happens(take grader: Grader) -> List<(Int, Int, Int, Int)> {
   ended.sorted()
 }
 
-fn check_slots(grader: Grader) {
+pub fn check_slots(grader: Grader) {
   planned: List<(Int, Int, Int, Int)> = Plan.of(grader)
     .slots()
     .map(slot => (Int(slot.machine), Int(slot.job.student), Int(slot.job.index), slot.ends_at))
   expect planned.sorted() == what_happens(grader)
 }
 
-fn check_newcomer_wait(take grader: Grader) {
+pub fn check_newcomer_wait(take grader: Grader) {
   if grader.now > closing { return }
   promised = grader.now + Plan.of(grader).newcomer_wait
   grader.submit(299, correct)

@@ -21,7 +21,7 @@ test "however tests are replaced, the machines do the work that's needed, and no
   expect logbook.starts.first_where(start => start.needed != start.kind) == none
 }
 
-fn is_out_of_turn(start: Start) -> Bool {
+pub fn is_out_of_turn(start: Start) -> Bool {
   is_share_used = start.regrading >= start.share
   match start.kind {
     :regrade => is_share_used and start.line.new_work > 0

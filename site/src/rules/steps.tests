@@ -43,6 +43,7 @@ pub type Step =
   | set_policy(is_fair: Bool, skips: Bool, share: RerunShare, limited: Few?)
   | limit(student: Few, is_limited: Bool)
   | give_credit(test: Few, Coverage)
+  | reuse(Bool)
 
 const flipped_tests = [Test.part_hour, :daily_cap, :whole_week]
 
@@ -83,12 +84,14 @@ pub fn take_steps(edit grader: Grader, steps: [Step], watch: fn(Grader)) {
         expect grader.replace_test(test, other.answer(test))
       }
       :set_policy(is_fair, skips_superseded, rerun_share, limited) => {
-        var policy = Policy { is_fair, skips_superseded, rerun_share }
+        reuses_results = grader.policy.reuses_results
+        var policy = Policy { is_fair, skips_superseded, reuses_results, rerun_share }
         if limited is some(student) { policy.is_limited[student] = true }
         grader.set_policy(policy)
       }
       :limit(student, is_limited) => set_limit(edit grader, student, is_limited)
       :give_credit(which, coverage) => _ = grader.give_credit(flipped_tests[which], coverage)
+      :reuse(reuses_results) => grader.set_policy(Policy { ..grader.policy, reuses_results })
     }
 
     watch(grader)
@@ -147,6 +150,23 @@ pub fn siege(seed: u32) -> List<Step> {
   }
 
   steps
+}
+
+// The same steps, with results reused for about half of the first three students' submissions, and
+// more skips by hand. The crowds always send the same code, so they'd form no line if theirs were.
+pub fn with_reuse(steps: [Step], seed: u32) -> List<Step> {
+  var rng = random.stream(seed, 1), mixed = List<Step>()
+  for step in steps {
+    :submit(student, _, _) = step else {
+      mixed.push(step)
+      continue
+    }
+
+    mixed.extend([:reuse(rng.chance(0.5)), step, :reuse(false)])
+    if rng.chance(0.5) { mixed.push(:skip(student, 1 + rng.below(2))) }
+  }
+
+  mixed
 }
 
 // Whether running the current test afresh would contradict a report that the choice covers.
