@@ -7,7 +7,7 @@ import ../rules/credit { Coverage }
 import ../rules/deadline { closing, hour, minute }
 import ../rules/grader { Grader, keeps_folders }
 import ../rules/plan { Plan }
-import ../rules/queue { Job, Policy, RerunShare }
+import ../rules/queue { Policy, RerunShare }
 import ../rules/suite { Suite, Version }
 import ./person { Person }
 import ./programs { with_bugs }
@@ -26,6 +26,7 @@ pub type Choice =
   | share_with_reruns(RerunShare)
   | replace(test: Test, expected: Int)
   | give_credit(test: Test, coverage: Coverage)
+  | reuse_results(Bool)
 
 pub Choice is Json
 
@@ -93,7 +94,7 @@ pub fn Night.is_over(self) -> Bool { @now() > closing and @grader.is_idle() }
 
 pub fn Night.run_until(edit self, until: Int) {
   while @now() < until and not @is_over() {
-    for job in @grader.tick() { @deliver(job) }
+    for job in @grader.tick() { @deliver(job.student, job.index) }
     if @agenda.swap_remove(@now()) is some(students) {
       for student in students { @submit(student) }
     }
@@ -111,6 +112,7 @@ pub fn Night.decide(edit self, choice: Choice) -> Bool {
     :give_credit(test, coverage) => @grader.give_credit(test, coverage)
     :take_turns(is_fair) => @change_policy(Policy { ..policy, is_fair })
     :skip_superseded(skips_superseded) => @change_policy(Policy { ..policy, skips_superseded })
+    :reuse_results(reuses_results) => @change_policy(Policy { ..policy, reuses_results })
     :share_with_reruns(rerun_share) => @change_policy(Policy { ..policy, rerun_share })
     :limit(students, is_limited) => {
       for student in students { policy.is_limited[student] = is_limited }
@@ -152,12 +154,13 @@ fn Night.submit(edit self, student: Student) {
   if @people[student].next_submission != now { return }
   program = @people[student].submit(now, @grader.policy.is_limited[student])
   @grader.submit(student, program) catch _ { panic("nobody plans to submit after closing time") }
+  index = @grader.folders[student].attempts.size - 1
+  if @grader.folders[student].attempts[index].is_reused() { @deliver(student, index) }
   @add_to_agenda(student)
 }
 
-fn Night.deliver(edit self, job: Job) {
-  student = job.student
-  attempt = @grader.folders[student].attempts[job.index]
+fn Night.deliver(edit self, student: Student, index: Size) {
+  attempt = @grader.folders[student].attempts[index]
   report = copy attempt.reports().last() else panic("the grader has just reported it")
   for test in @people[student].hear(report, attempt.program, @grader.suite) {
     (version, answer) = (@grader.suite.current(test), attempt.program.answer(test))

@@ -1,6 +1,7 @@
 import ../rules/deadline { midnight }
 import ../rules/referee { Referee }
 import ../rules/steps { deserved_points }
+import ./names { name_of }
 
 const busy_shift: List<Decision> = [
   Decision { at: 9000, choice: :skip_superseded(true) },
@@ -87,4 +88,49 @@ test "on a night of skipping, nobody has two turns while another student waits f
 
   // Six machines start 540 runs between 10:30 pm and midnight.
   expect referee.turns.size > 540
+}
+
+const reusing = [Decision { at: shift_start, choice: :reuse_results(true) }]
+
+test "case 6: on the first night, Lena Varga's fourth attempt is the first to be reused" {
+  set_time_limit(120s)
+  var night = Night.replay(5, reusing, shift_start + 19)
+  expect night.grader.folders.all(folder => not folder.attempts.any(it => it.is_reused()))
+  night.run_until(shift_start + 20)
+  lena = night.grader.folders.find_where(folder => folder.attempts.any(it => it.is_reused()))
+    else panic("somebody's was")
+  attempts = night.grader.folders[lena].attempts
+  expect name_of(lena) == "Lena Varga" and attempts.map(it => it.same_as) == [none, none, none, 0]
+  expect attempts.map(it => it.stage is :reported(_)) == [true, false, false, true]
+  expect attempts[3].submitted_at == shift_start + 20 and attempts[3].score() == 55
+}
+
+test "a student hears a reused attempt's report in the same second, once, and acts on it" {
+  set_time_limit(120s)
+  var night = Night.replay(5, reusing, shift_start), heard = 0, revised = 0
+  while night.now() < shift_start + 20 * minute {
+    now = night.now() + 1
+    due = Set.of(night.agenda.get(now) else [])
+    var expected = Map<Student, Person>()
+    for student in due { expected[student] = night.people[student] }
+    night.run_until(now)
+    for student, edit person in expected {
+      attempts = night.grader.folders[student].attempts
+      reports = attempts.flat_map(it => it.reports()).filter(it => it.at == now)
+      last = attempts.last() else continue
+      if not last.is_reused() or last.submitted_at != now or reports.size > 1 { continue }
+      program = person.submit(now, false)
+      had_stopped = person.next_submission is none
+      _ = person.hear(reports[0], program, night.grader.suite)
+      expect night.people[student].program == person.program
+      expect night.people[student].next_submission == person.next_submission
+      heard += 1
+      if person.next_submission is some(at) {
+        expect night.agenda[at].has(student)
+        if had_stopped { revised += 1 }
+      }
+    }
+  }
+
+  expect heard > 20 and revised > 0
 }

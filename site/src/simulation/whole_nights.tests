@@ -46,8 +46,9 @@ fn any_choice(night: Night, edit rng: Rng) -> Choice {
   }
 }
 
-// A night with up to 60 decisions. `watch` is shown it after each second, and each decision.
-pub fn meddle(seed: u32, watch: fn(Night)) -> Night {
+// A night with up to 60 decisions, and with `may_reuse`, a few more that switch reuse on and off.
+// `watch` is shown it after each second, and each decision.
+pub fn meddle(seed: u32, may_reuse: Bool = false, watch: fn(Night)) -> Night {
   var night = Night(seed), rng = random.new(seed)
   times = List.filled_by(60, _ => shift_start + rng.below(150 * minute))
   while not night.is_over() {
@@ -56,6 +57,10 @@ pub fn meddle(seed: u32, watch: fn(Night)) -> Night {
     for _ in 0..times.count(at => at == night.now()) {
       _ = night.decide(any_choice(night, edit rng))
       watch(night)
+    }
+
+    if may_reuse and night.now() >= shift_start and night.now() % (10 * minute) == 0 {
+      _ = night.decide(:reuse_results(rng.chance(0.7)))
     }
   }
 
@@ -67,8 +72,9 @@ test "a whole night of generated decisions is fair, and ends with every grade fi
 
   // Each of these classes has a different faulty test.
   seed = u32(each(5..9))
+  may_reuse = each(false, true)
   var referee = Referee(), stopwatch = Stopwatch()
-  last = meddle(seed, night => {
+  last = meddle(seed, may_reuse: may_reuse, night => {
     referee.watch(night.grader)
     stopwatch.watch(night.grader)
     if night.now() % (5 * minute) == 0 {
@@ -79,6 +85,7 @@ test "a whole night of generated decisions is fair, and ends with every grade fi
 
   expect last.decisions.size >= 20 and referee.fouls.first() == none
   expect last.decisions.any(it => it.choice is :give_credit(_, _))
+  expect last.grader.folders.any(folder => folder.attempts.any(it => it.is_reused())) == may_reuse
   expect Summary.of(last).longest_silence == stopwatch.longest
   for student, folder in last.grader.folders {
     expect last.grader.grade(student).points

@@ -24,6 +24,13 @@ pub view Controls() {
     >
       "A student's last on-time attempt always runs."
     </Switch>
+    <Switch
+      label="Reuse results"
+      is_on={@policy.reuses_results}
+      on.flip={shift.decide(:reuse_results(value))}
+    >
+      "Code that's sent again needs no machine."
+    </Switch>
     <Limits/>
     <RerunSlider share={@policy.rerun_share}/>
   </section>

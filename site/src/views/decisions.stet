@@ -14,6 +14,8 @@ pub fn describe_choice(choice: Choice) -> Text {
     :take_turns(false) => "Turned fair turns off"
     :skip_superseded(true) => "Began skipping superseded attempts"
     :skip_superseded(false) => "Stopped skipping superseded attempts"
+    :reuse_results(true) => "Began reusing results"
+    :reuse_results(false) => "Stopped reusing results"
     :skip(student, index) => "Skipped attempt {Int(index) + 1} by {name_of(student)}"
     :limit(students, true) => "Limited {name_or_count(students)}"
     :limit(students, false) => "Lifted the limit on {name_or_count(students)}"

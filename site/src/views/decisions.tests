@@ -26,6 +26,29 @@ test "going back undoes the later decisions, and restores the night exactly" {
   expect state_of(tab) == untouched and tab.is_visible("You haven't stepped in yet.")
 }
 
+test "reusing results starts off, and is listed, saved and rewound" {
+  set_time_limit(120s)
+  tab = open_after(10)
+  plain = state_of(tab)
+  tab.click("Back 10 minutes")
+  expect not tab.is_checked("Reuse results")
+  tab.click("Reuse results")
+  forward(tab, 10)
+  reusing = state_of(tab)
+  tab.reload()
+  expect reusing != plain and state_of(tab) == reusing and tab.is_checked("Reuse results")
+
+  tab.click("Reuse results")
+  open_records(tab, "Your decisions")
+  expect state_of(tab) == reusing
+  expect text_of(tab, "#decisions li div")
+    == "Began reusing results 10:30 pm | Stopped reusing results 10:40 pm"
+
+  tab.click(css("#decisions li:first-child button"))
+  forward(tab, 10)
+  expect state_of(tab) == plain and not tab.is_checked("Reuse results")
+}
+
 test "dragging the slider is one decision" {
   set_time_limit(120s)
   tab = open_after(0)
