@@ -40,6 +40,7 @@ test "the keys move the clock, but not while someone is typing or reading a dial
 
   tab.press("?")
   expect tab.is_visible("Three things hold, whatever you do")
+  expect tab.is_visible("What reusing results does")
   tab.press("l")
   tab.click("Close")
   open_records(tab, "Students")

@@ -12,11 +12,11 @@ import ./steps { set_limit }
 import ./suite { Suite }
 
 // Her number is above the others', so she wins no tie by it.
-const ann: Student = 299
+pub const ann: Student = 299
 const bob: Student = 298
 
 // This fails only overnight, and scores 85.
-const code_a = Program { answers: [0, 0, 3, 6, 9, 20, 20, 140] }
+pub const code_a = Program { answers: [0, 0, 3, 6, 9, 20, 20, 140] }
 const code_b = correct
 
 const ten = 2 * hour
@@ -28,7 +28,7 @@ fn send(edit grader: Grader, at: Int, program: Program, student: Student = ann) 
 }
 
 // The grader, just after the last of Ann's submissions.
-fn after_sending(sent: [(Int, Program)], policy: Policy = reusing) -> Grader {
+pub fn after_sending(sent: [(Int, Program)], policy: Policy = reusing) -> Grader {
   var grader = Grader(Suite(correct))
   grader.set_policy(policy)
   for (at, program) in sent { send(edit grader, at, program) }

@@ -7,6 +7,7 @@
 
 .figures > div { display: block; padding-inline: 1rem 0.25rem; border-left: 2px solid var(--border) }
 dt, dd { margin: 0; color: var(--muted-foreground); font-size: 0.8125rem }
+.reused { white-space: nowrap }
 
 .value {
   color: var(--foreground);

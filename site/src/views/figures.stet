@@ -11,6 +11,7 @@ pub view Figures() {
   live folders = shift.night.grader.folders
   live late = @folders.sum(folder => folder.attempts.count(it => it.is_late()))
   live skipped = @folders.sum(folder => folder.attempts.count(it => it.stage is :skipped(_)))
+  live reused = @folders.sum(folder => folder.attempts.count(it => it.is_reused()))
 
   <dl class="figures">
     if shift.now <= closing {
@@ -40,6 +41,9 @@ pub view Figures() {
       value={@folders.sum(it => it.attempts.size).with_commas()}
     >
       "{@late} late, {@skipped} skipped"
+      if @reused > 0 {
+        ", " <span class="reused">"{@reused.with_commas()} reused"</span>
+      }
     </Figure>
     <Figure id="final" label="Final grades" value="{shift.grades.count(it => it.status == :final)}">
       if shift.now > closing { "of {class_size}" } else { "none before {clock(closing)}" }

@@ -49,3 +49,18 @@ test "the longest wait counts from the earliest attempt whose place was taken" {
   expect text_of(tab, "#oldest dd") == "{span(grader.now - since)} | {name_of(unluckiest)}"
   expect text_of(tab, "#wait .value") == span(measure_wait(grader))
 }
+
+test "Submitted adds how many were reused, once any have been" {
+  set_time_limit(120s)
+  tab = open_after(0)
+  tab.click("Reuse results")
+  expect text_of(tab, "#submitted dd") == "492 | 0 late, 0 skipped"
+
+  forward(tab, 10)
+  folders =
+    night_after(10, [Decision { at: shift_start, choice: :reuse_results(true) }]).grader.folders
+  total = folders.sum(it => it.attempts.size)
+  at_once =
+    folders.sum(folder => folder.attempts.count(it => it.reports().first()?.at == it.submitted_at))
+  expect text_of(tab, "#submitted dd") == "{total} | 0 late, 0 skipped, {at_once} reused"
+}

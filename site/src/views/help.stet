@@ -45,6 +45,13 @@ pub view Help() {
         "one, a limited student is held, and their attempts wait behind other new work and regrades. "
         "Then they join the back of the ordinary line. A limit refuses nothing, and makes nothing late."
       </p>
+      <h3>"What reusing results does"</h3>
+      <p>
+        "While it's on, code that gives the same eight answers as one of that student's reported "
+        "attempts takes the newest one's results, and is reported at once, with no machine. It isn't "
+        "a turn, and a held student gets it too. Otherwise it's an attempt like any other, with its "
+        "own time. Obsolete results aren't reused, and attempts that are in the queue stay there."
+      </p>
       <h3>"What credit does"</h3>
       <p>
         "Under Misled, you choose who gets credit for each replaced test, and can change that at any time."

@@ -118,8 +118,12 @@ fn progress(attempt: Attempt, due_at: Int?) -> Text {
     (:waiting, none) => panic("the plan has every attempt that's waiting")
     (:reported(report), _) => {
       rerun = if due_at is some(at) { " Rerun due at {clock(at)}." } else { "" }
-      wait = span(report.at - attempt.submitted_at)
-      "Told after {wait} that {report.passed.count(it => it)} of {test_count} passed.{rerun}"
+      told = match attempt.same_as {
+        some(source) => "Same code as attempt {source + 1}. Told at once"
+        none => "Told after {span(report.at - attempt.submitted_at)}"
+      }
+
+      "{told} that {report.passed.count(it => it)} of {test_count} passed.{rerun}"
     }
   }
 }

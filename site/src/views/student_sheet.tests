@@ -1,8 +1,10 @@
 import test_tabs { css, wait }
 import ../simulation/programs { with_bugs }
 import ../rules/credit_cases { after_choosing, bob, eve }
+import ../rules/reuse_cases { after_sending, ann, code_a }
 import ./console {
-  finish, forward, give_credit, night_after, open_after, open_student, replace_test, text_of,
+  finish, forward, give_credit, night_after, open_after, open_records, open_student, replace_test,
+  text_of,
 }
 
 with test_tabs
@@ -109,4 +111,35 @@ test "a sheet says what earned credit, and what an attempt scores with it" {
   expect text_of(tab, shown)
     == "100 points · Final | They have credit for part_hour, since the report on attempt 1 at "
       + "{told_at} wrongly said that it passed. | 85 points | With credit, it scores 100."
+}
+
+test "reuse, case 1: Ann's sheet says which attempt had the same code" {
+  attempts = after_sending([(7200, code_a), (7500, code_a)]).folders[ann].attempts
+  expect attempts.map(it => progress(it, none)) == [
+    "Told after 1 min that 7 of 8 passed.",
+    "Same code as attempt 1. Told at once that 7 of 8 passed.",
+  ]
+}
+
+test "reuse, case 6: Lena Varga's fourth attempt is reused, unless the decision is taken back" {
+  set_time_limit(120s)
+  tab = open_after(0)
+  tab.click("Reuse results")
+  forward(tab, 10)
+  lena = css(".seat[aria-label^='Lena Varga:']")
+  fourth = ".attempt:nth-last-child(4)"
+  for _ in 0..2 {
+    tab.click(lena)
+    expect text_of(tab, "{fourth} :is(b, span.hint, p)")
+      == "Attempt 4 | 10:30:20 pm | 55 points | Same code as attempt 1. Told at once that 5 of 8 passed."
+    tab.reload()
+  }
+
+  open_records(tab, "Your decisions")
+  tab.click("Go back to before this")
+  forward(tab, 10)
+  expect text_of(tab, "#clock") == "10:40 pm" and tab.texts(css(".owner")).has("Lena Varga")
+  tab.click(lena)
+  expect tab.count(css("{fourth} .mark-running")) == 1
+  expect not tab.has_text(css("dialog"), "Same code")
 }
