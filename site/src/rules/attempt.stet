@@ -43,6 +43,13 @@ pub fn Attempt.new(submitted_at: Int, program: Program) -> Attempt {
 
 // The code of `source`, which is attempt `index`, sent again and reported with its stored results.
 pub fn Attempt.reusing(source: Attempt, index: Size, now: Int) -> Attempt {
+  claim every test: Test { result.outcome(test) == source.outcome(test) }
+  claim result.stage is :reported(report) and every test: Test {
+    if source.outcome(test) is some(stored) {
+      report.passed[Int(test)] == (source.program.answer(test) == stored.version.expected)
+    }
+  }
+
   var attempt = Attempt { submitted_at: now, program: source.program, outcomes: source.outcomes }
   attempt.report(now)
   attempt.same_as = index

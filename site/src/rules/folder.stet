@@ -20,7 +20,14 @@ pub type Folder { pub readonly attempts: List<Attempt> }
   claim every i in 0..@attempts.size {
     if decides_grade(@attempts, i) { @attempts[i].stage is not :skipped(_) }
   }
-  // Nothing that happens to an attempt removes it, or changes its time, its program or a report.
+  // An attempt only ever takes results from the same student's identical code.
+  claim every i in 0..@attempts.size {
+    if @attempts[i].same_as is some(source) {
+      source < i and @attempts[source].program == @attempts[i].program
+    }
+  }
+  // Nothing that happens to an attempt removes it, or changes its time, its program, a report or
+  // whether it was reused.
   claim every method { keeps_submissions(old @attempts, @attempts) }
   claim every method { keeps_reports(old @attempts, @attempts) }
 
@@ -37,7 +44,9 @@ pub spec fn is_last_on_time(attempts: [Attempt], index: Int) -> Bool {
 
 pub spec fn keeps_submissions(before: [Attempt], after: [Attempt]) -> Bool {
   before.size <= after.size and every i in 0..before.size {
-    after[i].submitted_at == before[i].submitted_at and after[i].program == before[i].program
+    after[i].submitted_at == before[i].submitted_at
+      and after[i].program == before[i].program
+      and after[i].same_as == before[i].same_as
   }
 }
 
@@ -67,6 +76,17 @@ pub spec fn only_catches_up(before: [Attempt], after: [Attempt], suite: Suite) -
   }
 }
 
+// Whether the student waited without a break or a turn from attempt `first` until they sent attempt
+// `index`. Each in between was skipped or reused, and none of them found the student's wait over.
+pub spec fn is_one_wait(attempts: [Attempt], first: Int, index: Int) -> Bool {
+  every i in first..index { attempts[i].stage is :skipped(_) or attempts[i].is_reused() }
+    and every later in first + 1..=index {
+      any i in first..later {
+        attempts[i].stage is :skipped(at) and attempts[later].submitted_at <= at
+      }
+    }
+}
+
 fn has_successor(attempts: [Attempt], index: Size) -> Bool {
   index + 1 < attempts.size and attempts[index + 1].is_late() == attempts[index].is_late()
 }
@@ -92,8 +112,16 @@ pub fn Folder.place_taken_by(self, index: Size) -> Size {
 
   claim result == 0 or @attempts[result - 1].stage is not :skipped(_)
 
+  // It's the place that the student has held without a break, and no earlier one.
+  claim is_one_wait(@attempts, result, index)
+  claim every first in 0..result { not is_one_wait(@attempts, first, index) }
+
   var first = index
   for earlier in reverse 0..index {
+    invariant every i in earlier + 1..first {
+      if @attempts[i].stage is :skipped(at) { at < @attempts[first].submitted_at }
+    }
+
     if @attempts[earlier].is_reused() { continue }
     :skipped(at) = @attempts[earlier].stage else break
     if @attempts[first].submitted_at <= at { first = earlier }

@@ -3,7 +3,7 @@ import ./assignment { Program, Student, Test, class_size, everyone }
 import ./attempt { Attempt }
 import ./credit { Coverage, Credits }
 import ./deadline { closing }
-import ./folder { Folder, keeps_reports, keeps_submissions }
+import ./folder { Folder, is_one_wait, keeps_reports, keeps_submissions }
 import ./grade { Grade, final_grade_stays, grade, has_settled_credit, is_settled }
 import ./queue { Job, Kind, Policy, Turn, all_jobs, came_during_wait, machine_count, work_needed }
 import ./suite { Suite, Version }
@@ -94,9 +94,9 @@ pub spec fn keeps_folders(before: [Folder], after: [Folder]) -> Bool {
 
 // Whether each stored result is as it was, or else comes from the version that's in force.
 spec fn gains_only_current(before: [Attempt], after: [Attempt], suite: Suite) -> Bool {
-  before.size <= after.size and every i in 0..before.size {
+  before.size <= after.size and every i in 0..after.size {
     every test: Test {
-      after[i].outcome(test) == before[i].outcome(test)
+      after[i].outcome(test) == before.get(i)?.outcome(test)
         or after[i].outcome(test)?.version == suite.current(test)
     }
   }
@@ -150,8 +150,8 @@ pub fn Grader.queue(self) -> List<Job> {
 }
 
 // With fair turns, a free machine never takes a second turn for someone ahead of a student who
-// isn't held. That student's wait began with attempt `first`, even if it has been skipped, along
-// with all the others before attempt `index`.
+// isn't held. That student's wait began with attempt `first`, even if it has been skipped, and
+// all the others before attempt `index` were skipped or reused.
 pub proof fn nobody_is_passed_twice(
   grader: Grader,
   student: Student,
@@ -164,6 +164,7 @@ pub proof fn nobody_is_passed_twice(
   require grader.policy.is_fair and not grader.is_held(student)
   require first <= index < attempts.size
   require every i in first..index { attempts[i].stage is :skipped(_) }
+    or is_one_wait(attempts, first, index)
   require attempts[index].stage is :waiting and not grader.is_running(student, index)
 
   spec turns = grader.turns
@@ -195,6 +196,14 @@ pub fn Grader.is_running(self, student: Student, index: Size) -> Bool {
 // A machine is never left free while there's work, so this means that all of it is done.
 pub fn Grader.is_idle(self) -> Bool { @machines.all(it => it is none) }
 
+// Whether an attempt has been reported, gives the same eight answers, and has no obsolete result.
+spec fn is_match(attempt: Attempt, program: Program, suite: Suite) -> Bool {
+  attempt.stage is :reported(_) and every test: Test {
+    attempt.program.answer(test) == program.answer(test)
+      and attempt.outcome(test)?.version == suite.current(test)
+  }
+}
+
 // Whatever the queue or the policy, a submission is taken until closing time, and is stamped with
 // the present time.
 pub fn Grader.submit(edit self, student: Student, program: Program) {
@@ -208,6 +217,36 @@ pub fn Grader.submit(edit self, student: Student, program: Program) {
   claim if succeeds { @folders[student].attempts.last()?.program == program }
   claim every other in 0..class_size {
     other == student or @folders[other].attempts.size == (old @folders)[other].attempts.size
+  }
+
+  // It's reused just when the switch is on and there's a match, and then it names the newest.
+  spec earlier = (old @folders)[student].attempts
+  claim if succeeds and @folders[student].attempts.last() is some(attempt) {
+    match attempt.same_as {
+      some(index) => @policy.reuses_results
+        and index < earlier.size
+        and is_match(earlier[index], program, @suite)
+        and every later in index + 1..earlier.size { not is_match(earlier[later], program, @suite) }
+      none => attempt.stage is :waiting
+        and every test: Test { attempt.outcome(test) is none }
+        and (not @policy.reuses_results
+          or every other in earlier { not is_match(other, program, @suite) })
+    }
+  }
+
+  // A student whose attempt is reused is told at once just what a fresh run would tell them.
+  claim if succeeds and @folders[student].attempts.last() is some(attempt) and attempt.is_reused() {
+    attempt.stage is :reported(report)
+      and report.at == @now
+      and attempt.is_current(@suite)
+      and every test: Test {
+        report.passed[Int(test)] == (program.answer(test) == @suite.current(test).expected)
+      }
+  }
+
+  // It takes no machine, isn't a turn, changes no hold, and adds no row to the changed grades.
+  claim if succeeds and @folders[student].attempts.last() is some(attempt) and attempt.is_reused() {
+    identical(self, Grader { ..old self, folders: @folders })
   }
 
   if @now > closing { fail Closed {} }
@@ -236,6 +275,8 @@ pub fn Grader.skip(edit self, student: Student, index: Size) -> Bool {
 }
 
 fn Grader.skip_superseded(edit self, student: Student) {
+  claim @folders[student].attempts.last() == (old @folders)[student].attempts.last()
+
   for index in 0..@folders[student].attempts.size { _ = @skip(student, index) }
 }
 
