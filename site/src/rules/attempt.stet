@@ -129,6 +129,8 @@ pub fn Attempt.record(edit self, test: Test, version: Version) {
 pub fn Attempt.report(edit self, now: Int) {
   require if @stage is :reported(first) { first.at <= now } else { @stage is :waiting }
   claim @reports().size == (old self).reports().size + 1
+  claim every earlier in (old self).told() { @told().has(earlier) }
+  claim every told in @told() { told.at == now or (old self).told().has(told) }
   claim @reports().last() is some(told)
     and told.at == now
     and every test: Test { told.passed[Int(test)] == @passed(test) }

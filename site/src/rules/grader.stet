@@ -349,7 +349,6 @@ pub fn Grader.give_credit(edit self, test: Test, coverage: Coverage) -> Bool {
   }
 
   @changes.extend(moves)
-  prove @changes[old @changes.size..] == moves
   true
 }
 
