@@ -1,5 +1,5 @@
 // Skipping costs a student nothing in line.
-import ./assignment { Student }
+import ./assignment { Program, Student }
 import ./deadline { closing, hour, midnight, minute }
 import ./grader { Grader }
 import ./plan { Plan }
@@ -154,7 +154,8 @@ test "a skip, by hand or by the switch, doesn't move its student's next result" 
   job = waiting[Int(pick) % waiting.size]
   without_a_skip = next_result(grader, job.student, job.index)
 
-  grader.submit(job.student, correct)
+  // No step sends this code, so it needs a machine even while results are being reused.
+  grader.submit(job.student, Program { answers: [1; 8] })
   _ = grader.skip(job.student, job.index)
   expect next_result(grader, job.student, job.index) == without_a_skip
 }
