@@ -109,8 +109,8 @@ test "clicking about at random breaks nothing" {
 }
 
 test "a whole night of generated decisions can be drawn, from its end back to its start" {
-  set_time_limit(240s)
-  night = meddle(5, _ => {})
+  set_time_limit(480s)
+  night = meddle(5, may_reuse: each(false, true), _ => {})
   busiest = night.grader.folders.find_where(it => it.attempts.size > 20) else panic("some flood")
   tab = open_tab("/")
   tab.store(
