@@ -36,9 +36,10 @@ These smaller things are proved too.
 
 - **What's rerun.** A replacement changes no other test and no stored result. An attempt that has been reported needs a rerun just when a result in it isn't current, and it either counts toward a grade or was reported by midnight. No other graded attempt is put in the list of work, and nor is a skipped one. An attempt that's on a machine isn't in the queue, and a skip of it is refused. The test that's picked to run next is in its current version, and is never one whose result is still current.
 - **The regrades' share.** Whenever free machines are given work, regrades go beyond their share only if no new work is left in line, apart from held students'. New work is started while they're short of their share only if no regrade is left in line. An audit is started only if neither is. That machines are given work as soon as they're free is only tested.
-- **Fair turns.** With them on, the job that's picked never gives a student a second turn ahead of someone who has been waiting, and not held, since their first, however many of that person's attempts were skipped meanwhile. Keeping the record of turns, and starting the job that's picked, are only tested.
+- **Fair turns.** With them on, the job that's picked never gives a student a second turn ahead of someone who has been waiting, and not held, since their first, however many of that person's attempts were skipped or reused meanwhile, so long as they always had one waiting. Keeping the record of turns, and starting the job that's picked, are only tested.
 - **Holds.** A student is held just when they're limited, and their last turn on record was less than 15 minutes ago. A held attempt is never picked while a regrade, or new work that isn't held, is in line, and an audit is never picked ahead of it. Once the hold is over, its place counts from the hold's end, or from its usual place if that's later. Someone who isn't limited has no hold, and a limit that comes too late to hold them gives them none. The three rules above are proved whoever is limited. That the earliest place goes first, and so that a limited student gets a turn in the end, is only tested.
-- **A place in line.** In the list of work, an attempt's wait counts from the earliest of those that were skipped in a row just before it, and it keeps its own time of submission. A rerun's counts from its own.
+- **A place in line.** In the list of work, an attempt's wait counts from the earliest of those that were skipped in a row just before it, passing over reused ones so long as the student always had one waiting. It keeps its own time of submission. A rerun's counts from its own.
+- **Reuse.** An attempt only ever takes results from the same student's identical code. A submission is reused just when the switch is on and that student has a reported attempt with the same eight answers and no obsolete result, and it names the newest. It's reported in that second, with just what a fresh run would say, and changes no machine, turn, hold or row of Changed grades. Any other submission starts out waiting, with no results. Whether an attempt was reused never changes afterward. That the student hears the report is only tested.
 - **Misled.** Each row quotes a report to that student which came by midnight, and which the current test contradicts. Everyone who had such a report of a replaced test has a row, once that attempt has no reruns left. No report is ever removed or rewritten. The rest is only tested: when reports are sent, that no row is repeated, that none is missed for a test that was never replaced, and what a row says of the last on-time attempt.
 - **Credit.** A student has credit for a test just when a stored result contradicts a report on that attempt which the choice covers. Final or not, credit takes no points away, and adds no more than the credited tests are worth, once each. A late attempt never scores over 80. A grade is "Awaiting audit" just when the rule under Credit says so. The report that's picked for a student's sheet earned the credit, and none that did came earlier. A choice changes no other test's choice, and no result, report, time of submission, turn or job, and nothing else changes a choice.
 - **Changed grades.** A result is only ever stored if it comes from the version in force. Storing a result adds one row if it moves that student's grade, with the points before and after, and otherwise adds none. The row names an audit just when the job was one. A choice of credit adds a row, with the points before and after, for each grade that it moves and for no other. No row is ever removed or rewritten. That a choice gives nobody two rows, that nothing else adds a row, and the points of a grade that isn't final yet, are only tested.
@@ -49,13 +50,15 @@ These smaller things are proved too.
 - That the proved parts fit together when tests are replaced again and again, while reruns are under way. A logbook watches the machines through generated runs, and keeps its own record of results and reports. Each job that starts has to be needed, and in turn. Changed grades and Misled have to match the logbook's after every second, and Misled has to end up whole. Past 300 attempts, Misled is compared less often. Four students' grades, statuses and credit have to match the logbook's too, as choices change before and after submissions close.
 - The preview of a choice of credit, which has to be what the choice then does in generated runs. The counts of grades that would rise, and that credit raised, are checked in hand-picked cases.
 - That credit leaves the queue and Misled as they'd be without it, in generated runs, and the waits too, on the first night.
-- That a skip leaves its student's next result when it was, with fair turns on or off.
+- That reuse fits in with the rest. In generated runs the logbook decides for itself which attempts are reused, and checks the order of jobs, the grades and Misled. Fair turns, the plan and the longest silence are checked in such runs too.
+- That with reuse left off, a night goes as it did before. Five whole nights have to match fingerprints that were taken before there was a switch.
+- That a skip leaves its student's next result when it was, with fair turns on or off, if the newer attempt needs a machine.
 - That the machines really do take fair turns. A referee watches them through generated runs, and through whole nights.
 - That new work starts in just the order that the rules give, ties and all, as limits come and go. The logbook checks that against its own record of turns and holds.
 - That the plan, and the wait that's quoted for a newcomer, are just what the grader goes on to do, with holds or without.
 - What a row of the queue says about its place, and what a sheet says about a hold.
 - The longest silence. It has to match a stopwatch's, in generated runs and whole nights.
-- That nothing panics. Four whole nights, each with up to 60 generated decisions, have to end with every grade final and deserved, and to replay the same. The page draws one of them, at its end and at several earlier times.
+- That nothing panics. Four whole nights, each with up to 60 generated decisions, and the same four classes with reuse going on and off as well, have to end with every grade final and deserved, and to replay the same. The page draws one of each, at its end and at several earlier times.
 - The preview of a replacement. Its counts of what's obsolete and what's left alone are checked in generated runs, and the rest in hand-picked cases.
 - The downloaded file. It's read back through generated runs, and on the page before, during and after the reruns of a replacement.
 - How the students behave. That includes stopping at 12:30 am.
@@ -64,7 +67,7 @@ These smaller things are proved too.
 
 ## What's checked as it runs
 
-A proof says nothing of a call that panics or never ends, and neither has been ruled out. The owner accepts that freedom from panics is only tested. Some indexes and sums are checked as the page runs. So are the conditions that a student's submissions come in order of time and by 12:30 am, that a skipped attempt is never reported, and that a correction never comes before the first report. If a check fails, that click or step of the clock is undone, and the page says that something went wrong.
+A proof says nothing of a call that panics or never ends, and neither has been ruled out. The owner accepts that freedom from panics is only tested. Some indexes and sums are checked as the page runs. So are the conditions that a student's submissions come in order of time and by 12:30 am, that a skip never comes before a submission that's on record, that a skipped attempt is never reported, and that a correction never comes before the first report. If a check fails, that click or step of the clock is undone, and the page says that something went wrong.
 
 ## Limits
 
