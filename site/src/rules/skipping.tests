@@ -135,10 +135,33 @@ test "whatever is skipped, nobody has two turns while another student waits for 
   expect referee.fouls == []
 }
 
-// When the student next hears of an attempt from `first` on, if no more come in.
+// When the student next hears of a new attempt from `first` on, if no more come in.
 fn next_result(take grader: Grader, student: Student, first: Size) -> Int {
-  while not grader.tick().any(job => job.student == student and job.index >= first) {}
+  while not grader.tick()
+    .any(it => it.student == student and it.kind == :first_run and it.index >= first) {}
   grader.now
+}
+
+// No step sends this code, so it needs a machine even while results are being reused.
+const new_code = Program { answers: [1; 8] }
+
+fn check_skip(take grader: Grader, pick: u8) {
+  waiting = grader.queue().filter(job => job.kind == :first_run)
+  if waiting.is_empty() or grader.now > closing { return }
+  job = waiting[Int(pick) % waiting.size]
+
+  // New code can call off the regrade of a later, reused attempt, with a skip or without.
+  var unskipped = copy grader
+  if grader.queue()
+      .any(it => it.student == job.student and it.kind == :regrade and it.index > job.index) {
+    unskipped.set_policy(Policy { ..grader.policy, skips_superseded: false })
+    unskipped.submit(job.student, new_code)
+  }
+
+  without_a_skip = next_result(unskipped, job.student, job.index)
+  grader.submit(job.student, new_code)
+  _ = grader.skip(job.student, job.index)
+  expect next_result(grader, job.student, job.index) == without_a_skip
 }
 
 test "a skip, by hand or by the switch, doesn't move its student's next result" (
@@ -148,14 +171,12 @@ test "a skip, by hand or by the switch, doesn't move its student's next result" 
   pick: u8,
 ) {
   set_time_limit(120s)
-  var grader = after_steps(on_a_busy_night(is_fair, skips, steps))
-  waiting = grader.queue().filter(job => job.kind == :first_run)
-  if waiting.is_empty() or grader.now > closing { return }
-  job = waiting[Int(pick) % waiting.size]
-  without_a_skip = next_result(grader, job.student, job.index)
+  check_skip(after_steps(on_a_busy_night(is_fair, skips, steps)), pick)
+}
 
-  // No step sends this code, so it needs a machine even while results are being reused.
-  grader.submit(job.student, Program { answers: [1; 8] })
-  _ = grader.skip(job.student, job.index)
-  expect next_result(grader, job.student, job.index) == without_a_skip
+test "nor does it when a later attempt was reused, and is waiting for a regrade" {
+  steps: List<Step> = [
+    :crowd(0, 1), :crowd(1, 2), :crowd(1, 1), :reuse(true), :crowd(0, 0), :flip(0),
+  ]
+  check_skip(after_steps(on_a_busy_night(each(false, true), false, steps)), 0)
 }
