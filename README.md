@@ -26,23 +26,71 @@ K plays and pauses, J and L go back and forward, and ? explains the page.
 
 ## The rules that it keeps
 
-These are proved, for every input. The claims are in site/src/rules, apart from those on the night's decisions and on a row of the Students table.
+These are proved of the grader, for every input, except where it says otherwise. The claims are in site/src/rules, with a few in simulation/night.stet and views/tables/student_table.stet.
 
-1. **Lateness depends only on when a student submitted.** A submission is stamped with the time that it arrives, and it's late just when the stamp is after midnight. It goes in its own student's folder and no other. It stays there, with that stamp and its program, through every tick, skip, change of policy and replacement.
-2. **A student's last on-time submission is never skipped,** even if a late one follows it. It also stays in the list of work to do until it has been reported and all its results are current.
-3. **A grade is final only when every result in it comes from the current version of its test.** It's final exactly when that's so, the student has submitted, the attempts that count have been reported, no rerun could give them credit or take it away, and submissions have closed. A final grade is the one that running the current tests afresh would give with the choices of credit in force, and its points before credit are what they'd give with none. Nothing but a replacement or a change of choice reopens or moves it. The grader refuses a submission just when it comes after 12:30 am. The rows behind the Students table and the download have each grade's points and credit, and say "Final" just when it is. Writing them into the file is only tested.
+Three things that many of the rules rely on are **only tested**.
+
+- That your switches, limits and other decisions take effect as you made them, and that the switches and limits stay as you set them. The proofs go by the settings that the grader has.
+- The points of a grade that isn't final yet.
+- What the page draws and the download writes, including whose name is beside a grade.
+
+An attempt *counts* if it's its student's last on-time one, or their last late one. A result is *current* if it comes from the version of its test that's in force, and otherwise *obsolete*. A *regrade* reruns an attempt that counts, and an *audit* an older one. A *turn* is the start of a student's new attempt on a machine.
+
+1. **Lateness depends only on when a student submitted.** A submission is stamped with the time that it arrives, and it's late just when that's after midnight. It's refused just when that's after 12:30 am. Once taken, it's filed under its own student alone, and nothing removes it or changes its time or its code.
+2. **A student's last on-time submission is never skipped,** even if a late one follows it. It stays on the list of work until it has been reported and all its results are current.
+3. **A grade is final only when every result in it is current.**
+   - It's final just when submissions have closed, the student has submitted, the attempts that count have been reported with current results, and no rerun could give credit or take it away.
+   - Its points, with credit and without, are what running the tests in force afresh would give. If one of those tests is wrong, a final grade can be wrong too.
+   - Nothing but replacing a test or changing a choice of credit reopens or moves it.
+   - The rows behind the Students table and the download have each grade's points and credit, and say "Final" just when it is.
 
 These smaller things are proved too.
 
-- **What's rerun.** A replacement changes no other test and no stored result. An attempt that has been reported needs a rerun just when a result in it isn't current, and it either counts toward a grade or was reported by midnight. No other graded attempt is put in the list of work, and nor is a skipped one. An attempt that's on a machine isn't in the queue, and a skip of it is refused. The test that's picked to run next is in its current version, and is never one whose result is still current.
-- **The regrades' share.** Whenever free machines are given work, regrades go beyond their share only if no new work is left in line, apart from held students'. New work is started while they're short of their share only if no regrade is left in line. An audit is started only if neither is. That machines are given work as soon as they're free is only tested.
-- **Fair turns.** With them on, the job that's picked never gives a student a second turn ahead of someone who has been waiting, and not held, since their first, however many of that person's attempts were skipped or reused meanwhile, so long as they always had one waiting. Keeping the record of turns, and starting the job that's picked, are only tested.
-- **Holds.** A student is held just when they're limited, and their last turn on record was less than 15 minutes ago. A held attempt is never picked while a regrade, or new work that isn't held, is in line, and an audit is never picked ahead of it. Once the hold is over, its place counts from the hold's end, or from its usual place if that's later. Someone who isn't limited has no hold, and a limit that comes too late to hold them gives them none. The three rules above are proved whoever is limited. That the earliest place goes first, and so that a limited student gets a turn in the end, is only tested.
-- **A place in line.** In the list of work, an attempt's wait counts from the earliest of those that were skipped in a row just before it, passing over reused ones so long as the student always had one waiting. It keeps its own time of submission. A rerun's counts from its own.
-- **Reuse.** An attempt only ever takes results from the same student's identical code. A submission is reused just when the switch is on and that student has a reported attempt with the same eight answers and no obsolete result, and it names the newest. It's reported in that second, with just what a fresh run would say, and changes no machine, turn, hold or row of Changed grades. Any other submission starts out waiting, with no results. Whether an attempt was reused never changes afterward. That the student hears the report is only tested.
-- **Misled.** Each row quotes a report to that student which came by midnight, and which the current test contradicts. Everyone who had such a report of a replaced test has a row, once that attempt has no reruns left. No report is ever removed or rewritten. The rest is only tested: when reports are sent, that no row is repeated, that none is missed for a test that was never replaced, and what a row says of the last on-time attempt.
-- **Credit.** A student has credit for a test just when a stored result contradicts a report on that attempt which the choice covers. Final or not, credit takes no points away, and adds no more than the credited tests are worth, once each. A late attempt never scores over 80. A grade is "Awaiting audit" just when the rule under Credit says so. The report that's picked for a student's sheet earned the credit, and none that did came earlier. A choice changes no other test's choice, and no result, report, time of submission, turn or job, and nothing else changes a choice.
-- **Changed grades.** A result is only ever stored if it comes from the version in force. Storing a result adds one row if it moves that student's grade, with the points before and after, and otherwise adds none. The row names an audit just when the job was one. A choice of credit adds a row, with the points before and after, for each grade that it moves and for no other. No row is ever removed or rewritten. That a choice gives nobody two rows, that nothing else adds a row, and the points of a grade that isn't final yet, are only tested.
+- **What's rerun**
+  - Replacing a test changes no other test, and no stored result.
+  - A reported attempt is due a rerun just when it has an obsolete result, and it either counts or was reported by midnight. A skipped attempt is never queued.
+  - The test that's picked to run next is in its current version, and its result isn't current already. A result is only ever stored if it's current.
+  - An attempt that's on a machine isn't in the queue, and can't be skipped.
+- **The regrades' share of the machines,** whenever free machines are given work
+  - Regrades go beyond their share only if no new work is left waiting, apart from held students'.
+  - New work leaves them short of their share only if no regrade is left waiting.
+  - An audit starts only if no regrade is left waiting, and no new work apart from held students'.
+  - Only tested: that a machine is given work as soon as it's free.
+- **Fair turns,** while they're on
+  - While a student is waiting and isn't held, nobody else is picked for a second turn before that student gets one. That's so however many of their attempts are skipped or reused, as long as they always have one waiting.
+  - Only tested: keeping the record of turns, and starting the job that's picked.
+- **Holds** (see Limits)
+  - A student is held just when they're limited, and their last turn on record was less than 15 minutes ago. A limit that comes later than that leaves their place alone.
+  - A held attempt is never picked ahead of a regrade, or of new work that isn't held. An audit is never picked ahead of it.
+  - Once the hold is over, the attempt's place counts from the hold's end, or from its usual place if that's later.
+  - The three main rules hold whoever is limited.
+  - Only tested: that the earliest place goes first, and so that a limited student gets a turn in the end.
+- **A place in line**
+  - A new attempt's wait counts from the first of those that were skipped in a row just before it. A reused attempt doesn't break the row, as long as the student always had one waiting.
+  - The attempt keeps its own time of submission, and a rerun's wait counts from that.
+- **Reuse**
+  - An attempt only ever takes results from the same student's identical code.
+  - A submission is reused just when the switch is on, and that student has a reported attempt with the same eight answers and no obsolete result. It names the newest such attempt.
+  - It's reported in that second, with just what a fresh run would say. It changes no machine, turn, hold or row of Changed grades.
+  - Any other submission starts out waiting, with no results, and is never reused later.
+  - Only tested: that the student hears the report.
+- **Misled**
+  - Each row quotes a report to that student which came by midnight, and which the current test contradicts.
+  - Everyone who had such a report of a replaced test has a row, once that attempt has no reruns left.
+  - No report is ever removed or rewritten.
+  - Only tested: when reports are sent, that no row is repeated, that none is missed for a test that was never replaced, and what a row says of the last on-time attempt.
+- **Credit** (see Credit)
+  - A student has credit for a test just when one of their attempts has a stored result that contradicts a report on it, and the choice covers that report.
+  - Credit takes no points from a final grade, and adds no more than the credited tests are worth, once each. Before a grade is final, that's proved only of its "Credit" figure.
+  - A late attempt never scores over 80, even with credit.
+  - A grade is "Awaiting audit" just when the rule under Credit says so.
+  - The report that's picked for a student's sheet is the earliest that earned the credit.
+  - A choice changes no other test's choice, and no result, report, time of submission, turn or job. Nothing else changes a choice.
+- **Changed grades**
+  - When a machine's result is stored, it adds one row if it moves that student's points, and otherwise none. The row has the points before and after, and names an audit just when the job was one.
+  - A choice of credit adds such a row for each grade that it moves, and for no other.
+  - No row is ever removed or rewritten.
+  - Only tested: that a choice gives nobody two rows, and that nothing else adds one.
 
 ## What's only tested
 
