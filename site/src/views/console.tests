@@ -1,5 +1,5 @@
 // Steps that the page tests share.
-import test_tabs { BrowserTab, css, open_tab }
+import test_tabs { BrowserTab, css, open_tab, wait }
 import ../rules/deadline { minute }
 import ../rules/flooding { unlimited_flooders }
 import ../rules/grader { Grader }
@@ -17,6 +17,14 @@ pub fn finish(tab: BrowserTab) {
 // The page, some tens of minutes after 10:30 pm.
 pub fn open_after(minutes: Int) -> BrowserTab {
   tab = open_tab("/")
+  forward(tab, minutes)
+  tab
+}
+
+// The first night, some tens of minutes after its only decision: mending part_hour at 11 pm.
+pub fn open_mended_night(minutes: Int) -> BrowserTab {
+  tab = open_after(30)
+  replace_test(tab, "part_hour", 9)
   forward(tab, minutes)
   tab
 }
@@ -58,6 +66,11 @@ pub fn open_student(tab: BrowserTab, student: Int) {
 // The cells of a row of the table that's showing, counting from 1.
 pub fn row_of(tab: BrowserTab, number: Int) -> Text {
   text_of(tab, "#records tbody tr:nth-child({number}) > *")
+}
+
+pub fn search(tab: BrowserTab, words: Str) {
+  tab.type(css("#records input[type=search]"), words)
+  wait(1s)
 }
 
 pub fn replace_test(tab: BrowserTab, name: Str, expected: Int) {
