@@ -58,6 +58,14 @@ spec fn quotes_a_wrong_report(row: Misled, folder: Folder, suite: Suite) -> Bool
   }
 }
 
+spec fn has_no_wrong_report_before(row: Misled, folder: Folder, suite: Suite) -> Bool {
+  every attempt in folder.attempts {
+    every report in attempt.reports() {
+      if is_wrong(report, attempt, row.test, suite) { row.told_at <= report.at }
+    }
+  }
+}
+
 // Whether each of the first `count` students who is known to have been misled by a test has a row.
 spec fn has_rows_for_first(count: Int, test: Test, grader: Grader, rows: [Misled]) -> Bool {
   grader.suite.current(test).number == 1 or every student in 0..count {
@@ -73,6 +81,11 @@ pub fn find_misled(grader: Grader) -> List<Misled> {
   // Each row gives a wrong verdict that its student really heard.
   claim every row in result {
     quotes_a_wrong_report(row, grader.folders[row.student], grader.suite)
+  }
+
+  // No wrong report came before that one, whatever the reruns have yet to show.
+  claim every row in result {
+    has_no_wrong_report_before(row, grader.folders[row.student], grader.suite)
   }
 
   // Nobody is left out whose attempt has been found to have misled them about a replaced test.

@@ -72,7 +72,15 @@ test "however tests are replaced, the list is what the reruns have shown, and en
     looks += 1
     attempts = grader.folders.sum(folder => folder.attempts.size)
     if attempts <= 300 or looks % (attempts / 10) == 0 {
-      expect find_misled(grader) == logbook.misled(grader.suite)
+      rows = find_misled(grader)
+      expect rows == logbook.misled(grader.suite)
+
+      // A verdict is already the one that all the reruns would leave.
+      truth = logbook.misled(grader.suite, sees_all: true)
+      for row in rows {
+        first = truth.first_where(it => it.student == row.student and it.test == row.test)
+        expect (first?.told_at, first?.told_passed) == (row.told_at, row.told_passed)
+      }
     }
   })
 
