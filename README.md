@@ -75,10 +75,12 @@ These smaller things are proved too.
   - Any other submission starts out waiting, with no results, and is never reused later.
   - Only tested: that the student hears the report.
 - **Misled**
-  - Each row quotes a report to that student which came by midnight, and which the current test contradicts.
+  - Each row has the time of a report to that student which came by midnight, and which the current test contradicts.
+  - When a row gives a verdict, it's that report's, and no report that the current test contradicts came earlier, whatever reruns are still to come.
+  - A row gives no verdict just when one of that student's attempts was first reported by that second, and has no current result in that test. So every row has one once its student has no reruns left.
   - Everyone who had such a report of a replaced test has a row, once that attempt has no reruns left.
   - No report is ever removed or rewritten.
-  - Only tested: when reports are sent, that no row is repeated, that none is missed for a test that was never replaced, and what a row says of the last on-time attempt.
+  - Only tested: when reports are sent, that no row is repeated, that none is missed for a test that was never replaced, which of two wrong reports in one second is quoted, and what a row says of the last on-time attempt.
 - **Credit** (see Credit)
   - A student has credit for a test just when one of their attempts has a stored result that contradicts a report on it, and the choice covers that report.
   - Credit takes no points from a final grade, and adds no more than the credited tests are worth, once each. Before a grade is final, that's proved only of its "Credit" figure.
@@ -95,7 +97,7 @@ These smaller things are proved too.
 ## What's only tested
 
 - That the machines get through all the work. Generated runs of submissions, skips, limits, replacements and choices of credit have to end with every grade final, and equal to a plain model's.
-- That the proved parts fit together when tests are replaced again and again, while reruns are under way. A logbook watches the machines through generated runs, and keeps its own record of results and reports. Each job that starts has to be needed, and in turn. Changed grades and Misled have to match the logbook's after every second, and Misled has to end up whole. Past 300 attempts, Misled is compared less often. Four students' grades, statuses and credit have to match the logbook's too, as choices change before and after submissions close.
+- That the proved parts fit together when tests are replaced again and again, while reruns are under way. A logbook watches the machines through generated runs, and keeps its own record of results and reports. Each job that starts has to be needed, and in turn. Changed grades and Misled have to match the logbook's after every second, and Misled has to end up whole. A verdict in it has to be the one that all the reruns would leave. Past 300 attempts, Misled is compared less often. Four students' grades, statuses and credit have to match the logbook's too, as choices change before and after submissions close.
 - The preview of a choice of credit, which has to be what the choice then does in generated runs. The counts of grades that would rise, and that credit raised, are checked in hand-picked cases.
 - That credit leaves the queue and Misled as they'd be without it, in generated runs, and the waits too, on the first night.
 - That reuse fits in with the rest. In generated runs the logbook decides for itself which attempts are reused, and checks the order of jobs, the grades and Misled. Fair turns, the plan and the longest silence are checked in such runs too.
@@ -180,7 +182,7 @@ These must always hold.
 - Where an attempt's place doesn't count from its own submission, its row in the queue says from when, and why: a skipped attempt, the student's last turn, or a hold. The queue is in the planned order, so for a student's later attempts that can be a turn or a hold that's still to come.
 - A rerun is of the replaced test alone. A *regrade* is a rerun of an attempt that counts, and its student is told the result. An *audit* is a rerun of an older attempt that was reported by midnight. Audits use only idle machines and tell nobody, so Misled may not be whole by midnight. New results matter more then.
 - Changed grades has a row each time that a regrade, an audit or a choice of credit moves a grade, even if it moves back, and says which did. Someone whose newer attempt was already waiting isn't regraded, and so appears only under Misled. If a test is replaced while a machine is running it, that result is thrown away, and the new version is run.
-- Misled has one row for each student and test, with the earliest wrong report, whichever attempt it was of.
+- Misled has one row for each student and test, with the earliest report that's known to be wrong, whichever attempt it was of. Of two in one second, it's the older attempt's. While any attempt of theirs that was first reported by that second has an obsolete result in that test, "First told that" says "Not known yet", and "At" says "By" that time, and still sorts by it. The note above the table says why, while there are any such rows.
 - No job is taken off a machine. So regrades that borrowed idle machines can be over their share until they finish. One that's superseded meanwhile still finishes, and runs any other test that has been replaced by then.
 - A night lasts as long as its tab. There's no Redo, and a finished night restarts without asking. A replay drops a skip that the grader refuses.
 

@@ -346,7 +346,10 @@ pub fn Logbook.misled(self, suite: Suite, sees_all: Bool = false) -> List<Misled
       entries = @entries[student]
       wrong =
         wrong_verdicts(entries.filter(it => sees_all or has_run(it, test, suite)), test, suite)
-      (told_at, told_passed) = wrong.min_by(((at, _)) => at) else continue
+      (told_at, verdict) = wrong.min_by(((at, _)) => at) else continue
+      heard_by_then = entries.filter(it => it.hearings.any(hearing => hearing.at <= told_at))
+      is_known = sees_all or heard_by_then.all(it => has_run(it, test, suite))
+      told_passed: Bool? = if is_known { verdict } else { none }
       last = entries.last_where(it => not it.is_late) else panic("they heard by midnight")
       upshot: Upshot = if not sees_all and not has_run(last, test, suite) {
         :not_known_yet

@@ -11,14 +11,26 @@ import ./suite { Suite }
 // How the student's last on-time attempt does in the test as it is now.
 pub type Upshot = not_known_yet | passes | broke_working_code | kept_a_bug
 
-// `told_at` and `told_passed` are from the first report that was wrong.
-pub data Misled { student: Student, test: Test, told_at: Int, told_passed: Bool, upshot: Upshot }
+// `told_at` and `told_passed` are from the first report that's known to be wrong. While a rerun
+// could show that another came first, `told_passed` is none.
+pub data Misled { student: Student, test: Test, told_at: Int, told_passed: Bool?, upshot: Upshot }
 
 // The first report, by midnight, that the attempt's current result contradicts.
 fn misleading_report(attempt: Attempt, test: Test, suite: Suite) -> Report? {
+  claim if result is some(first) {
+    attempt.reports().has(first) and is_wrong(first, attempt, test, suite)
+  }
+
+  claim every report in attempt.reports() {
+    if attempt.has_current(test, suite) and is_wrong(report, attempt, test, suite) {
+      result is some(first) and first.at <= report.at
+    }
+  }
+
   if not attempt.has_current(test, suite) { return none }
   passes = attempt.passed(test)
-  attempt.reports().first_where(it => it.at <= midnight and it.passed[Int(test)] != passes)
+  wrong = attempt.reports().filter(it => it.at <= midnight and it.passed[Int(test)] != passes)
+  wrong.min_by(it => it.at)
 }
 
 pub fn was_misleading(attempt: Attempt, test: Test, suite: Suite) -> Bool {
@@ -53,7 +65,7 @@ spec fn quotes_a_wrong_report(row: Misled, folder: Folder, suite: Suite) -> Bool
     any report in attempt.reports() {
       is_wrong(report, attempt, row.test, suite)
         and report.at == row.told_at
-        and report.passed[Int(row.test)] == row.told_passed
+        and (row.told_passed is none or row.told_passed == report.passed[Int(row.test)])
     }
   }
 }
@@ -63,6 +75,15 @@ spec fn has_no_wrong_report_before(row: Misled, folder: Folder, suite: Suite) ->
     every report in attempt.reports() {
       if is_wrong(report, attempt, row.test, suite) { row.told_at <= report.at }
     }
+  }
+}
+
+// Whether an attempt that had been reported by the row's second has no current result in its test.
+spec fn awaits_a_rerun(row: Misled, folder: Folder, suite: Suite) -> Bool {
+  any attempt in folder.attempts {
+    attempt.outcome(row.test)?.version != suite.current(row.test)
+      and attempt.stage is :reported(first)
+      and first.at <= row.told_at
   }
 }
 
@@ -78,14 +99,27 @@ spec fn has_rows_for_first(count: Int, test: Test, grader: Grader, rows: [Misled
 }
 
 pub fn find_misled(grader: Grader) -> List<Misled> {
-  // Each row gives a wrong verdict that its student really heard.
+  // Each row has the time of a wrong report that its student really heard, and any verdict is its.
   claim every row in result {
     quotes_a_wrong_report(row, grader.folders[row.student], grader.suite)
   }
 
-  // No wrong report came before that one, whatever the reruns have yet to show.
+  // Where there's a verdict, no wrong report came earlier, whatever the reruns have yet to show.
   claim every row in result {
-    has_no_wrong_report_before(row, grader.folders[row.student], grader.suite)
+    row.told_passed is none
+      or has_no_wrong_report_before(row, grader.folders[row.student], grader.suite)
+  }
+
+  // A verdict is held back just while a report that came by then has yet to be rerun.
+  claim every row in result {
+    (row.told_passed is none) == awaits_a_rerun(row, grader.folders[row.student], grader.suite)
+  }
+
+  // So nobody is left wondering once their reruns are done.
+  claim every row in result {
+    row.told_passed is not none or any index in 0..grader.folders[row.student].attempts.size {
+      work_needed(grader.folders[row.student], index, grader.suite) is some(:regrade | :audit)
+    }
   }
 
   // Nobody is left out whose attempt has been found to have misled them about a replaced test.
@@ -123,12 +157,21 @@ fn misled_by(test: Test, student: Student, folder: Folder, suite: Suite) -> Misl
     }
   }
 
+  claim if result is some(row) { (row.told_passed is none) == awaits_a_rerun(row, folder, suite) }
+  claim if result is some(row) {
+    row.told_passed is none or has_no_wrong_report_before(row, folder, suite)
+  }
+
   // A replacement can hold up one run and not the next, so reports needn't come in order of
   // attempt.
   reports = folder.attempts.filter_map(it => misleading_report(it, test, suite))
   report = try reports.min_by(it => it.at)
-  upshot = upshot_for(folder, test, suite)
-  Misled { student, test, told_at: report.at, told_passed: report.passed[Int(test)], upshot }
+  is_in_doubt = folder.attempts.any(it => {
+    it.stage is :reported(first) and first.at <= report.at and not it.has_current(test, suite)
+  })
+
+  told_passed: Bool? = if is_in_doubt { none } else { report.passed[Int(test)] }
+  Misled { student, test, told_at: report.at, told_passed, upshot: upshot_for(folder, test, suite) }
 }
 
 fn upshot_for(folder: Folder, test: Test, suite: Suite) -> Upshot {

@@ -58,6 +58,25 @@ test "the first wrong report is the one that came first, even if it was of a new
   expect find_misled(grader).map(it => (it.told_at, it.told_passed)) == [(65, true)]
 }
 
+test "a report from the same second keeps a verdict back until it's rerun, and a later one doesn't" {
+  seconds_later = each(0, 1)
+  var grader = Grader(Suite(rounds_down))
+  grader.submit(0, rounds_down)
+  pass_time(edit grader, seconds_later)
+  grader.submit(0, correct)
+  grader.submit(0, correct)
+  pass_time(edit grader, 100)
+
+  // With these on four machines, there's room to regrade the last attempt and audit the first.
+  for other in 1..=4 { grader.submit(other, correct) }
+  expect grader.replace_test(:part_hour, 9)
+  pass_time(edit grader, 10)
+  so_far: Bool? = if seconds_later == 0 { none } else { true }
+  expect find_misled(grader).map(it => (it.told_at, it.told_passed)) == [(60, so_far)]
+  pass_time(edit grader, 10)
+  expect find_misled(grader).map(it => (it.told_at, it.told_passed)) == [(60, true)]
+}
+
 test "however tests are replaced, the list is what the reruns have shown, and ends up whole" (
   seed: u32,
   steps: List<Step>,
@@ -78,6 +97,7 @@ test "however tests are replaced, the list is what the reruns have shown, and en
       // A verdict is already the one that all the reruns would leave.
       truth = logbook.misled(grader.suite, sees_all: true)
       for row in rows {
+        if row.told_passed is none { continue }
         first = truth.first_where(it => it.student == row.student and it.test == row.test)
         expect (first?.told_at, first?.told_passed) == (row.told_at, row.told_passed)
       }

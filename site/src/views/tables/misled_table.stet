@@ -16,6 +16,7 @@ pub data MisledRow {
   test: Text,
   told: Text,
   told_at: Int,
+  is_told_known: Bool,
   upshot: Upshot,
   outcome: Text,
   credit: Text,
@@ -31,6 +32,12 @@ const columns = [
   column("outcome", "Last on-time attempt", filter: true),
   column("credit", "Has credit", filter: true),
 ]
+
+table describe_verdict(told_passed: Bool?) -> Str {
+  none        => "Not known yet"
+  some(true)  => "Wrong code passed"
+  some(false) => "Right code failed"
+}
 
 table describe(upshot: Upshot) -> Str {
   :not_known_yet      => "Not known yet"
@@ -48,8 +55,9 @@ fn row_for(misled: Misled, grader: Grader) -> MisledRow {
     student: misled.student,
     name: name_of(misled.student),
     test: misled.test.name,
-    told: if misled.told_passed { "Wrong code passed" } else { "Right code failed" },
+    told: describe_verdict(misled.told_passed),
     told_at: misled.told_at,
+    is_told_known: misled.told_passed is not none,
     upshot: misled.upshot,
     outcome: describe(misled.upshot),
     credit: if is_credited(misled.student, misled.test, grader) { "Yes" } else { "No" },
@@ -76,12 +84,17 @@ pub view MisledTable() {
     if @to_come > 0 {
       " The list may grow, with {@to_come.with_noun("rerun", "reruns")} still to come."
     }
+    if @rows.any(row => not row.is_told_known) {
+      " What some were first told isn't known yet, because an attempt that was reported by the "
+      "time shown has yet to be rerun."
+    }
   </p>
   <DataTable table={@table} label="Misled students" empty="Nobody is known to have been misled.">
     view cell(row, field) {
       match field {
         "name" => <StudentLink student={row.student}/>
-        "told_at" => "{clock(row.told_at)}"
+        "told_at" if row.is_told_known => "{clock(row.told_at)}"
+        "told_at" => "By {clock(row.told_at)}"
         "outcome" => {
           <span
             class="status"

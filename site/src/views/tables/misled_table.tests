@@ -1,7 +1,13 @@
 import test_tabs { BrowserTab, css }
-import ../console { finish, forward, open_mended_night, open_records, row_of, search, text_of }
+import ../../rules/misled { find_misled }
+import ../../simulation/night { Decision }
+import ../console { finish, forward, night_after, open_mended_night, open_records, search, text_of }
+import ../wording { clock }
 
 with test_tabs
+
+const why_unknown =
+  "What some were first told isn't known yet, because an attempt that was reported"
 
 // What the filter on "First told that" offers, with how many rows have each.
 fn verdicts(tab: BrowserTab) -> Text {
@@ -28,6 +34,7 @@ test "what a student was first told isn't known until their earlier reports have
   expect first_told(tab, "Paloma Patel") == "Right code failed | 9:54 pm"
   expect first_told(tab, "Hugo Sato") == "Wrong code passed | 9:24 pm"
   expect verdicts(tab) == "Not known yet 73 | Right code failed 17 | Wrong code passed 2"
+  expect text_of(tab, "#records .hint").contains(why_unknown)
 
   forward(tab, 140)
   expect text_of(tab, "#clock, [aria-selected=true] .badge") == "2:20 am | 101"
@@ -39,4 +46,23 @@ test "what a student was first told isn't known until their earlier reports have
   finish(tab)
   expect text_of(tab, "[aria-selected=true] .badge") == "155"
   expect verdicts(tab) == "Right code failed 131 | Wrong code passed 24"
+  expect not text_of(tab, "#records .hint").contains(why_unknown)
+}
+
+test "rows that aren't known yet sort by their time among the rest, and can be picked out" {
+  set_time_limit(120s)
+  tab = open_mended_night(60)
+  open_records(tab, "Misled")
+  tab.type("Rows per page", "100")
+  tab.click(css("#records th button", text: "At"))
+  night = night_after(90, decisions: [Decision { at: 10_800, choice: :replace(:part_hour, 9) }])
+  times = tab.texts(css("#records tbody tr > :nth-child(4)"))
+  expect times.map(it => it.replace("By ", ""))
+    == find_misled(night.grader).map(it => it.told_at).sorted().map(it => clock(it))
+
+  tab.click("Filter by First told that")
+  tab.click(css("#records [popover] label", text: "Not known yet 73"))
+  tab.press("escape")
+  expect tab.texts(css("#records tbody tr > :nth-child(4)"))
+    == times.filter(it => it.starts_with("By "))
 }
