@@ -42,6 +42,16 @@ test "following the briefing takes the assistant through the night" {
   expect tab.is_visible(css("[aria-selected=true] span", text: "Misled"))
 }
 
+test "the briefing doesn't count a grade that credit moved and then moved back" {
+  set_time_limit(120s)
+  tab = open_owners_night(100)
+  before = text_of(tab, ".briefing p")
+  expect before.starts_with("The regrades are done.")
+  give_credit(tab, "Anyone misled")
+  give_credit(tab, "Nobody")
+  expect text_of(tab, ".briefing p") == before
+}
+
 test "a mistaken replacement is soon disputed in its turn" {
   set_time_limit(120s)
   tab = open_after(0)

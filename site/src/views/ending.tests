@@ -1,4 +1,4 @@
-import test_tabs { css }
+import test_tabs { BrowserTab, css }
 import ../rules/flooding { unlimited_flooders }
 import ../rules/samples { correct, rounds_down }
 import ../rules/silence { Stopwatch }
@@ -6,8 +6,8 @@ import ../rules/steps { deserved_points }
 import ../rules/suite { Suite }
 import ../simulation/night { Night }
 import ./console {
-  finish, give_credit, night_after, open_after, open_owners_night, open_records, replace_test,
-  text_of,
+  finish, forward, give_credit, night_after, open_after, open_mended_night, open_owners_night,
+  open_records, replace_test, text_of,
 }
 import ../rules/attempt { Attempt }
 
@@ -118,4 +118,33 @@ test "cases 7 and 8: the ending offers credit, and says what it gave, whenever t
   early.click(css("#decisions li:last-child button"))
   finish(early)
   expect text_of(early, "#credit-given") == "Credit raised no grades. 44 {offer}"
+}
+
+fn rows_of_changes(tab: BrowserTab) -> Text {
+  open_records(tab, "Changed grades")
+  text_of(tab, "[aria-selected=true] .badge")
+}
+
+test "a wrong replacement that's put right adds rows, but no changed grades" {
+  set_time_limit(240s)
+  tab = open_mended_night(0)
+  finish(tab)
+  expect text_of(tab, ".ending hgroup p").starts_with("91 grades changed, ")
+  replace_test(tab, "overnight", 32)
+  forward(tab, 10)
+  replace_test(tab, "overnight", 23)
+  finish(tab)
+  expect text_of(tab, ".ending hgroup p").starts_with("91 grades changed, ")
+  expect rows_of_changes(tab) == "647"
+}
+
+test "a grade that credit puts back where it was hasn't changed" {
+  set_time_limit(240s)
+  tab = open_mended_night(0)
+  finish(tab)
+  give_credit(tab, "Anyone misled")
+  expect text_of(tab, ".ending hgroup p").starts_with("91 grades changed, ")
+  give_credit(tab, "Nobody")
+  expect text_of(tab, ".ending hgroup p").starts_with("91 grades changed, ")
+  expect rows_of_changes(tab) == "183"
 }
