@@ -1,6 +1,7 @@
 // The line at the top, which says what's going on and offers the obvious next step.
 import ../dialogs
 import ../rules/credit_effect { could_rise }
+import ../rules/net_change { count_changed_grades }
 import ../rules/queue { hold_length }
 import ../shift
 import ../simulation/advice { advise }
@@ -68,7 +69,7 @@ pub view Briefing() {
 }
 
 pub fn describe_fallout() -> Text {
-  changed = Set.of(shift.night.grader.changes.map(change => change.student)).size
+  changed = count_changed_grades(shift.night.grader.changes)
   misled = Set.of(shift.misled.map(it => it.student)).size
   hedge = if shift.plan.count(:audit) > 0 { "at least " } else { "" }
   "{changed.with_noun("grade", "grades")} changed, and "

@@ -1,0 +1,14 @@
+// What the rows of Changed grades come to, when each student's are taken together.
+import ./assignment { Student, everyone }
+import ./grader { GradeChange }
+
+spec fn net_change(student: Student, changes: [GradeChange]) -> Int {
+  changes.sum(it => if it.student == student { it.after - it.before } else { 0 })
+}
+
+pub fn count_changed_grades(changes: [GradeChange]) -> Int {
+  // The owner's rule: a student counts just when their rows don't add up to zero.
+  claim result == everyone.count(student => net_change(student, changes) != 0)
+
+  Set.of(changes.map(change => change.student)).size
+}
