@@ -92,12 +92,14 @@ These smaller things are proved too.
   - When a machine's result is stored, it adds one row if it moves that student's points, and otherwise none. The row has the points before and after, and names an audit just when the job was one.
   - A choice of credit adds such a row for each grade that it moves, and for no other.
   - No row is ever removed or rewritten.
+  - The count of grades that changed takes in a student just when their rows, all together, don't add up to zero.
   - Only tested: that a choice gives nobody two rows, and that nothing else adds one.
 
 ## What's only tested
 
 - That the machines get through all the work. Generated runs of submissions, skips, limits, replacements and choices of credit have to end with every grade final, and equal to a plain model's.
 - That the proved parts fit together when tests are replaced again and again, while reruns are under way. A logbook watches the machines through generated runs, and keeps its own record of results and reports. Each job that starts has to be needed, and in turn. Changed grades and Misled have to match the logbook's after every second, and Misled has to end up whole. A verdict in it has to be the one that all the reruns would leave. Past 300 attempts, Misled is compared less often. Four students' grades, statuses and credit have to match the logbook's too, as choices change before and after submissions close.
+- That the count of grades that changed is of those that differ from what they were, in generated runs of replacements and choices of credit with no new attempts.
 - The preview of a choice of credit, which has to be what the choice then does in generated runs. The counts of grades that would rise, and that credit raised, are checked in hand-picked cases.
 - That credit leaves the queue and Misled as they'd be without it, in generated runs, and the waits too, on the first night.
 - That reuse fits in with the rest. In generated runs the logbook decides for itself which attempts are reused, and checks the order of jobs, the grades and Misled. Fair turns, the plan and the longest silence are checked in such runs too.
@@ -175,7 +177,7 @@ These must always hold.
 - 12:00:00 is on time. Late work is taken until 12:30 am and loses 20 points. A grade is the better of the last on-time attempt and the last late one, so none is final before 12:30.
 - The wait on the chart, and its peak at the end, is a newcomer's: what a student who isn't held, and has nothing in the queue, would wait, at each minute until 12:30 am. Someone who has several attempts waiting, or is limited, can wait much longer.
 - "Longest silence", at the end, is the longest stretch in which any one student had a new attempt waiting or running, and got no result for one. A reused result ends it. A regrade's correction doesn't, and nor does a skip, unless it leaves them with nothing waiting.
-- A figure in the ending is green if it's better than with nobody on duty, red if it's worse, and plain if the two read the same. Its count of grades that changed is of everyone with a row in Changed grades.
+- A figure in the ending is green if it's better than with nobody on duty, red if it's worse, and plain if the two read the same. Its count of grades that changed, like that in the line at the top, is of the students whose rows in Changed grades don't add up to zero. The table keeps every row.
 - "Told after", and the ending's average wait, count from the attempt's own submission.
 - An attempt is superseded only by a newer one on the same side of midnight. One that's already on a machine is left to finish.
 - Skipping costs a student nothing in line, whether it's by the switch or by hand. The next attempt that's waiting stands where the first of the skipped ones stood, and "Longest in the queue" counts from then. The attempt keeps its own time of submission, which is what's shown and what decides lateness. A limited student keeps that place too, among held work and once the limit is lifted. A rerun takes no skipped attempt's place.

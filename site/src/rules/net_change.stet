@@ -1,5 +1,5 @@
 // What the rows of Changed grades come to, when each student's are taken together.
-import ./assignment { Student, everyone }
+import ./assignment { Student, class_size, everyone }
 import ./grader { GradeChange }
 
 spec fn net_change(student: Student, changes: [GradeChange]) -> Int {
@@ -10,5 +10,12 @@ pub fn count_changed_grades(changes: [GradeChange]) -> Int {
   // The owner's rule: a student counts just when their rows don't add up to zero.
   claim result == everyone.count(student => net_change(student, changes) != 0)
 
-  Set.of(changes.map(change => change.student)).size
+  var totals = [0; class_size]
+  for at, change in changes {
+    invariant every student: Student { totals[student] == net_change(student, changes[..at]) }
+
+    totals[change.student] += change.after - change.before
+  }
+
+  everyone.count(student => totals[student] != 0)
 }
