@@ -1,5 +1,5 @@
 import test_tabs { BrowserTab, css, open_tab, wait }
-import ./console { forward, open_after, open_records, row_of, text_of }
+import ./console { forward, open_after, open_mended_night, open_records, row_of, text_of }
 
 with test_tabs
 
@@ -131,4 +131,33 @@ test "starting over asks first, and a new class has another faulty test" {
   expect tab.attribute(css(".unattended"), "points") != forecast
   open_records(tab, "Tests")
   expect row_of(tab, 5).contains("fee(121) == 9") and row_of(tab, 7).contains("fee(1500) == 20")
+}
+
+test "the clock holds while starting over is in question, and then goes on as it was" {
+  set_time_limit(120s)
+  tab = open_mended_night(30)
+  open_records(tab, "Your decisions")
+  tab.click("300×")
+  tab.click("Play")
+  tab.click("Try a new class")
+  wait(3s)
+  for key in ["k", "j", "l"] { tab.press(key) }
+  expect text_of(tab, "#clock") == "11:30 pm" and tab.is_visible("Start over?")
+  tab.click("Cancel")
+  wait(1050ms)
+  expect text_of(tab, "#clock") == "11:35 pm"
+  expect text_of(tab, "#decisions li div") == "Replaced part_hour, to expect $9 11:00 pm"
+
+  tab.click("Pause")
+  tab.click("Replay this night")
+  tab.press("escape")
+  wait(1s)
+  expect text_of(tab, "#clock, .play") == "11:35 pm | Play"
+
+  // Nor does a yes leave the clock held.
+  tab.click("Replay this night")
+  tab.click("Start over")
+  tab.click("Play")
+  wait(1050ms)
+  expect text_of(tab, "#clock") == "10:35 pm"
 }
