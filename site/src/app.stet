@@ -19,6 +19,9 @@ import ./views/test_dialog { TestDialog }
 import ./views/top_bar { TopBar }
 import ./shift
 
+// Every question is asked in the one way that holds the clock.
+claim never uses dialog.confirm except [dialogs.ask]
+
 view Page() {
   var listener = shortcuts.Listener()
 
@@ -43,7 +46,7 @@ view Page() {
       some(:test(test)) => <TestDialog test={test}/>
       some(:credit(test, coverage)) => <CreditDialog test={test} coverage={coverage}/>
       some(:help) => <Help/>
-      none => {}
+      some(:question) | none => {}  // ConfirmDialog draws a question.
     }
     <ConfirmDialog/>
     <ToastList/>
