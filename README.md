@@ -186,6 +186,7 @@ These must always hold.
 - Changed grades has a row each time that a regrade, an audit or a choice of credit moves a grade, even if it moves back, and says which did. Someone whose newer attempt was already waiting isn't regraded, and so appears only under Misled. If a test is replaced while a machine is running it, that result is thrown away, and the new version is run.
 - Misled has one row for each student and test, with the earliest report that's known to be wrong, whichever attempt it was of. Of two in one second, it's the older attempt's. While any attempt of theirs that was first reported by that second has an obsolete result in that test, "First told that" says "Not known yet", and "At" says "By" that time, and still sorts by it. The note above the table says why, while there are any such rows.
 - No job is taken off a machine. So regrades that borrowed idle machines can be over their share until they finish. One that's superseded meanwhile still finishes, and runs any other test that has been replaced by then.
+- The clock holds while any dialog is open, including the question "Start over?". Decline that, and it plays on or stays paused, as it was.
 - A night lasts as long as its tab. There's no Redo, and a finished night restarts without asking. A replay drops a skip that the grader refuses.
 
 ## The code

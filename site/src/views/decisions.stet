@@ -1,6 +1,6 @@
 // What the assistant has done tonight, and the ways of taking it back.
-import widgets/dialog
 import widgets/toasts
+import ../dialogs
 import ../rules/assignment { Student }
 import ../shift
 import ../simulation/names { name_of }
@@ -47,7 +47,7 @@ action start_over(seed: u32) {
 
   is_midway = not shift.night.decisions.is_empty() and not shift.night.is_over()
   detail = "Tonight's decisions will be lost."
-  if is_midway and not await dialog.confirm("Start over?", detail: detail, accept: "Start over") {
+  if is_midway and not await dialogs.ask("Start over?", detail: detail, accept: "Start over") {
     return
   }
 
