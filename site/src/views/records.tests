@@ -6,8 +6,8 @@ import ../rules/steps { deserved_points }
 import ../simulation/names { name_of }
 import ../simulation/night { Decision, shift_start }
 import ./console {
-  finish, give_credit, night_after, open_after, open_owners_night, owners_night, open_records,
-  replace_test, row_of, text_of,
+  finish, give_credit, night_after, open_after, open_mended_night, open_owners_night, owners_night,
+  open_records, replace_test, row_of, search, text_of,
 }
 import ./wording { clock }
 
@@ -126,6 +126,28 @@ test "Misled shows who has credit, even while another replacement has emptied it
     == "{covered.size} more students have credit for part_hour, from results that are yet to be rerun"
   tab.press_in(css(".unlisted summary"), "enter")
   expect tab.texts(css(".unlisted button")) == covered.map(it => name_of(it)).sorted()
+}
+
+// The columns that a search leaves out on purpose.
+const unsearched: List<Text> = ["At", "Attempt", "Submitted", "Result due", "Why there", "Skip"]
+
+test "in every table, a row is found by a search for all that it shows" {
+  set_time_limit(240s)
+  tab = open_mended_night(60)
+  give_credit(tab, "Anyone misled")
+  open_records(tab, each("Queue", "Students", "Changed grades", "Misled"))
+  headings = tab.texts(css("#records thead th"))
+  cells = tab.texts(css("#records tbody tr > *"))
+  expect cells.size == 10 * headings.size
+  for row in cells.chunks(headings.size) {
+    var words = List<Text>()
+    for i, heading in headings {
+      if not unsearched.has(heading) { words.push(row[i]) }
+    }
+
+    search(tab, words.join(" "))
+    expect text_of(tab, "#records tbody tr > *").contains(row.join(" | "))
+  }
 }
 
 test "on a phone, Misled has room for the whole of its longest outcome" {
