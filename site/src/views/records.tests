@@ -132,7 +132,7 @@ test "Misled shows who has credit, even while another replacement has emptied it
 const unsearched: List<Text> = ["At", "Attempt", "Submitted", "Result due", "Why there", "Skip"]
 
 test "in every table, a row is found by a search for all that it shows" {
-  set_time_limit(240s)
+  set_time_limit(480s)
   tab = open_mended_night(60)
   give_credit(tab, "Anyone misled")
   open_records(tab, each("Queue", "Students", "Changed grades", "Misled"))

@@ -1,6 +1,7 @@
 import fields
 import extra/data_table { DataTable, column }
 import ../../rules/assignment { Student }
+import ../../rules/grade { Grade }
 import ../../rules/grader { Cause, GradeChange }
 import ../../shift
 import ../../simulation/names { name_of }
@@ -18,6 +19,8 @@ pub data ChangeRow {
   before: Int,
   after: Int,
   difference: Int,
+  signed_difference: Text,
+  grade: Text,
 }
 
 pub ChangeRow is fields.Fields
@@ -29,8 +32,8 @@ const columns = [
   column("at", "At", searchable: false),
   column("before", "Before"),
   column("after", "After"),
-  column("difference", "Change"),
-  column("grade", "Grade now", has_data: false),
+  column("difference", "Change", also_shows: ["signed_difference"]),
+  column("grade", "Grade now", sortable: false),
 ]
 
 table cause_label(cause: Cause) -> Str {
@@ -50,7 +53,7 @@ pub view ChangeTable() {
   var query = first_page
 
   live changes = shift.night.grader.changes
-  live rows = List.filled_by(@changes.size, id => row_for(id, @changes[id]))
+  live rows = List.filled_by(@changes.size, id => row_for(id, @changes[id], shift.grades))
   live table = data_table.table(@rows, row => "{row.id}", columns, @query, on.query: @query = value)
   live causes =
     Cause.all.filter(cause => cause == :regrade or @changes.any(it => it.cause == cause))
@@ -67,16 +70,18 @@ pub view ChangeTable() {
       match field {
         "name" => <StudentLink student={row.student}/>
         "at" => "{clock(row.at)}"
-        "difference" if row.difference > 0 => <span class="badge success">"+{row.difference}"</span>
-        "difference" => <span class="badge danger">"−{-row.difference}"</span>
-        "grade" => "{describe_grade(shift.grades[row.student])}"
+        "difference" => {
+          <span class="badge" class.success={row.difference > 0} class.danger={row.difference < 0}>
+            {row.signed_difference}
+          </span>
+        }
         else => "{@table.cell_text(row, field)}"
       }
     }
   </DataTable>
 }
 
-fn row_for(id: Int, take change: GradeChange) -> ChangeRow {
+fn row_for(id: Int, take change: GradeChange, grades: [Grade]) -> ChangeRow {
   GradeChange { student, test, cause, at, before, after } = take change
   (name, moved_by) = (name_of(student), cause_label(cause))
   ChangeRow {
@@ -89,5 +94,7 @@ fn row_for(id: Int, take change: GradeChange) -> ChangeRow {
     before,
     after,
     difference: after - before,
+    signed_difference: if after > before { "+{after - before}" } else { "−{before - after}" },
+    grade: describe_grade(grades[student]),
   }
 }

@@ -22,6 +22,7 @@ pub data StudentRow {
   status: Status,
   standing: Text,
   is_flooding: Bool,
+  flood_badge: Text?,
   is_limited: Bool,
 }
 
@@ -33,7 +34,7 @@ const columns = [
   column("points", "Points"),
   column("credit", "Credit"),
   column("standing", "Grade", filter: true),
-  column("is_flooding", "Flooding", filter: true),
+  column("is_flooding", "Flooding", filter: true, also_shows: ["flood_badge"]),
   column("is_limited", "Limited", filter: true),
 ]
 
@@ -45,6 +46,7 @@ fn row_for(student: Student, grader: Grader) -> StudentRow {
 
   grade = grader.grade(student)
   credited = credited_tests(grader.folders[student], grader.credits)
+  is_in_flood = is_flooding(grader.folders[student], grader.now)
   StudentRow {
     student,
     name: name_of(student),
@@ -54,7 +56,8 @@ fn row_for(student: Student, grader: Grader) -> StudentRow {
     credited_tests: credited.map(test => "{test.name}").join(" "),
     status: grade.status,
     standing: status_label(grade.status),
-    is_flooding: is_flooding(grader.folders[student], grader.now),
+    is_flooding: is_in_flood,
+    flood_badge: if is_in_flood { "Flooding" } else { none },
     is_limited: grader.policy.is_limited[student],
   }
 }
@@ -97,7 +100,7 @@ pub view StudentTable() {
       match field {
         "name" => <StudentLink student={row.student}/>
         "standing" => <span class="keyed grade-{row.status.name}">{row.standing}</span>
-        "is_flooding" => if row.is_flooding { <span class="badge warning">"Flooding"</span> }
+        "is_flooding" => if row.flood_badge is some(word) { <span class="badge warning">{word}</span> }
         "is_limited" => {
           <input
             type="checkbox"
