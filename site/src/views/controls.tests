@@ -46,3 +46,12 @@ test "limiting moves the flooders to the back without dropping anything, and can
   tab.click("Lift limits")
   expect text_of(tab, ".block") == before and tab.is_disabled("Lift limits")
 }
+
+test "the note on skipping promises only what's proved, whether or not results are reused" {
+  set_time_limit(120s)
+  tab = open_after(0)
+  note = ".control:has([aria-label='Skip superseded attempts']) small"
+  expect text_of(tab, note) == "A student's last on-time attempt is never skipped."
+  tab.click("Reuse results")
+  expect text_of(tab, note) == "A student's last on-time attempt is never skipped."
+}
