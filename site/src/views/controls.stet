@@ -22,7 +22,7 @@ pub view Controls() {
       is_on={@policy.skips_superseded}
       on.flip={shift.decide(:skip_superseded(value))}
     >
-      "A student's last on-time attempt always runs."
+      "A student's last on-time attempt is never skipped."
     </Switch>
     <Switch
       label="Reuse results"
