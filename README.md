@@ -8,10 +8,6 @@ It's a web page with no server, written in Stet. Stet's pages are experimental, 
     stet prove
     stet test
 
-## Open question
-
-**Should resent code take results that a replacement has made obsolete?** The ticket for "Reuse results" makes no exception, but a result is only ever stored if it comes from the version in force, and reusing one would tell a student what a replaced test said. So for now an attempt with an obsolete result isn't a match until it has been rerun. If no other matches, the submission waits for a machine and runs all eight tests.
-
 ## Using it
 
 Press **Start the shift**. The line at the top always suggests a next step.
@@ -139,7 +135,8 @@ A limit slows a student down without shutting them out. It never refuses a submi
 "Reuse results" starts off, and is saved, listed and rewound like any decision.
 
 - While it's on, a submission with the same code as one of that student's reported attempts takes that attempt's results, with no machine, and is reported in the same second. Code is the same when it gives the same eight answers.
-- An attempt is a match only while all its results are current (see the open question). Of several matches, the newest is used. It gives its stored results, which after an audit may not be what its student was told.
+- An attempt with an obsolete result is no match until it has been rerun, since reusing it would tell the student what a replaced test said. If no other matches, the submission waits for a machine and runs all eight tests.
+- Of several matches, the newest is used. It gives its stored results, which after an audit may not be what its student was told.
 - Otherwise it's an attempt like any other. It has its own time, supersedes older attempts, counts toward flooding, and is rerun after a replacement. The student hears its report and acts on it. It adds no row to Changed grades.
 - It isn't a turn. It doesn't start or lengthen a hold, and a held student gets it at once too.
 - It never stands in line, so a skipped attempt's place passes over it, to the next attempt that had been sent by the second of the skip. If there's none, the student has stopped waiting, and the place is gone.
@@ -182,7 +179,7 @@ These must always hold.
 - An attempt is superseded only by a newer one on the same side of midnight. One that's already on a machine is left to finish.
 - Skipping costs a student nothing in line, whether it's by the switch or by hand. The next attempt that's waiting stands where the first of the skipped ones stood, and "Longest in the queue" counts from then. The attempt keeps its own time of submission, which is what's shown and what decides lateness. A limited student keeps that place too, among held work and once the limit is lifted. A rerun takes no skipped attempt's place.
 - Where an attempt's place doesn't count from its own submission, its row in the queue says from when, and why: a skipped attempt, the student's last turn, or a hold. The queue is in the planned order, so for a student's later attempts that can be a turn or a hold that's still to come.
-- A rerun is of the replaced test alone. A *regrade* is a rerun of an attempt that counts, and its student is told the result. An *audit* is a rerun of an older attempt that was reported by midnight. Audits use only idle machines and tell nobody, so Misled may not be whole by midnight. New results matter more then.
+- A rerun is of the replaced test alone. A *regrade* is a rerun of an attempt that counts, and its student is told the result. An *audit* is a rerun of an older attempt that was reported by midnight. Audits use only idle machines and tell nobody, so by midnight Misled may not be whole, or know what everyone was first told. New results matter more then.
 - Changed grades has a row each time that a regrade, an audit or a choice of credit moves a grade, even if it moves back, and says which did. Someone whose newer attempt was already waiting isn't regraded, and so appears only under Misled. If a test is replaced while a machine is running it, that result is thrown away, and the new version is run.
 - Misled has one row for each student and test, with the earliest report that's known to be wrong, whichever attempt it was of. Of two in one second, it's the older attempt's. While any attempt of theirs that was first reported by that second has an obsolete result in that test, "First told that" says "Not known yet", and "At" says "By" that time, and still sorts by it. The note above the table says why, while there are any such rows.
 - A table's search finds a row by the words and numbers that it shows, such as "+15", "Provisional" or "Flooding". It leaves out times, and the queue's "Attempt", "Why there" and "Skip".
