@@ -111,7 +111,7 @@ These smaller things are proved too.
 - The downloaded file. It's read back through generated runs, and on the page before, during and after the reruns of a replacement.
 - How the students behave. That includes stopping at 12:30 am.
 - Saving and rewinding. Generated decisions, on short nights, have to replay as the same night.
-- All that's drawn. Page tests use the controls and read back the figures, lists and charts, and search each table for what its first ten rows show. They check that what a square's or a bar's tooltip says is written out too, for those with no mouse.
+- All that's drawn. Page tests use the controls and read back the figures, lists and charts, and try each search on what its table's first ten rows show. They check that what a square's or a bar's tooltip says is written out too, for those with no mouse.
 
 ## What's checked as it runs
 
@@ -181,7 +181,8 @@ These must always hold.
 - Where an attempt's place doesn't count from its own submission, its row in the queue says from when, and why: a skipped attempt, the student's last turn, or a hold. The queue is in the planned order, so for a student's later attempts that can be a turn or a hold that's still to come.
 - A rerun is of the replaced test alone. A *regrade* is a rerun of an attempt that counts, and its student is told the result. An *audit* is a rerun of an older attempt that was reported by midnight. Audits use only idle machines and tell nobody, so by midnight Misled may not be whole, or know what everyone was first told. New results matter more then.
 - Changed grades has a row each time that a regrade, an audit or a choice of credit moves a grade, even if it moves back, and says which did. Someone whose newer attempt was already waiting isn't regraded, and so appears only under Misled. If a test is replaced while a machine is running it, that result is thrown away, and the new version is run.
-- Misled has one row for each student and test, with the earliest report that's known to be wrong, whichever attempt it was of. Of two in one second, it's the older attempt's. While any attempt of theirs that was first reported by that second has an obsolete result in that test, "First told that" says "Not known yet", and "At" says "By" that time, and still sorts by it. The note above the table says why, while there are any such rows.
+- Misled has one row for each student and test, with the earliest report that's known to be wrong, whichever attempt it was of. Of two in one second, it's the older attempt's.
+- While any attempt of that student's that was first reported by the row's second has an obsolete result in that test, "First told that" says "Not known yet", and "At" says "By" that time, and still sorts by it. The note above the table says why, while there are any such rows.
 - A table's search finds a row by the words and numbers that it shows, such as "+15", "Provisional" or "Flooding". It leaves out times, and the queue's "Attempt", "Why there" and "Skip".
 - No job is taken off a machine. So regrades that borrowed idle machines can be over their share until they finish. One that's superseded meanwhile still finishes, and runs any other test that has been replaced by then.
 - The clock holds while any dialog is open, including the question "Start over?". Decline that, and it plays on or stays paused, as it was.

@@ -99,7 +99,7 @@ spec fn has_rows_for_first(count: Int, test: Test, grader: Grader, rows: [Misled
 }
 
 pub fn find_misled(grader: Grader) -> List<Misled> {
-  // Each row has the time of a wrong report that its student really heard, and any verdict is its.
+  // A row's time, and its verdict if it has one, are from a wrong report that its student heard.
   claim every row in result {
     quotes_a_wrong_report(row, grader.folders[row.student], grader.suite)
   }
@@ -157,7 +157,10 @@ fn misled_by(test: Test, student: Student, folder: Folder, suite: Suite) -> Misl
     }
   }
 
-  claim if result is some(row) { (row.told_passed is none) == awaits_a_rerun(row, folder, suite) }
+  claim if result is some(row) {
+    (row.told_passed is none) == awaits_a_rerun(row, folder, suite)
+  }
+
   claim if result is some(row) {
     row.told_passed is none or has_no_wrong_report_before(row, folder, suite)
   }

@@ -100,7 +100,9 @@ pub view StudentTable() {
       match field {
         "name" => <StudentLink student={row.student}/>
         "standing" => <span class="keyed grade-{row.status.name}">{row.standing}</span>
-        "is_flooding" => if row.flood_badge is some(word) { <span class="badge warning">{word}</span> }
+        "is_flooding" => if row.flood_badge is some(word) {
+          <span class="badge warning">{word}</span>
+        }
         "is_limited" => {
           <input
             type="checkbox"
