@@ -2,7 +2,7 @@ import json
 import test_tabs { css, open_tab, wait }
 import ./rules/assignment { Test }
 import ./simulation/whole_nights { meddle }
-import ./views/console { finish, forward, open_after, open_records, open_student, replace_test }
+import ./views/console { finish, forward, open_after, open_records, open_sheet_of, open_student, replace_test }
 
 with test_tabs
 
@@ -63,7 +63,7 @@ test "a tooltip that needs a pointer says nothing that isn't written somewhere" 
   tab = open_after(30)
   replace_test(tab, "part_hour", 9)
   on_a_machine = tab.texts(css(".owner"))[1]
-  tab.click(css(".seat[aria-label^='{on_a_machine}:']"))
+  open_sheet_of(tab, on_a_machine)
   reachable = "button:not([tabindex='-1'])"
   expect tab.count(css("[data-tip]:not({reachable}, {repeated_tips.join(", ")})")) == 0
 

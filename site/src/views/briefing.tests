@@ -1,7 +1,7 @@
-import test_tabs { css, wait }
+import test_tabs { css, role, wait }
 import ./console {
-  forward, give_credit, night_after, open_after, open_owners_night, owners_night, replace_test,
-  text_of,
+  forward, give_credit, night_after, open_after, open_mended_night, open_owners_night, open_records,
+  owners_night, replace_test, text_of,
 }
 
 with test_tabs
@@ -40,6 +40,36 @@ test "following the briefing takes the assistant through the night" {
   if tab.is_visible("Limit the flood") { tab.click("Limit the flood") }
   tab.click("See who was misled")
   expect tab.is_visible(css("[aria-selected=true] span", text: "Misled"))
+}
+
+test "once the flooders are limited, the briefing has nothing to ask but a look at the tests" {
+  set_time_limit(120s)
+  tab = open_after(0)
+  tab.click("Skip superseded attempts")
+  expect text_of(tab, ".briefing b") == "11 students are flooding the queue."
+  tab.click("Limit them")
+  expect text_of(tab, ".briefing b") == "Nothing needs you just now."
+
+  // The page opens on the Tests table, so this leaves it first.
+  open_records(tab, "Queue")
+  tab.click("See the tests")
+  expect tab.is_visible(role(:table, "Tests"))
+}
+
+test "after midnight, the briefing counts the on-time attempts in the queue, and leads to it" {
+  set_time_limit(120s)
+  tab = open_owners_night(70)
+  expect text_of(tab, "#clock, .briefing b + span")
+    == "12:10 am | The queue still has 76 on-time attempts, and no wait can make one late."
+  tab.click("See the queue")
+  expect tab.is_visible(role(:table, "Queue"))
+}
+
+test "while audits are left, the briefing says that at least so many were misled" {
+  set_time_limit(180s)
+  tab = open_mended_night(200)
+  expect text_of(tab, "#clock, .briefing b + span")
+    == "2:20 am | 91 grades changed, and at least 101 students were misled before the deadline."
 }
 
 test "the briefing doesn't count a grade that credit moved and then moved back" {

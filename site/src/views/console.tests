@@ -63,6 +63,8 @@ pub fn open_student(tab: BrowserTab, student: Int) {
   tab.click(css(".seat:nth-child({student + 1})"))
 }
 
+pub fn open_sheet_of(tab: BrowserTab, name: Str) { tab.click(css(".seat[aria-label^='{name}:']")) }
+
 // The cells of a row of the table that's showing, counting from 1.
 pub fn row_of(tab: BrowserTab, number: Int) -> Text {
   text_of(tab, "#records tbody tr:nth-child({number}) > *")

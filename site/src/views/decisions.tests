@@ -1,5 +1,7 @@
 import test_tabs { BrowserTab, css, open_tab, wait }
-import ./console { forward, open_after, open_mended_night, open_records, row_of, text_of }
+import ./console {
+  forward, open_after, open_mended_night, open_records, open_sheet_of, row_of, text_of,
+}
 
 with test_tabs
 
@@ -47,6 +49,28 @@ test "reusing results starts off, and is listed, saved and rewound" {
   tab.click(css("#decisions li:first-child button"))
   forward(tab, 10)
   expect state_of(tab) == plain and not tab.is_checked("Reuse results")
+}
+
+test "a skip and a limit are listed by their student's name, and several limits by their count" {
+  set_time_limit(120s)
+  tab = open_after(10)
+  tab.click("Limit them")
+  open_sheet_of(tab, "Maya Petrov")
+  tab.click("Skip attempt 19 by Maya Petrov")
+  expect text_of(tab, "#hold") == "Held until 10:54:47 pm."
+  expect text_of(tab, ".attempt:nth-last-child(20) :is(b, p)")
+    == "Attempt 20 | Result due at 10:48 pm."
+
+  tab.click("Limit this student")
+  tab.click("Close")
+  tab.click("Lift limits")
+  open_records(tab, "Your decisions")
+  expect tab.texts(css("#decisions li div")) == [
+    "Limited 12 students 10:40 pm",
+    "Skipped attempt 19 by Maya Petrov 10:40 pm",
+    "Lifted the limit on Maya Petrov 10:40 pm",
+    "Lifted the limit on 11 students 10:40 pm",
+  ]
 }
 
 test "dragging the slider is one decision" {

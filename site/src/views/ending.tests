@@ -57,6 +57,32 @@ test "a faulty test that's replaced after the end reopens every grade, and then 
   expect text_of(tab, ".better") == "0" and tab.texts(css(".worse")) == [tab.texts(css(".mine"))[4]]
 }
 
+test "once the last audit is done, the count of the misled is exact, and nothing is left to run" {
+  set_time_limit(240s)
+  tab = open_mended_night(0)
+  finish(tab)
+  expect text_of(tab, ".ending hgroup p")
+    == "91 grades changed, and 155 students were misled before the deadline."
+  expect tab.texts(css(".owner")) == List.filled_by(6, i => "Machine {i + 1} is idle")
+  expect text_of(tab, "#backlog") == "There's nothing to run."
+  expect text_of(tab, "#oldest dd") == "– | nobody is waiting"
+  open_records(tab, "Queue")
+  expect tab.is_visible("The queue is empty.")
+}
+
+test "a student whom two tests misled has two rows in Misled, and is counted once" {
+  set_time_limit(240s)
+  tab = open_mended_night(0)
+  replace_test(tab, "overnight", 20)
+  forward(tab, 30)
+  replace_test(tab, "overnight", 23)
+  finish(tab)
+  expect text_of(tab, "#clock, .ending hgroup p")
+    == "3:11 am | 79 grades changed, and 181 students were misled before the deadline."
+  open_records(tab, "Misled")
+  expect text_of(tab, "#records [role=status]") == "1–10 of 326"
+}
+
 test "a decision after submissions have closed doesn't move the peak wait" {
   set_time_limit(240s)
   tab = open_after(130)

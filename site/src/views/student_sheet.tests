@@ -3,8 +3,8 @@ import ../simulation/programs { with_bugs }
 import ../rules/credit_cases { after_choosing, bob, eve }
 import ../rules/reuse_cases { after_sending, ann, code_a }
 import ./console {
-  finish, forward, give_credit, night_after, open_after, open_records, open_student, replace_test,
-  text_of,
+  finish, forward, give_credit, night_after, open_after, open_mended_night, open_records,
+  open_sheet_of, open_student, replace_test, text_of,
 }
 
 with test_tabs
@@ -74,6 +74,15 @@ test "a sheet shows what the student was told, and the clock holds while it's op
   expect text_of(tab, ".misled") == "They were wrongly told that part_hour failed."
 }
 
+test "a sheet says when each attempt's rerun is due" {
+  set_time_limit(120s)
+  tab = open_mended_night(60)
+  open_sheet_of(tab, "Bruno Rossi")
+  for (number, due) in [(1, "2:11 am"), (2, "2:15 am"), (3, "2:20 am")] {
+    expect text_of(tab, ".attempt:nth-last-child({number}) p").ends_with(" Rerun due at {due}.")
+  }
+}
+
 test "case 1: Eve's sheet names her second attempt and its report, unless an earlier one counts" {
   var grader = after_choosing(:right_code_failed)
   since = "They have credit for part_hour, since the report on attempt"
@@ -126,10 +135,9 @@ test "reuse, case 6: Lena Varga's fourth attempt is reused, unless the decision 
   tab = open_after(0)
   tab.click("Reuse results")
   forward(tab, 10)
-  lena = css(".seat[aria-label^='Lena Varga:']")
   fourth = ".attempt:nth-last-child(4)"
   for _ in 0..2 {
-    tab.click(lena)
+    open_sheet_of(tab, "Lena Varga")
     expect text_of(tab, "{fourth} :is(b, span.hint, p)")
       == "Attempt 4 | 10:30:20 pm | 55 points | Same code as attempt 1. Told at once that 5 of 8 passed."
     tab.reload()
@@ -139,7 +147,7 @@ test "reuse, case 6: Lena Varga's fourth attempt is reused, unless the decision 
   tab.click("Go back to before this")
   forward(tab, 10)
   expect text_of(tab, "#clock") == "10:40 pm" and tab.texts(css(".owner")).has("Lena Varga")
-  tab.click(lena)
+  open_sheet_of(tab, "Lena Varga")
   expect tab.count(css("{fourth} .mark-running")) == 1
   expect not tab.has_text(css("dialog"), "Same code")
 }

@@ -17,6 +17,41 @@ test "the faulty test stands out in the table" {
   expect row_of(tab, 4).ends_with("% | 0 | Review")
 }
 
+test "a review shows the last three posts of those who dispute the test" {
+  set_time_limit(120s)
+  tab = open_after(30)
+  tab.click("Review part_hour")
+  expect text_of(tab, ".forum h3") == "65 students dispute this version"
+  expect tab.texts(css(".forum blockquote")) == [
+    "The grader wants $6 for 121 minutes. That can't be right. Viktor Dubois, 10:57 pm",
+    "Is anyone else failing part_hour with $9? Hugo Okafor, 10:58 pm",
+    "Did it on paper three times. It's $9. Mateo Haddad, 10:59 pm",
+  ]
+
+  tab.click("Leave it")
+  tab.click("Review overnight")
+  expect text_of(tab, ".forum > *") == "0 students dispute this version"
+}
+
+test "an answer with a dollar sign and spaces is previewed, with its change and its cost" {
+  set_time_limit(120s)
+  tab = open_after(30)
+  tab.click("Review part_hour")
+  tab.type(css(".answer input"), " $9 ")
+  expect tab.screen().lines().filter(line => line.contains("assert"))
+    == ["(Removed) assert fee(121) == 6", "(Added) assert fee(121) == 9"]
+  expect text_of(tab, ".cost h3") == "631 stored results would be obsolete"
+  expect tab.texts(css(".cost li")) == [
+    "108 to regrade, since they count toward a grade",
+    "521 to audit on idle machines, to see who was misled",
+    "2 to redo in runs under way",
+    "0 to leave, since they affect nobody",
+  ]
+
+  expect text_of(tab, ".cost p")
+    .ends_with("With the queue as it is, the regrades would end at 11:09 pm.")
+}
+
 test "a blank, senseless or unchanged answer replaces nothing, and nor does leaving" {
   set_time_limit(120s)
   tab = open_after(0)
