@@ -2,7 +2,9 @@ import json
 import test_tabs { css, open_tab, wait }
 import ./rules/assignment { Test }
 import ./simulation/whole_nights { meddle }
-import ./views/console { finish, forward, open_after, open_records, open_sheet_of, open_student, replace_test }
+import ./views/console {
+  finish, open_after, open_records, open_sheet_of, open_student, replace_test,
+}
 
 with test_tabs
 

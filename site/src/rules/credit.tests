@@ -1,9 +1,10 @@
 import ./assignment { Student }
 import ./deadline { closing }
-import ./logbook { Logbook }
 import ./misled { find_misled }
-import ./samples { correct, folder_of, has_no_cap, rounds_down, run }
-import ./steps { Step, after_steps, deserved_points, storm, watch_to_the_end }
+import ./testing/deserved { deserved_points }
+import ./testing/logbook { Logbook }
+import ./testing/samples { correct, folder_of, has_no_cap, rounds_down, run }
+import ./testing/steps { after_steps, storm, two_storms, watch_to_the_end }
 
 // Does for one attempt what an audit would.
 fn audit(edit folder: Folder, index: Size, suite: Suite) {
@@ -62,14 +63,6 @@ test "each test has its own choice, and credit from an obsolete result stands un
   expect credited_tests(folder, credits) == [:daily_cap, :whole_week]
   run(edit folder, 0, suite, midnight + 2)
   expect credited_tests(folder, credits) == [:whole_week]
-}
-
-// A storm across midnight, and then another once submissions have closed.
-pub fn two_storms(seed: u32) -> List<Step> {
-  quiet = List.filled<Step>(8, :wait(255))
-  storm(seed)
-    + quiet
-    + storm(seed +% 1).filter(it => it is :flip(_) | :give_credit(_, _) | :wait(_))
 }
 
 // Generated steps give the first three students varied nights, and the fourth is in any crowd.

@@ -5,9 +5,9 @@ import ./deadline { hour, midnight, minute }
 import ./grade { Status }
 import ./grader { Cause, Grader }
 import ./misled { find_misled }
-import ./samples { correct, rounds_down }
-import ./steps { pass_time }
 import ./suite { Suite }
+import ./testing/samples { correct, rounds_down }
+import ./testing/scenes { pass_time, wait_until }
 
 pub const ann: Student = 0
 pub const bob: Student = 1
@@ -20,8 +20,6 @@ pub const seven = [ann, bob, cy, di, eve, fay, gus]
 
 const ten_pm = 2 * hour
 const replaced_at = midnight + 40 * minute
-
-pub fn wait_until(edit grader: Grader, at: Int) { pass_time(edit grader, at - grader.now) }
 
 // The class at 12:40:00 am, when part_hour has just been replaced to expect 9.
 pub fn just_replaced(fay_starts_at: Int = midnight - 59) -> Grader {

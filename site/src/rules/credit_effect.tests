@@ -1,8 +1,9 @@
 import ./assignment { everyone }
 import ./credit_cases { after_choosing, just_replaced }
-import ./samples { correct, has_no_cap }
 import ./suite { Suite }
-import ./steps { after_steps, pass_time, storm }
+import ./testing/samples { correct, has_no_cap }
+import ./testing/scenes { pass_time }
+import ./testing/steps { after_steps, storm }
 
 test "cases 1 and 2: the preview counts the grades that would move, and their points" {
   expect Effect.of(after_choosing(:nobody), :part_hour, :right_code_failed)

@@ -1,4 +1,4 @@
-import ./samples { correct, folder_of }
+import ./testing/samples { correct, folder_of }
 
 test "six attempts are a flood until the first is half an hour old" {
   folder = folder_of([100, 200, 300, 400, 500, 600].map(at => (at, correct)))

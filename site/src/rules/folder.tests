@@ -1,5 +1,5 @@
-import ./samples { correct, folder_of, rounds_down, run }
 import ./suite { Suite }
+import ./testing/samples { correct, folder_of, rounds_down, run }
 
 test "the last attempt on each side of midnight can't be skipped" {
   times = [10, midnight, midnight, midnight + 1, midnight + 2]

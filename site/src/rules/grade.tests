@@ -1,4 +1,4 @@
-import ./samples { correct, folder_of, has_no_cap, rounds_down, run }
+import ./testing/samples { correct, folder_of, has_no_cap, rounds_down, run }
 
 const later = closing + 3600
 

@@ -1,8 +1,10 @@
 import ./deadline { closing, midnight }
-import ./logbook { Logbook }
-import ./samples { correct, has_no_cap, rounds_down }
-import ./steps {
-  Step, after_steps, deserved_points, pass_time, storm, take_steps, watch_to_the_end,
+import ./testing/deserved { deserved_points }
+import ./testing/logbook { Logbook }
+import ./testing/samples { correct, has_no_cap, rounds_down }
+import ./testing/scenes { pass_time, run_until_idle }
+import ./testing/steps {
+  Step, after_steps, replacements_and_choices, storm, take_steps, watch_to_the_end,
 }
 
 fn reported_at(grader: Grader, student: Student, index: Size) -> Int? {
@@ -87,7 +89,8 @@ test "whatever is done to the queue, everyone ends with the grade they deserve" 
 ) {
   set_time_limit(120s)
   var grader = after_steps(steps)
-  while grader.now <= closing or not grader.is_idle() { _ = grader.tick() }
+  while grader.now <= closing { _ = grader.tick() }
+  run_until_idle(edit grader)
   for student in 0..class_size {
     points = deserved_points(grader.folders[student], grader.suite, grader.credits)
     expect grader.grade(student).points == points
@@ -115,12 +118,8 @@ test "once nobody submits, a student's rows lead from the grade they had to the 
   var grader = watch_to_the_end(storm(seed), _ => {})
   var points = grader.folders.map(folder => deserved_points(folder, grader.suite, grader.credits))
   listed = grader.changes.size
-  take_steps(
-    edit grader,
-    storm(later_seed).filter(it => it is :flip(_) | :give_credit(_, _) | :wait(_)),
-    _ => {},
-  )
-  while not grader.is_idle() { _ = grader.tick() }
+  take_steps(edit grader, replacements_and_choices(later_seed), _ => {})
+  run_until_idle(edit grader)
   for change in grader.changes[listed..] {
     expect points[change.student] == change.before
     expect 0 < (change.after - change.before).abs() <= change.test.points

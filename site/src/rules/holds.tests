@@ -3,9 +3,9 @@ import ./assignment { Student }
 import ./deadline { hour, midnight, minute }
 import ./grader { Grader }
 import ./queue { Policy }
-import ./samples { correct }
-import ./steps { pass_time, set_limit }
 import ./suite { Suite }
+import ./testing/samples { correct }
+import ./testing/scenes { pass_time, set_limit }
 
 // Her number is above the others', so she wins no tie by it.
 pub const ann: Student = 299

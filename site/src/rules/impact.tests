@@ -1,7 +1,8 @@
 import ./deadline { midnight }
-import ./samples { correct, rounds_down }
-import ./steps { after_steps, pass_time, storm }
 import ./suite { Suite }
+import ./testing/samples { correct, rounds_down }
+import ./testing/scenes { pass_time, run_until_idle }
+import ./testing/steps { after_steps, storm }
 
 test "each obsolete result is counted once, by what would become of it" {
   var grader = Grader(Suite(rounds_down))
@@ -43,6 +44,6 @@ test "just as many results are left alone as the preview says" (seed: u32) {
   impact = Impact.of(grader, :part_hour, 1) else panic("no version has expected that")
   expect grader.replace_test(:part_hour, 1)
   expect count_obsolete(grader, :part_hour) == impact.obsolete()
-  while not grader.is_idle() { _ = grader.tick() }
+  run_until_idle(edit grader)
   expect count_obsolete(grader, :part_hour) == impact.left_alone
 }

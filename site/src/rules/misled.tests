@@ -1,6 +1,7 @@
-import ./logbook { Logbook }
-import ./samples { correct, rounds_down }
-import ./steps { Step, pass_time, storm, watch_to_the_end }
+import ./testing/logbook { Logbook }
+import ./testing/samples { correct, rounds_down }
+import ./testing/scenes { pass_time }
+import ./testing/steps { Step, storm, watch_to_the_end }
 
 test "the misled are those who heard a wrong verdict by midnight, on any attempt" {
   var grader = Grader(Suite(rounds_down))

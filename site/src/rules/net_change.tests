@@ -1,8 +1,9 @@
 import ./deadline { midnight }
 import ./grader { Grader }
-import ./samples { correct, has_no_cap, rounds_down }
-import ./steps { pass_time, storm, take_steps }
 import ./suite { Suite }
+import ./testing/samples { correct, has_no_cap, rounds_down }
+import ./testing/scenes { pass_time }
+import ./testing/steps { replacements_and_choices, take_steps }
 
 expect count_changed_grades([]) == 0
 
@@ -18,8 +19,7 @@ test "the grades that count as changed are those that differ from what they were
 
   pass_time(edit grader, midnight - 255)
   at_first = List.filled_by(9, student => grader.grade(student).points)
-  steps = storm(seed).filter(it => it is :flip(_) | :give_credit(_, _) | :wait(_))
-  take_steps(edit grader, steps, later => {
+  take_steps(edit grader, replacements_and_choices(seed), later => {
     differ = everyone[..9].count(student => later.grade(student).points != at_first[student])
     expect count_changed_grades(later.changes) == differ
   })

@@ -1,6 +1,6 @@
 import ./deadline { closing }
-import ./steps { Step, after_steps, siege }
-import ./samples { correct }
+import ./testing/samples { correct }
+import ./testing/steps { Step, after_steps, siege, with_reuse }
 
 // Runs the grader dry, and returns the machine, student, attempt and end of each job.
 fn what_happens(take grader: Grader) -> List<(Int, Int, Int, Int)> {
@@ -18,14 +18,14 @@ fn what_happens(take grader: Grader) -> List<(Int, Int, Int, Int)> {
   ended.sorted()
 }
 
-pub fn check_slots(grader: Grader) {
+fn check_slots(grader: Grader) {
   planned: List<(Int, Int, Int, Int)> = Plan.of(grader)
     .slots()
     .map(slot => (Int(slot.machine), Int(slot.job.student), Int(slot.job.index), slot.ends_at))
   expect planned.sorted() == what_happens(grader)
 }
 
-pub fn check_newcomer_wait(take grader: Grader) {
+fn check_newcomer_wait(take grader: Grader) {
   if grader.now > closing { return }
   promised = grader.now + Plan.of(grader).newcomer_wait
   grader.submit(299, correct)
@@ -58,4 +58,13 @@ test "a newcomer goes ahead of someone whose turn came in the same second" {
 test "a newcomer goes ahead of the attempts that a planned turn will hold" {
   grader = after_steps([:crowd(0, 0), :set_policy(false, false, 0, 0), :submit(0, 0, 2)])
   expect Plan.of(grader).newcomer_wait == 60 + 60
+}
+
+test "whatever is reused, the plan and a newcomer's wait are what the grader goes on to do" (
+  seed: u32,
+) {
+  set_time_limit(120s)
+  grader = after_steps(with_reuse(siege(seed), seed))
+  check_slots(grader)
+  check_newcomer_wait(grader)
 }

@@ -1,5 +1,5 @@
 import ./deadline { midnight }
-import ./samples { correct, folder_of, rounds_down, run }
+import ./testing/samples { correct, folder_of, rounds_down, run }
 
 test "a replaced test is rerun where it could change a grade or have misled, and nowhere else" {
   var suite = Suite(rounds_down)

@@ -1,11 +1,12 @@
 // What's rerun when tests are replaced, and on how many machines.
 import ./grader { Grader }
-import ./logbook { Line, Logbook, Start }
 import ./queue { Policy }
-import ./referee { Referee }
-import ./samples { correct, rounds_down }
-import ./steps { Step, pass_time, siege, storm, watch_to_the_end }
 import ./suite { Suite }
+import ./testing/logbook { Line, Logbook, is_out_of_turn }
+import ./testing/referee { Referee }
+import ./testing/samples { correct, rounds_down }
+import ./testing/scenes { pass_time }
+import ./testing/steps { Step, siege, storm, watch_to_the_end }
 
 test "however tests are replaced, the machines do the work that's needed, and no more" (
   seed: u32,
@@ -19,17 +20,6 @@ test "however tests are replaced, the machines do the work that's needed, and no
   })
 
   expect logbook.starts.first_where(start => start.needed != start.kind) == none
-}
-
-pub fn is_out_of_turn(start: Start) -> Bool {
-  is_share_used = start.regrading >= start.share
-  match start.kind {
-    :regrade => is_share_used and start.line.new_work > 0
-    :first_run if not start.is_first_of_new_work => true
-    :first_run if start.is_held => start.line.new_work + start.line.regrades > 0
-    :first_run => not is_share_used and start.line.regrades > 0
-    :audit => start.line != Line { audits: start.line.audits }
-  }
 }
 
 test "however tests are replaced, regrades get their share, and keep to it while new work waits" (

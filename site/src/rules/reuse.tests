@@ -1,14 +1,13 @@
 // Generated runs in which some attempts are reused and others wait. The logbook checks each
 // arrival against its own record of results.
 import ./assignment { Student }
-import ./credit { two_storms }
-import ./logbook { Line, Logbook }
 import ./misled { find_misled }
-import ./plan { check_newcomer_wait, check_slots }
-import ./referee { Referee }
-import ./reruns { is_out_of_turn }
-import ./silence { Stopwatch, longest_silence }
-import ./steps { after_steps, deserved_points, siege, storm, watch_to_the_end, with_reuse }
+import ./silence { longest_silence }
+import ./testing/deserved { deserved_points }
+import ./testing/logbook { Line, Logbook, is_out_of_turn }
+import ./testing/referee { Referee }
+import ./testing/steps { siege, storm, two_storms, watch_to_the_end, with_reuse }
+import ./testing/stopwatch { Stopwatch }
 
 const resenders: List<Student> = [0, 1, 2]
 
@@ -49,13 +48,4 @@ test "whatever is reused, the grades, their changes and who was misled are the l
     expect last.grade(student).points
       == deserved_points(last.folders[student], last.suite, last.credits)
   }
-}
-
-test "whatever is reused, the plan and a newcomer's wait are what the grader goes on to do" (
-  seed: u32,
-) {
-  set_time_limit(120s)
-  grader = after_steps(with_reuse(siege(seed), seed))
-  check_slots(grader)
-  check_newcomer_wait(grader)
 }

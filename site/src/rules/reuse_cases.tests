@@ -1,15 +1,14 @@
 // The owner's cases for reusing results, and the odd ones around them.
 import ./assignment { Program, Student }
-import ./credit_cases { wait_until }
 import ./deadline { closing, hour, midnight, minute }
 import ./flooding { is_flooding }
 import ./grade { Grade }
 import ./grader { Closed, Grader }
 import ./misled { was_misleading }
 import ./queue { Policy }
-import ./samples { correct }
-import ./steps { set_limit }
 import ./suite { Suite }
+import ./testing/samples { correct }
+import ./testing/scenes { run_until_idle, set_limit, wait_until }
 
 // Her number is above the others', so she wins no tie by it.
 pub const ann: Student = 299
@@ -44,7 +43,7 @@ fn others_send(edit grader: Grader, at: Int, count: Int) {
 
 // When each attempt is first reported if no more come in, or none if it's skipped.
 fn told_at(take grader: Grader, student: Student = ann) -> List<Int?> {
-  while not grader.is_idle() { _ = grader.tick() }
+  run_until_idle(edit grader)
   grader.folders[student].attempts.map(attempt => attempt.reports().first()?.at)
 }
 

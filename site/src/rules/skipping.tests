@@ -4,10 +4,11 @@ import ./deadline { closing, hour, midnight, minute }
 import ./grader { Grader }
 import ./plan { Plan }
 import ./queue { Policy }
-import ./referee { Referee }
-import ./samples { correct }
-import ./steps { Step, after_steps, pass_time, set_limit, watch_steps }
 import ./suite { Suite }
+import ./testing/referee { Referee }
+import ./testing/samples { correct }
+import ./testing/scenes { pass_time, run_until_idle, set_limit }
+import ./testing/steps { Step, after_steps, watch_steps }
 
 const eleven = 3 * hour
 const skipping = Policy { skips_superseded: true }
@@ -50,7 +51,7 @@ fn ann_in_a_crowd(policy: Policy, start: Int) -> Grader {
 
 // When each of the student's attempts is reported if no more come in, or none if it's skipped.
 fn report_times(take grader: Grader, student: Student) -> List<Int?> {
-  while not grader.is_idle() { _ = grader.tick() }
+  run_until_idle(edit grader)
   grader.folders[student].attempts.map(attempt => match attempt.stage {
     :reported(report) => some(report.at)
     :skipped(_) => none

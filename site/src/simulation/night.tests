@@ -1,6 +1,6 @@
 import ../rules/deadline { midnight }
-import ../rules/referee { Referee }
-import ../rules/steps { deserved_points }
+import ../rules/testing/deserved { deserved_points }
+import ../rules/testing/referee { Referee }
 import ./names { name_of }
 
 const busy_shift: List<Decision> = [

@@ -8,9 +8,9 @@ import ../rules/deadline { minute }
 import ../rules/flooding { unlimited_flooders }
 import ../rules/misled { find_misled }
 import ../rules/plan { Plan }
-import ../rules/referee { Referee }
-import ../rules/silence { Stopwatch }
-import ../rules/steps { deserved_points }
+import ../rules/testing/deserved { deserved_points }
+import ../rules/testing/referee { Referee }
+import ../rules/testing/stopwatch { Stopwatch }
 import ./advice { advise }
 import ./night { Choice, Night, shift_start }
 import ./programs { right_answer }

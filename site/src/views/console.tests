@@ -3,7 +3,7 @@ import test_tabs { BrowserTab, css, open_tab, wait }
 import ../rules/deadline { minute }
 import ../rules/flooding { unlimited_flooders }
 import ../rules/grader { Grader }
-import ../rules/samples { correct }
+import ../rules/testing/samples { correct }
 import ../simulation/night { Decision, Night, shift_start }
 
 pub fn forward(tab: BrowserTab, minutes: Int) {

@@ -1,15 +1,15 @@
 import test_tabs { BrowserTab, css }
+import ../rules/attempt { Attempt }
 import ../rules/flooding { unlimited_flooders }
-import ../rules/samples { correct, rounds_down }
-import ../rules/silence { Stopwatch }
-import ../rules/steps { deserved_points }
 import ../rules/suite { Suite }
+import ../rules/testing/deserved { deserved_points }
+import ../rules/testing/samples { correct, rounds_down }
+import ../rules/testing/stopwatch { Stopwatch }
 import ../simulation/night { Night }
 import ./console {
   finish, forward, give_credit, night_after, open_after, open_mended_night, open_owners_night,
   open_records, replace_test, text_of,
 }
-import ../rules/attempt { Attempt }
 
 with test_tabs
 

@@ -1,6 +1,7 @@
 import test_tabs { css }
 import ../rules/assignment { everyone }
 import ../rules/queue { Job }
+import ../rules/testing/scenes { run_until_idle }
 import ./console { night_after, open_after, replace_test, text_of }
 
 with test_tabs
@@ -22,7 +23,7 @@ test "each machine shows whose work it has, and its lane shows who really comes 
   expect tab.texts(css(".lane:nth-child(2) .block"))[1..] == seen
   expect (tab.attribute(css(".lane:nth-child(2) .belt"), "style") else "").contains("-1200%")
   unstarted = grader.queue().size
-  while not grader.is_idle() { _ = grader.tick() }
+  run_until_idle(edit grader)
   expect text_of(tab, "#backlog")
     == "{unstarted} more jobs are planned after these. "
       + "If nothing else comes in, the machines finish at {clock(grader.now)}."

@@ -2,12 +2,12 @@ import test_tabs { css, wait }
 import ../rules/assignment { everyone }
 import ../rules/attempt { Attempt }
 import ../rules/misled { find_misled }
-import ../rules/steps { deserved_points }
+import ../rules/testing/deserved { deserved_points }
 import ../simulation/names { name_of }
 import ../simulation/night { Decision, shift_start }
 import ./console {
-  finish, give_credit, night_after, open_after, open_mended_night, open_owners_night, owners_night,
-  open_records, replace_test, row_of, search, text_of,
+  finish, give_credit, night_after, open_after, open_mended_night, open_owners_night, open_records,
+  owners_night, replace_test, row_of, search, text_of,
 }
 import ./wording { clock }
 

@@ -1,7 +1,7 @@
 import test_tabs { css, wait }
-import ../simulation/programs { with_bugs }
 import ../rules/credit_cases { after_choosing, bob, eve }
 import ../rules/reuse_cases { after_sending, ann, code_a }
+import ../simulation/programs { with_bugs }
 import ./console {
   finish, forward, give_credit, night_after, open_after, open_mended_night, open_records,
   open_sheet_of, open_student, replace_test, text_of,

@@ -2,13 +2,15 @@ import test_tabs { BrowserTab, css, wait }
 import ../../rules/assignment { Test }
 import ../../rules/attempt { Attempt }
 import ../../rules/credit_cases { after_choosing, seven }
-import ../../rules/samples { correct }
-import ../../rules/steps { Step, after_steps, deserved_points, pass_time, storm, take_steps }
 import ../../rules/suite { Suite }
+import ../../rules/testing/deserved { deserved_points }
+import ../../rules/testing/samples { correct }
+import ../../rules/testing/scenes { pass_time }
+import ../../rules/testing/steps { Step, after_steps, replacements_and_choices, storm, take_steps }
 import ../../simulation/night { Decision }
 import ../console {
-  finish, forward, give_credit, night_after, open_after, open_owners_night, owners_night,
-  open_records, replace_test, row_of, text_of,
+  finish, forward, give_credit, night_after, open_after, open_owners_night, open_records,
+  owners_night, replace_test, row_of, text_of,
 }
 
 test "the busiest student is listed first, and can be limited from their row" with test_tabs {
@@ -148,8 +150,7 @@ test "the spreadsheet is right after each step, before submissions close and aft
 
   pass_time(edit grader, 16_200 - grader.now)
   last_moment: List<Step> = [:submit(0, 0, 0), :wait(1)]
-  for step in last_moment
-      + storm(seed).filter(it => it is :flip(_) | :give_credit(_, _) | :wait(_)) {
+  for step in last_moment + replacements_and_choices(seed) {
     take_steps(edit grader, [step], _ => {})
     check_spreadsheet(grader)
   }

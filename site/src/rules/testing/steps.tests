@@ -1,23 +1,13 @@
 // Things that can happen to a grader, for tests to generate.
 import random
-import ./assignment { Program, Student, Test }
-import ./credit { Coverage, Credits }
-import ./deadline { midnight }
-import ./folder { Folder }
-import ./grader { Grader }
-import ./queue { Policy, RerunShare }
+import ../assignment { Program, Student, Test }
+import ../credit { Coverage }
+import ../deadline { midnight }
+import ../grader { Grader }
+import ../queue { Policy, RerunShare }
+import ../suite { Suite }
 import ./samples { correct, has_no_cap, rounds_down }
-import ./suite { Suite }
-
-pub fn pass_time(edit grader: Grader, seconds: Int) {
-  for _ in 0..seconds { _ = grader.tick() }
-}
-
-pub fn set_limit(edit grader: Grader, student: Student, is_limited: Bool) {
-  var policy = copy grader.policy
-  policy.is_limited[student] = is_limited
-  grader.set_policy(policy)
-}
+import ./scenes { pass_time, set_limit }
 
 fn watch_time(edit grader: Grader, seconds: Int, watch: fn(Grader)) {
   for _ in 0..seconds {
@@ -129,6 +119,17 @@ pub fn storm(seed: u32) -> List<Step> {
   steps
 }
 
+// A storm's replacements, choices of credit and waits, with nothing submitted.
+pub fn replacements_and_choices(seed: u32) -> List<Step> {
+  storm(seed).filter(it => it is :flip(_) | :give_credit(_, _) | :wait(_))
+}
+
+// A storm across midnight, and then another once submissions have closed.
+pub fn two_storms(seed: u32) -> List<Step> {
+  quiet = List.filled<Step>(8, :wait(255))
+  storm(seed) + quiet + replacements_and_choices(seed +% 1)
+}
+
 // About half an hour in which the machines are seldom free, so that holds end while there's a line.
 // Everything happens on the half minute, which makes for ties.
 pub fn siege(seed: u32) -> List<Step> {
@@ -167,33 +168,4 @@ pub fn with_reuse(steps: [Step], seed: u32) -> List<Step> {
   }
 
   mixed
-}
-
-// Whether running the current test afresh would contradict a report that the choice covers.
-fn deserves_credit(folder: Folder, test: Test, suite: Suite, credits: Credits) -> Bool {
-  folder.attempts.any(attempt => {
-    is_right = attempt.program.answer(test) == suite.current(test).expected
-    was_misled = attempt.reports().any(it => it.at <= 14_400 and it.passed[Int(test)] != is_right)
-    match credits.of(test) {
-      :nobody => false
-      :right_code_failed => was_misled and is_right
-      :anyone_misled => was_misled
-    }
-  })
-}
-
-// The grade that the spec asks for, from nothing but what was submitted and reported, and when.
-pub fn deserved_points(folder: Folder, suite: Suite, credits: Credits = Credits {}) -> Int? {
-  credited = Test.all.filter(test => deserves_credit(folder, test, suite, credits))
-  var on_time: Int? = none, late: Int? = none
-  for attempt in folder.attempts {
-    passes = Test.all.filter(test => {
-      credited.has(test) or attempt.program.answer(test) == suite.current(test).expected
-    })
-
-    points = passes.sum(test => Int(test.points))
-    if attempt.submitted_at <= 14_400 { on_time = points } else { late = max(0, points - 20) }
-  }
-
-  [on_time, late].filter_map(it => it).max()
 }

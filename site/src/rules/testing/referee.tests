@@ -1,7 +1,7 @@
 // Judges fair turns by watching the machines. It knows nothing of the queue's order, or of the
 // grader's own record of turns.
-import ./assignment { Student, class_size }
-import ./grader { Grader }
+import ../assignment { Student, class_size }
+import ../grader { Grader }
 
 pub data Foul { at: Int, served_twice: Student, kept_waiting: Student }
 

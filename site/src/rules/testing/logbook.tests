@@ -1,13 +1,13 @@
 // A plain model of the stored results, kept by watching the machines. From the folders it takes
 // only what was submitted, when, and whether it was skipped. It calls none of the grader's rules.
-import ./assignment { Program, Student, Test }
-import ./attempt { Attempt }
-import ./credit { Coverage, Credits }
-import ./grade { Grade, Status }
-import ./grader { Cause, GradeChange, Grader, Run }
-import ./misled { Misled, Upshot }
-import ./queue { Kind }
-import ./suite { Suite, Version }
+import ../assignment { Program, Student, Test }
+import ../attempt { Attempt }
+import ../credit { Coverage, Credits }
+import ../grade { Grade, Status }
+import ../grader { Cause, GradeChange, Grader, Run }
+import ../misled { Misled, Upshot }
+import ../queue { Kind }
+import ../suite { Suite, Version }
 
 // A time at which the student was sent results, and the tests that were in force then.
 data Hearing { at: Int, suite: Suite }
@@ -39,6 +39,18 @@ pub data Start {
 
 // How many attempts have work to be done, and no machine.
 pub data Line { new_work: Int = 0, held_work: Int = 0, regrades: Int = 0, audits: Int = 0 }
+
+// Whether some other job in line should have had the machine.
+pub fn is_out_of_turn(start: Start) -> Bool {
+  is_share_used = start.regrading >= start.share
+  match start.kind {
+    :regrade => is_share_used and start.line.new_work > 0
+    :first_run if not start.is_first_of_new_work => true
+    :first_run if start.is_held => start.line.new_work + start.line.regrades > 0
+    :first_run => not is_share_used and start.line.regrades > 0
+    :audit => start.line != Line { audits: start.line.audits }
+  }
+}
 
 pub type Logbook {
   pub readonly starts: List<Start> = [],

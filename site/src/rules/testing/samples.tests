@@ -1,7 +1,7 @@
 // Programs and steps that the rules' tests share.
-import ./assignment { Program }
-import ./folder { Folder }
-import ./suite { Suite }
+import ../assignment { Program }
+import ../folder { Folder }
+import ../suite { Suite }
 
 pub const correct = Program { answers: [0, 0, 3, 6, 9, 20, 23, 140] }
 
