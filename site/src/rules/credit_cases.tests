@@ -1,61 +1,12 @@
 // The owner's cases for credit, on a class of seven.
-import ./assignment { Program, Student }
-import ./credit { Coverage, credited_tests, earliest_grounds }
-import ./deadline { hour, midnight, minute }
+import ./assignment { Student }
+import ./credit { credited_tests, earliest_grounds }
+import ./deadline { midnight, minute }
 import ./grade { Status }
 import ./grader { Cause, Grader }
 import ./misled { find_misled }
-import ./suite { Suite }
-import ./testing/samples { correct, rounds_down }
-import ./testing/scenes { pass_time, wait_until }
-
-pub const ann: Student = 0
-pub const bob: Student = 1
-pub const cy: Student = 2
-pub const di: Student = 3
-pub const eve: Student = 4
-pub const fay: Student = 5
-pub const gus: Student = 6
-pub const seven = [ann, bob, cy, di, eve, fay, gus]
-
-const ten_pm = 2 * hour
-const replaced_at = midnight + 40 * minute
-
-// The class at 12:40:00 am, when part_hour has just been replaced to expect 9.
-pub fn just_replaced(fay_starts_at: Int = midnight - 59) -> Grader {
-  submissions: List<(Int, Student, Program)> = [
-    (ten_pm, ann, correct),
-    (ten_pm, bob, rounds_down),
-    (ten_pm, cy, Program { answers: [0, 0, 3, 6, 10, 20, 23, 140] }),
-    (ten_pm, di, correct),
-    (ten_pm, eve, rounds_down),
-    (ten_pm, gus, Program { answers: [0, 0, 3, 9, 9, 20, 20, 143] }),
-    (ten_pm + 10 * minute, ann, rounds_down),
-    (ten_pm + 10 * minute, eve, correct),
-    (ten_pm + 20 * minute, eve, rounds_down),
-    (fay_starts_at, fay, correct),
-    (midnight - 30, fay, rounds_down),
-    (midnight + 10 * minute, gus, rounds_down),
-  ]
-
-  var grader = Grader(Suite(rounds_down))
-  for (at, student, program) in submissions {
-    wait_until(edit grader, at)
-    grader.submit(student, program)
-  }
-
-  wait_until(edit grader, replaced_at)
-  expect grader.replace_test(:part_hour, 9)
-  grader
-}
-
-// The class at 12:45 am, with every rerun done and then this choice made.
-pub fn after_choosing(coverage: Coverage, fay_starts_at: Int = midnight - 59) -> Grader {
-  var grader = just_replaced(fay_starts_at: fay_starts_at)
-  pass_time(edit grader, 5 * minute)
-  expect grader.give_credit(:part_hour, coverage) == (coverage != :nobody)
-  grader
-}
+import ./testing/class_of_seven { after_choosing, just_replaced, seven }
+import ./testing/scenes { ann, bob, cy, di, eve, fay, gus, pass_time, ten_pm }
 
 fn points(grader: Grader) -> List<Int?> { seven.map(it => grader.grade(it).points) }
 

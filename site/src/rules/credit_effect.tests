@@ -1,6 +1,6 @@
 import ./assignment { everyone }
-import ./credit_cases { after_choosing, just_replaced }
 import ./suite { Suite }
+import ./testing/class_of_seven { after_choosing, just_replaced }
 import ./testing/samples { correct, has_no_cap }
 import ./testing/scenes { pass_time }
 import ./testing/steps { after_steps, storm }

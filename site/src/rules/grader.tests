@@ -2,25 +2,19 @@ import ./deadline { closing, midnight }
 import ./testing/deserved { deserved_points }
 import ./testing/logbook { Logbook }
 import ./testing/samples { correct, has_no_cap, rounds_down }
-import ./testing/scenes { pass_time, run_until_idle }
+import ./testing/scenes {
+  ann, bob, grader_with, pass_time, report_times, run_until_idle, submit_at,
+}
 import ./testing/steps {
   Step, after_steps, replacements_and_choices, storm, take_steps, watch_to_the_end,
 }
 
-fn reported_at(grader: Grader, student: Student, index: Size) -> Int? {
-  :reported(report) = grader.folders[student].attempts[index].stage else return none
-  report.at
-}
-
 test "with fair turns, one student's flood doesn't hold up another" {
   (is_fair, expected) = each((true, 120), (false, 360))
-  var grader = Grader(Suite(correct))
-  grader.set_policy(Policy { is_fair })
-  for _ in 0..30 { grader.submit(0, correct) }
-  pass_time(edit grader, 1)
-  grader.submit(1, correct)
-  pass_time(edit grader, 600)
-  expect reported_at(grader, 1, 0) == expected
+  var grader = grader_with(Policy { is_fair })
+  for _ in 0..30 { grader.submit(ann, correct) }
+  submit_at(edit grader, 1, bob)
+  expect report_times(grader, bob) == [expected]
 }
 
 test "skipping leaves what's running, and the last attempt on each side of midnight" {
@@ -41,7 +35,7 @@ test "a test that's replaced while it's running is run again before the student 
   expect grader.machines[0]?.test == :part_hour
   expect grader.replace_test(:part_hour, 9)
   pass_time(edit grader, 100)
-  expect reported_at(grader, 0, 0) == 70
+  expect report_times(grader, 0) == [70]
   expect grader.grade(0).points == 100 and grader.changes.is_empty()
 }
 

@@ -1,8 +1,9 @@
 import ./deadline { minute }
-import ./holds { ann, crowded, play }
 import ./queue { Policy }
 import ./suite { Suite }
 import ./testing/samples { correct, folder_of, run }
+import ./testing/scenes { ann }
+import ./testing/scripts { crowded, play }
 import ./testing/steps { siege, storm, watch_to_the_end }
 import ./testing/stopwatch { Stopwatch }
 

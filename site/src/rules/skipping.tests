@@ -1,45 +1,23 @@
 // Skipping costs a student nothing in line.
 import ./assignment { Program, Student }
-import ./deadline { closing, hour, midnight, minute }
+import ./deadline { closing, midnight, minute }
 import ./grader { Grader }
 import ./plan { Plan }
 import ./queue { Policy }
-import ./suite { Suite }
 import ./testing/referee { Referee }
-import ./testing/samples { correct }
-import ./testing/scenes { pass_time, run_until_idle, set_limit }
+import ./testing/scenes {
+  ann, eleven_pm, grader_with, others_submit, pass_time, report_times, set_limit, submit_at,
+}
 import ./testing/steps { Step, after_steps, watch_steps }
 
-const eleven = 3 * hour
 const skipping = Policy { skips_superseded: true }
-
-// Her number is above the others', so she wins no tie by it.
-const ann: Student = 100
-
-fn grader_with(policy: Policy) -> Grader {
-  var grader = Grader(Suite(correct))
-  grader.set_policy(policy)
-  grader
-}
-
-fn submit_at(edit grader: Grader, at: Int, student: Student) {
-  pass_time(edit grader, at - grader.now)
-  grader.submit(student, correct)
-}
-
-fn six_others_submit(edit grader: Grader, at: Int) {
-  for _ in 0..6 {
-    other = grader.folders.find_where(it => it.attempts.is_empty()) else panic("the class is large")
-    submit_at(edit grader, at, other)
-  }
-}
 
 // Six others take the machines at `start`. Ann submits 10 s later, six more at 20 s, and Ann again
 // at 30 s.
 fn crowd_round_ann(edit grader: Grader, start: Int) {
-  six_others_submit(edit grader, start)
+  others_submit(edit grader, start, 6)
   submit_at(edit grader, start + 10, ann)
-  six_others_submit(edit grader, start + 20)
+  others_submit(edit grader, start + 20, 6)
   submit_at(edit grader, start + 30, ann)
 }
 
@@ -49,68 +27,58 @@ fn ann_in_a_crowd(policy: Policy, start: Int) -> Grader {
   grader
 }
 
-// When each of the student's attempts is reported if no more come in, or none if it's skipped.
-fn report_times(take grader: Grader, student: Student) -> List<Int?> {
-  run_until_idle(edit grader)
-  grader.folders[student].attempts.map(attempt => match attempt.stage {
-    :reported(report) => some(report.at)
-    :skipped(_) => none
-    :waiting => panic("the machines have stopped with work to do")
-  })
-}
-
 test "an attempt stands where the first of those skipped for it stood" {
-  var grader = ann_in_a_crowd(Policy { ..skipping, is_fair: each(true, false) }, eleven)
-  submit_at(edit grader, eleven + 40, ann)
-  expect report_times(grader, ann) == [none, none, eleven + 2 * minute]
+  var grader = ann_in_a_crowd(Policy { ..skipping, is_fair: each(true, false) }, eleven_pm)
+  submit_at(edit grader, eleven_pm + 40, ann)
+  expect report_times(grader, ann) == [none, none, eleven_pm + 2 * minute]
 }
 
 test "the plan has an attempt in the place that it took, with its own time of submission" {
-  var grader = ann_in_a_crowd(skipping, eleven)
-  submit_at(edit grader, eleven + 40, ann)
+  var grader = ann_in_a_crowd(skipping, eleven_pm)
+  submit_at(edit grader, eleven_pm + 40, ann)
   pass_time(edit grader, 10)
   plan = Plan.of(grader)
   first = plan.queued[0]
   expect first.job.student == ann and first.job.index == 2
-  expect first.job.submitted_at == eleven + 40 and first.ends_at == eleven + 2 * minute
+  expect first.job.submitted_at == eleven_pm + 40 and first.ends_at == eleven_pm + 2 * minute
   expect plan.longest_waiting().map(it => (it.student, grader.now - it.in_line_since)) == (ann, 40)
 }
 
 test "a skip by hand passes the place on too" {
-  var grader = ann_in_a_crowd(Policy { is_fair: each(true, false) }, eleven)
+  var grader = ann_in_a_crowd(Policy { is_fair: each(true, false) }, eleven_pm)
   pass_time(edit grader, 10)
   expect grader.skip(ann, 0)
-  expect report_times(grader, ann) == [none, eleven + 2 * minute]
+  expect report_times(grader, ann) == [none, eleven_pm + 2 * minute]
 }
 
 // Ann is limited, and had a turn five minutes before the crowd came.
 fn ann_held_in_a_crowd() -> Grader {
   var grader = grader_with(skipping)
   set_limit(edit grader, ann, true)
-  submit_at(edit grader, eleven - 5 * minute, ann)
-  crowd_round_ann(edit grader, eleven)
+  submit_at(edit grader, eleven_pm - 5 * minute, ann)
+  crowd_round_ann(edit grader, eleven_pm)
   grader
 }
 
 test "a held student goes behind the others, whatever place they took" {
   var grader = ann_held_in_a_crowd()
-  submit_at(edit grader, eleven + 40, ann)
-  expect report_times(grader, ann)[1..] == [none, none, eleven + 3 * minute]
+  submit_at(edit grader, eleven_pm + 40, ann)
+  expect report_times(grader, ann)[1..] == [none, none, eleven_pm + 3 * minute]
 }
 
 test "a held student has the place that they took once the limit is lifted" {
   var grader = ann_held_in_a_crowd()
   grader.set_policy(skipping)
-  expect report_times(grader, ann)[1..] == [none, eleven + 2 * minute]
+  expect report_times(grader, ann)[1..] == [none, eleven_pm + 2 * minute]
 }
 
 test "a place is used up once its student gets a machine" {
-  var grader = ann_in_a_crowd(skipping, eleven)
-  submit_at(edit grader, eleven + 40, ann)
-  six_others_submit(edit grader, eleven + 70)
-  submit_at(edit grader, eleven + 80, ann)
+  var grader = ann_in_a_crowd(skipping, eleven_pm)
+  submit_at(edit grader, eleven_pm + 40, ann)
+  others_submit(edit grader, eleven_pm + 70, 6)
+  submit_at(edit grader, eleven_pm + 80, ann)
   expect grader.is_running(ann, 2)
-  expect report_times(grader, ann) == [none, none, eleven + 2 * minute, eleven + 4 * minute]
+  expect report_times(grader, ann) == [none, none, eleven_pm + 2 * minute, eleven_pm + 4 * minute]
 }
 
 test "the last on-time attempt takes the place, and a late one is still late" {

@@ -1,7 +1,8 @@
 import ../rules/deadline { minute }
-import ../rules/holds { ann, crowded, play }
 import ../rules/plan { Plan }
 import ../rules/queue { Policy }
+import ../rules/testing/scenes { ann }
+import ../rules/testing/scripts { crowded, play }
 
 fn explanations(grader: Grader, student: Student) -> List<Text> {
   slots = Plan.of(grader).queued.filter(slot => slot.job.student == student)

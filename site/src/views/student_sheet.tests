@@ -1,6 +1,8 @@
 import test_tabs { css, wait }
-import ../rules/credit_cases { after_choosing, bob, eve }
-import ../rules/reuse_cases { after_sending, ann, code_a }
+import ../rules/queue { Policy }
+import ../rules/testing/class_of_seven { after_choosing }
+import ../rules/testing/samples { wrong_overnight }
+import ../rules/testing/scenes { ann, bob, eve, grader_with, submit_at, ten_pm }
 import ../simulation/programs { with_bugs }
 import ./console {
   finish, forward, give_credit, night_after, open_after, open_mended_night, open_records,
@@ -123,7 +125,9 @@ test "a sheet says what earned credit, and what an attempt scores with it" {
 }
 
 test "reuse, case 1: Ann's sheet says which attempt had the same code" {
-  attempts = after_sending([(7200, code_a), (7500, code_a)]).folders[ann].attempts
+  var grader = grader_with(Policy { reuses_results: true })
+  for at in [ten_pm, ten_pm + 300] { submit_at(edit grader, at, ann, program: wrong_overnight) }
+  attempts = grader.folders[ann].attempts
   expect attempts.map(it => progress(it, none)) == [
     "Told after 1 min that 7 of 8 passed.",
     "Same code as attempt 1. Told at once that 7 of 8 passed.",

@@ -8,6 +8,9 @@ pub const correct = Program { answers: [0, 0, 3, 6, 9, 20, 23, 140] }
 // This one is wrong only in part_hour, which is worth 15 points.
 pub const rounds_down = Program { answers: [0, 0, 3, 6, 6, 20, 23, 140] }
 
+// This one is wrong only in overnight, which is worth 15 points too.
+pub const wrong_overnight = Program { answers: [0, 0, 3, 6, 9, 20, 20, 140] }
+
 // This one is wrong in the last three tests, which are worth 40 points.
 pub const has_no_cap = Program { answers: [0, 0, 3, 6, 9, 30, 75, 504] }
 

@@ -1,6 +1,7 @@
 import test_tabs { css }
-import ../../rules/holds { ann, crowded, play }
 import ../../rules/plan { Plan }
+import ../../rules/testing/scenes { ann }
+import ../../rules/testing/scripts { crowded, play }
 import ../console { night_after, open_after, open_owners_night, open_records, row_of, text_of }
 import ../wording { span }
 

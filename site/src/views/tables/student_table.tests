@@ -1,8 +1,8 @@
 import test_tabs { BrowserTab, css, wait }
 import ../../rules/assignment { Test }
 import ../../rules/attempt { Attempt }
-import ../../rules/credit_cases { after_choosing, seven }
 import ../../rules/suite { Suite }
+import ../../rules/testing/class_of_seven { after_choosing, seven }
 import ../../rules/testing/deserved { deserved_points }
 import ../../rules/testing/samples { correct }
 import ../../rules/testing/scenes { pass_time }
