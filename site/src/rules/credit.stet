@@ -17,7 +17,7 @@ pub data Credits { coverages: [Coverage; test_count] = [:nobody; test_count] }
 
 pub fn Credits.of(self, test: Test) -> Coverage { @coverages[Int(test)] }
 
-// The owner's rule: the reports that a choice covers.
+// The reports that a choice covers.
 spec fn is_covered(report: Report, test: Test, coverage: Coverage) -> Bool {
   report.at <= 14_400
     and (coverage == :anyone_misled

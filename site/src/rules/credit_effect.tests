@@ -5,7 +5,7 @@ import ./testing/samples { correct, has_no_cap }
 import ./testing/scenes { pass_time }
 import ./testing/steps { after_steps, storm }
 
-test "cases 1 and 2: the preview counts the grades that would move, and their points" {
+test "the preview counts the grades that would move, and their points" {
   expect Effect.of(after_choosing(:nobody), :part_hour, :right_code_failed)
     == Effect { risen: 3, points_moved: 45 }
   expect Effect.of(after_choosing(:right_code_failed), :part_hour, :anyone_misled)

@@ -120,8 +120,7 @@ pub fn Grader.grade(self, student: Student) -> Grade {
   grade(@folders[student], @suite, @credits, @now)
 }
 
-// The owner's rule: a limited student is held for 15 minutes from their last turn, if they've had
-// one.
+// A limited student is held for 15 minutes from their last turn, if they've had one.
 spec fn Grader.is_held(self, student: Student) -> Bool {
   @policy.is_limited[student] and @turns[student].number > 0 and @now < @turns[student].at + 900
 }

@@ -7,7 +7,7 @@ spec fn net_change(student: Student, changes: [GradeChange]) -> Int {
 }
 
 pub fn count_changed_grades(changes: [GradeChange]) -> Int {
-  // The owner's rule: a student counts just when their rows don't add up to zero.
+  // A student counts just when their rows don't add up to zero.
   claim result == everyone.count(student => net_change(student, changes) != 0)
 
   var totals = [0; class_size]

@@ -92,7 +92,7 @@ test "on a night of skipping, nobody has two turns while another student waits f
 
 const reusing = [Decision { at: shift_start, choice: :reuse_results(true) }]
 
-test "case 6: on the first night, Lena Varga's fourth attempt is the first to be reused" {
+test "on the first night, Lena Varga's fourth attempt is the first to be reused" {
   set_time_limit(120s)
   var night = Night.replay(5, reusing, shift_start + 19)
   expect night.grader.folders.all(folder => not folder.attempts.any(it => it.is_reused()))

@@ -28,7 +28,7 @@ test "each replaced test has a choice of its own, which outlasts another replace
     == "Who gets credit for part_hour? | Anyone misled | Who gets credit for overnight? | Nobody"
 }
 
-test "case 7: once the owner's night is over, each choice is previewed, and can be taken back" {
+test "once the night is over, each choice is previewed, and can be taken back" {
   set_time_limit(240s)
   tab = open_owners_night(0)
   finish(tab)
@@ -44,7 +44,7 @@ test "case 7: once the owner's night is over, each choice is previewed, and can 
     == "35 grades would fall at once, by 520 points in all. | {none_await}"
 }
 
-test "case 8: a choice is listed, kept through a reload, and undone by going back" {
+test "a choice is listed, kept through a reload, and undone by going back" {
   set_time_limit(240s)
   tab = open_owners_night(0)
   give_credit(tab, "Right code failed")

@@ -115,7 +115,7 @@ test "on the owner's night, nobody goes 50 minutes without a result" {
   expect tab.texts(css(".mine"))[3] == "0" and text_of(tab, "#final .value") == "300"
 }
 
-test "cases 7 and 8: the ending offers credit, and says what it gave, whenever that was chosen" {
+test "the ending offers credit, and says what it gave, whenever that was chosen" {
   set_time_limit(240s)
   offer = "grades would rise with credit for anyone misled. Choose who gets credit"
   raised = "Credit raised 35 grades, by 520 points in all. 9 {offer}"

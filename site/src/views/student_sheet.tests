@@ -85,7 +85,7 @@ test "a sheet says when each attempt's rerun is due" {
   }
 }
 
-test "case 1: Eve's sheet names her second attempt and its report, unless an earlier one counts" {
+test "a sheet names the earliest report that earned credit, and says if it's yet to be rerun" {
   var grader = after_choosing(:right_code_failed)
   since = "They have credit for part_hour, since the report on attempt"
   expect describe_credit(eve, grader) == ["{since} 2 at 10:11 pm wrongly said that it failed."]
@@ -124,7 +124,7 @@ test "a sheet says what earned credit, and what an attempt scores with it" {
       + "{told_at} wrongly said that it passed. | 85 points | With credit, it scores 100."
 }
 
-test "reuse, case 1: Ann's sheet says which attempt had the same code" {
+test "a sheet says which attempt had the same code" {
   var grader = grader_with(Policy { reuses_results: true })
   for at in [ten_pm, ten_pm + 300] { submit_at(edit grader, at, ann, program: wrong_overnight) }
   attempts = grader.folders[ann].attempts
@@ -134,7 +134,7 @@ test "reuse, case 1: Ann's sheet says which attempt had the same code" {
   ]
 }
 
-test "reuse, case 6: Lena Varga's fourth attempt is reused, unless the decision is taken back" {
+test "a sheet shows a reused attempt, unless the decision is taken back" {
   set_time_limit(120s)
   tab = open_after(0)
   tab.click("Reuse results")

@@ -193,7 +193,7 @@ test "a replacement takes Final out of the download, until each grade is rerun" 
   })
 }
 
-test "case 1: the download gives the credit, and names its test even where it adds nothing" {
+test "the download gives the credit, and names its test even where it adds nothing" {
   grader = after_choosing(:right_code_failed)
   text = spreadsheet_of(seven.map(it => row_for(it, grader)))
   expect text.lines().map(line => "{line.cut(',').1 else ""}") == [
@@ -208,7 +208,7 @@ test "case 1: the download gives the credit, and names its test even where it ad
   ]
 }
 
-test "case 7: the table and the download show what credit adds to each grade" with test_tabs {
+test "the table and the download show what credit adds to each grade" with test_tabs {
   set_time_limit(240s)
   tab = open_owners_night(0)
   finish(tab)
