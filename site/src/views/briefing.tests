@@ -1,7 +1,7 @@
 import test_tabs { css, role, wait }
 import ./console {
-  forward, give_credit, night_after, open_after, open_mended_night, open_owners_night, open_records,
-  owners_night, replace_test, text_of,
+  forward, give_credit, mend, night_after, open_after, open_records, replace_test,
+  skip_limit_and_mend, text_of,
 }
 
 with test_tabs
@@ -58,7 +58,7 @@ test "once the flooders are limited, the briefing has nothing to ask but a look 
 
 test "after midnight, the briefing counts the on-time attempts in the queue, and leads to it" {
   set_time_limit(120s)
-  tab = open_owners_night(70)
+  tab = open_after(100, decisions: skip_limit_and_mend())
   expect text_of(tab, "#clock, .briefing b + span")
     == "12:10 am | The queue still has 76 on-time attempts, and no wait can make one late."
   tab.click("See the queue")
@@ -67,14 +67,14 @@ test "after midnight, the briefing counts the on-time attempts in the queue, and
 
 test "while audits are left, the briefing says that at least so many were misled" {
   set_time_limit(180s)
-  tab = open_mended_night(200)
+  tab = open_after(230, decisions: mend())
   expect text_of(tab, "#clock, .briefing b + span")
     == "2:20 am | 91 grades changed, and at least 101 students were misled before the deadline."
 }
 
 test "the briefing doesn't count a grade that credit moved and then moved back" {
   set_time_limit(120s)
-  tab = open_owners_night(100)
+  tab = open_after(130, decisions: skip_limit_and_mend())
   before = text_of(tab, ".briefing p")
   expect before.starts_with("The regrades are done.")
   give_credit(tab, "Anyone misled")
@@ -92,11 +92,11 @@ test "a mistaken replacement is soon disputed in its turn" {
 
 test "once the regrades are done, the briefing offers credit beside its other news" {
   set_time_limit(240s)
-  tab = open_owners_night(0)
+  tab = open_after(30, decisions: skip_limit_and_mend())
   expect text_of(tab, ".briefing b").contains("regrades to go") and tab.count(css(".offer")) == 0
 
   forward(tab, 70)
-  var night = owners_night(15_000)
+  var night = night_after(100, decisions: skip_limit_and_mend())
   listed = night.grader.changes.size
   expect night.decide(:give_credit(:part_hour, :anyone_misled))
   expect text_of(tab, ".briefing b") == "The deadline has passed."

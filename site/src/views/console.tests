@@ -4,7 +4,8 @@ import ../rules/deadline { minute }
 import ../rules/flooding { unlimited_flooders }
 import ../rules/grader { Grader }
 import ../rules/testing/samples { correct }
-import ../simulation/night { Decision, Night, shift_start }
+import ../rules/testing/scenes { eleven_pm }
+import ../simulation/night { Choice, Decision, Night, shift_start }
 
 pub fn forward(tab: BrowserTab, minutes: Int) {
   for _ in 0..minutes / 10 { tab.click("Forward 10 minutes") }
@@ -14,42 +15,46 @@ pub fn finish(tab: BrowserTab) {
   while not tab.is_disabled("Play") { forward(tab, 10) }
 }
 
-// The page, some tens of minutes after 10:30 pm.
-pub fn open_after(minutes: Int) -> BrowserTab {
+// The faulty test is put right at 11 pm.
+pub fn mend() -> List<Decision> {
+  [Decision { at: eleven_pm, choice: :replace(:part_hour, 9) }]
+}
+
+// Before that, at 10:40 pm, skipping is turned on and the flooders are limited.
+pub fn skip_limit_and_mend() -> List<Decision> {
+  grader = night_after(10).grader
+  flooders = unlimited_flooders(grader)
+  expect flooders.size == 12
+  choices: List<Choice> = [:skip_superseded(true), :limit(flooders, true)]
+  choices.map(choice => Decision { at: grader.now, choice }) + mend()
+}
+
+// The page on the first night, some tens of minutes after 10:30 pm. Any decisions are made on the
+// way, with its own controls.
+pub fn open_after(minutes: Int, decisions: List<Decision> = []) -> BrowserTab {
   tab = open_tab("/")
-  forward(tab, minutes)
+  var passed = 0
+  for decision in decisions {
+    due = (decision.at - shift_start) / minute
+    forward(tab, due - passed)
+    passed = due
+    decide(tab, decision.choice)
+  }
+
+  forward(tab, minutes - passed)
   tab
 }
 
-// The first night, some tens of minutes after its only decision: mending part_hour at 11 pm.
-pub fn open_mended_night(minutes: Int) -> BrowserTab {
-  tab = open_after(30)
-  replace_test(tab, "part_hour", 9)
-  forward(tab, minutes)
-  tab
-}
-
-// The first night as its owner played it, some tens of minutes after 11 pm.
-pub fn open_owners_night(minutes: Int) -> BrowserTab {
-  tab = open_after(10)
-  tab.click("Skip superseded attempts")
-  tab.click("Limit them")
-  expect tab.is_visible("12 limited")
-  forward(tab, 20)
-  replace_test(tab, "part_hour", 9)
-  forward(tab, minutes)
-  tab
-}
-
-// The same night, as the grader has it at `until`, with any further decisions.
-pub fn owners_night(until: Int, further: List<Decision> = []) -> Night {
-  decisions = [
-    Decision { at: 9600, choice: :skip_superseded(true) },
-    Decision { at: 9600, choice: :limit(unlimited_flooders(night_after(10).grader), true) },
-    Decision { at: 10_800, choice: :replace(:part_hour, 9) },
-  ]
-
-  Night.replay(5, decisions + further, until)
+fn decide(tab: BrowserTab, choice: Choice) {
+  match choice {
+    :skip_superseded(true) => tab.click("Skip superseded attempts")
+    :limit(flooders, true) => {
+      tab.click("Limit them")
+      expect tab.is_visible("{flooders.size} limited")
+    }
+    :replace(test, expected) => replace_test(tab, test.name, expected)
+    else => panic("no test has needed to make this choice on its way yet")
+  }
 }
 
 // The night that the page should be showing, for a test to work out its own answers from.

@@ -1,7 +1,7 @@
 import test_tabs { BrowserTab, css }
 import ./console {
-  finish, forward, give_credit, open_after, open_owners_night, open_records, preview_credit,
-  replace_test, text_of,
+  finish, forward, give_credit, open_after, open_records, preview_credit, replace_test,
+  skip_limit_and_mend, text_of,
 }
 
 with test_tabs
@@ -30,7 +30,7 @@ test "each replaced test has a choice of its own, which outlasts another replace
 
 test "once the night is over, each choice is previewed, and can be taken back" {
   set_time_limit(240s)
-  tab = open_owners_night(0)
+  tab = open_after(30, decisions: skip_limit_and_mend())
   finish(tab)
   none_await = "0 grades would be awaiting audit."
   expect preview_credit(tab, "Anyone misled")
@@ -46,7 +46,7 @@ test "once the night is over, each choice is previewed, and can be taken back" {
 
 test "a choice is listed, kept through a reload, and undone by going back" {
   set_time_limit(240s)
-  tab = open_owners_night(0)
+  tab = open_after(30, decisions: skip_limit_and_mend())
   give_credit(tab, "Right code failed")
   forward(tab, 90)
   tab.reload()

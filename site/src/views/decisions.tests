@@ -1,7 +1,5 @@
 import test_tabs { BrowserTab, css, open_tab, wait }
-import ./console {
-  forward, open_after, open_mended_night, open_records, open_sheet_of, row_of, text_of,
-}
+import ./console { forward, mend, open_after, open_records, open_sheet_of, row_of, text_of }
 
 with test_tabs
 
@@ -159,7 +157,7 @@ test "starting over asks first, and a new class has another faulty test" {
 
 test "the clock holds while starting over is in question, and then goes on as it was" {
   set_time_limit(120s)
-  tab = open_mended_night(30)
+  tab = open_after(60, decisions: mend())
   open_records(tab, "Your decisions")
   tab.click("300×")
   tab.click("Play")

@@ -1,14 +1,13 @@
 import test_tabs { BrowserTab, css }
 import ../rules/attempt { Attempt }
-import ../rules/flooding { unlimited_flooders }
 import ../rules/suite { Suite }
 import ../rules/testing/deserved { deserved_points }
 import ../rules/testing/samples { correct, rounds_down }
 import ../rules/testing/stopwatch { Stopwatch }
 import ../simulation/night { Night }
 import ./console {
-  finish, forward, give_credit, night_after, open_after, open_mended_night, open_owners_night,
-  open_records, replace_test, text_of,
+  finish, forward, give_credit, mend, night_after, open_after, open_records, replace_test,
+  skip_limit_and_mend, text_of,
 }
 
 with test_tabs
@@ -59,7 +58,7 @@ test "a faulty test that's replaced after the end reopens every grade, and then 
 
 test "once the last audit is done, the count of the misled is exact, and nothing is left to run" {
   set_time_limit(240s)
-  tab = open_mended_night(0)
+  tab = open_after(30, decisions: mend())
   finish(tab)
   expect text_of(tab, ".ending hgroup p")
     == "91 grades changed, and 155 students were misled before the deadline."
@@ -72,7 +71,7 @@ test "once the last audit is done, the count of the misled is exact, and nothing
 
 test "a student whom two tests misled has two rows in Misled, and is counted once" {
   set_time_limit(240s)
-  tab = open_mended_night(0)
+  tab = open_after(30, decisions: mend())
   replace_test(tab, "overnight", 20)
   forward(tab, 30)
   replace_test(tab, "overnight", 23)
@@ -91,20 +90,22 @@ test "a decision after submissions have closed doesn't move the peak wait" {
   expect tab.texts(css(".mine"))[0] == "27 min"
 }
 
-test "on the owner's night, nobody goes 50 minutes without a result" {
+test "with skipping, limits and a mended test, nobody goes 50 minutes without a result" {
   set_time_limit(240s)
+  decisions = skip_limit_and_mend()
   var night = night_after(10), stopwatch = Stopwatch()
-  expect night.decide(:skip_superseded(true))
-  expect night.decide(:limit(unlimited_flooders(night.grader), true))
   while not night.is_over() {
-    if night.now() == 10_800 { expect night.decide(:replace(:part_hour, 9)) }
+    for decision in decisions {
+      if decision.at == night.now() { expect night.decide(decision.choice) }
+    }
+
     night.run_until(night.now() + 1)
     stopwatch.watch(night.grader)
   }
 
   expect stopwatch.longest < 50 * 60
 
-  tab = open_owners_night(0)
+  tab = open_after(30, decisions: decisions)
   finish(tab)
   expect text_of(tab, ".ending dl > :nth-child(1) > *")
     == "Peak wait for a newcomer | {span(night.waits.max() else 0)} | 27 min with nobody on duty"
@@ -119,7 +120,7 @@ test "the ending offers credit, and says what it gave, whenever that was chosen"
   set_time_limit(240s)
   offer = "grades would rise with credit for anyone misled. Choose who gets credit"
   raised = "Credit raised 35 grades, by 520 points in all. 9 {offer}"
-  tab = open_owners_night(0)
+  tab = open_after(30, decisions: skip_limit_and_mend())
   finish(tab)
   expect text_of(tab, "#credit-given") == "Credit raised no grades. 44 {offer}"
   figures = text_of(tab, ".mine, #final .value")
@@ -133,7 +134,7 @@ test "the ending offers credit, and says what it gave, whenever that was chosen"
   expect text_of(tab, "#credit-given") == "Credit raised 44 grades, by 655 points in all."
   expect text_of(tab, ".mine, #final .value") == figures
 
-  early = open_owners_night(0)
+  early = open_after(30, decisions: skip_limit_and_mend())
   give_credit(early, "Right code failed")
   finish(early)
   early.reload()
@@ -153,7 +154,7 @@ fn rows_of_changes(tab: BrowserTab) -> Text {
 
 test "a wrong replacement that's put right adds rows, but no changed grades" {
   set_time_limit(240s)
-  tab = open_mended_night(0)
+  tab = open_after(30, decisions: mend())
   finish(tab)
   expect text_of(tab, ".ending hgroup p").starts_with("91 grades changed, ")
   replace_test(tab, "overnight", 32)
@@ -166,7 +167,7 @@ test "a wrong replacement that's put right adds rows, but no changed grades" {
 
 test "a grade that credit puts back where it was hasn't changed" {
   set_time_limit(240s)
-  tab = open_mended_night(0)
+  tab = open_after(30, decisions: mend())
   finish(tab)
   give_credit(tab, "Anyone misled")
   expect text_of(tab, ".ending hgroup p").starts_with("91 grades changed, ")

@@ -1,13 +1,14 @@
-import test_tabs { css, wait }
+import test_tabs { css }
 import ../rules/assignment { everyone }
 import ../rules/attempt { Attempt }
 import ../rules/misled { find_misled }
 import ../rules/testing/deserved { deserved_points }
+import ../rules/testing/scenes { eleven_pm }
 import ../simulation/names { name_of }
 import ../simulation/night { Decision, shift_start }
 import ./console {
-  finish, give_credit, night_after, open_after, open_mended_night, open_owners_night, open_records,
-  owners_night, replace_test, row_of, search, text_of,
+  finish, give_credit, mend, night_after, open_after, open_records, replace_test, row_of, search,
+  skip_limit_and_mend, text_of,
 }
 import ./wording { clock }
 
@@ -78,14 +79,14 @@ test "after a correction, the lists say whose grade changed and who was misled" 
 
 test "each row of Changed grades says what moved the grade" {
   set_time_limit(240s)
-  tab = open_owners_night(0)
+  tab = open_after(30, decisions: skip_limit_and_mend())
   give_credit(tab, "Right code failed")
   finish(tab)
   give_credit(tab, "Nobody")
   open_records(tab, "Changed grades")
 
-  choice = Decision { at: 10_800, choice: :give_credit(:part_hour, :right_code_failed) }
-  changes = owners_night(20_000, [choice]).grader.changes
+  choice = Decision { at: eleven_pm, choice: :give_credit(:part_hour, :right_code_failed) }
+  changes = night_after(180, decisions: skip_limit_and_mend() + [choice]).grader.changes
   (audits, regrades) =
     (changes.filter(it => it.cause == :audit), changes.filter(it => it.cause == :regrade))
   rises = regrades.count(it => it.after > it.before)
@@ -97,8 +98,7 @@ test "each row of Changed grades says what moved the grade" {
 
   // The student whom the first audit raised was lowered again by the last choice.
   name = name_of(audits[0].student)
-  tab.type(css("#records input[type=search]"), name)
-  wait(1s)
+  search(tab, name)
   expect text_of(tab, "#records tbody tr > :nth-child(3)").ends_with("An audit | Your choice")
   expect text_of(tab, "#records tbody .badge").ends_with("+15 | −15")
 }
@@ -109,10 +109,10 @@ fn failed_by_midnight_though_right(attempt: Attempt) -> Bool {
 
 test "Misled shows who has credit, even while another replacement has emptied its list" {
   set_time_limit(240s)
-  tab = open_owners_night(0)
+  tab = open_after(30, decisions: skip_limit_and_mend())
   finish(tab)
   give_credit(tab, "Right code failed")
-  grader = owners_night(20_000).grader
+  grader = night_after(180, decisions: skip_limit_and_mend()).grader
   covered = everyone.filter(it => grader.folders[it].attempts.any(failed_by_midnight_though_right))
   listed = find_misled(grader).map(it => it.student).sorted_by(it => name_of(it))
   marks = listed[..10].map(it => if covered.has(it) { "Yes" } else { "No" })
@@ -133,7 +133,7 @@ const unsearched: List<Text> = ["At", "Attempt", "Submitted", "Result due", "Why
 
 test "in every table, a row is found by a search for all that it shows" {
   set_time_limit(480s)
-  tab = open_mended_night(60)
+  tab = open_after(90, decisions: mend())
   give_credit(tab, "Anyone misled")
   open_records(tab, each("Queue", "Students", "Changed grades", "Misled"))
   headings = tab.texts(css("#records thead th"))
@@ -152,10 +152,9 @@ test "in every table, a row is found by a search for all that it shows" {
 
 test "on a phone, Misled has room for the whole of its longest outcome" {
   set_time_limit(120s)
-  tab = open_owners_night(30)
+  tab = open_after(60, decisions: skip_limit_and_mend())
   open_records(tab, "Misled")
-  tab.type(css("#records input[type=search]"), "though")
-  wait(1s)
+  search(tab, "though")
   outcome = css("#records tbody tr:first-child .status")
   expect tab.texts(outcome) == ["Fails, though an earlier one worked"]
   for width in [320, 360, 390] {

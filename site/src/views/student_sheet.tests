@@ -5,8 +5,8 @@ import ../rules/testing/samples { wrong_overnight }
 import ../rules/testing/scenes { ann, bob, eve, grader_with, submit_at, ten_pm }
 import ../simulation/programs { with_bugs }
 import ./console {
-  finish, forward, give_credit, night_after, open_after, open_mended_night, open_records,
-  open_sheet_of, open_student, replace_test, text_of,
+  finish, forward, give_credit, mend, night_after, open_after, open_records, open_sheet_of,
+  open_student, replace_test, text_of,
 }
 
 with test_tabs
@@ -78,7 +78,7 @@ test "a sheet shows what the student was told, and the clock holds while it's op
 
 test "a sheet says when each attempt's rerun is due" {
   set_time_limit(120s)
-  tab = open_mended_night(60)
+  tab = open_after(90, decisions: mend())
   open_sheet_of(tab, "Bruno Rossi")
   for (number, due) in [(1, "2:11 am"), (2, "2:15 am"), (3, "2:20 am")] {
     expect text_of(tab, ".attempt:nth-last-child({number}) p").ends_with(" Rerun due at {due}.")

@@ -1,9 +1,9 @@
 import test_tabs
-import ../console { open_mended_night, open_records, search, text_of }
+import ../console { mend, open_after, open_records, search, text_of }
 
 test "a search finds a row by its change and its grade now, as well as the rest" with test_tabs {
   set_time_limit(120s)
-  tab = open_mended_night(60)
+  tab = open_after(90, decisions: mend())
   open_records(tab, "Changed grades")
   for (words, count) in [
     ("", 91),

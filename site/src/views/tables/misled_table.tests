@@ -1,7 +1,6 @@
 import test_tabs { BrowserTab, css }
 import ../../rules/misled { find_misled }
-import ../../simulation/night { Decision }
-import ../console { finish, forward, night_after, open_mended_night, open_records, search, text_of }
+import ../console { finish, forward, mend, night_after, open_after, open_records, search, text_of }
 import ../wording { clock }
 
 with test_tabs
@@ -27,7 +26,7 @@ fn first_told(tab: BrowserTab, name: Str) -> Text {
 
 test "what a student was first told isn't known until their earlier reports have been rerun" {
   set_time_limit(240s)
-  tab = open_mended_night(60)
+  tab = open_after(90, decisions: mend())
   open_records(tab, "Misled")
   expect text_of(tab, "#clock, [aria-selected=true] .badge") == "12:00 am | 92"
   expect first_told(tab, "Bruno Rossi") == "Not known yet | By 10:59 pm"
@@ -51,11 +50,11 @@ test "what a student was first told isn't known until their earlier reports have
 
 test "rows that aren't known yet sort by their time among the rest, and can be picked out" {
   set_time_limit(120s)
-  tab = open_mended_night(60)
+  tab = open_after(90, decisions: mend())
   open_records(tab, "Misled")
   tab.type("Rows per page", "100")
   tab.click(css("#records th button", text: "At"))
-  night = night_after(90, decisions: [Decision { at: 10_800, choice: :replace(:part_hour, 9) }])
+  night = night_after(90, decisions: mend())
   times = tab.texts(css("#records tbody tr > :nth-child(4)"))
   expect times.map(it => it.replace("By ", ""))
     == find_misled(night.grader).map(it => it.told_at).sorted().map(it => clock(it))

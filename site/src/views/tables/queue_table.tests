@@ -2,7 +2,9 @@ import test_tabs { css }
 import ../../rules/plan { Plan }
 import ../../rules/testing/scenes { ann }
 import ../../rules/testing/scripts { crowded, play }
-import ../console { night_after, open_after, open_owners_night, open_records, row_of, text_of }
+import ../console {
+  night_after, open_after, open_records, row_of, search, skip_limit_and_mend, text_of,
+}
 import ../wording { span }
 
 with test_tabs
@@ -19,7 +21,7 @@ test "the queue's first row is the job that runs next, and only superseded rows 
   expect row_of(tab, 1).contains("{exact_clock(next.submitted_at)} | 1 | {clock(grader.now + 60)}")
 
   hers = jobs.filter(job => name_of(job.student) == "Maya Petrov")
-  tab.type(css("#records input[type=search]"), "Maya Petrov")
+  search(tab, "Maya Petrov")
   expect tab.count(css("#records tbody tr")) == hers.size
   expect tab.count(css("#records button", text: "Skip")) == hers.size - 1
   tab.click("Skip attempt {hers[0].index + 1} by Maya Petrov")
@@ -35,7 +37,7 @@ test "a skipped row's place goes to the next attempt, which shows its own time o
   oldest = copy grader.queue().min_by(job => job.submitted_at) else panic("there's a queue")
   name = name_of(oldest.student)
   open_records(tab, "Queue")
-  tab.type(css("#records input[type=search]"), name)
+  search(tab, name)
   cells = css("#records tbody tr:nth-child(1) > *")
   place_and_due = tab.texts(cells)[4..6]
 
@@ -64,7 +66,7 @@ test "a row says when a hold ends, and then that its place counts from there" {
 
 test "at 11:50 the queue is out of order by submission, but in order by what its rows say" {
   set_time_limit(120s)
-  tab = open_owners_night(50)
+  tab = open_after(80, decisions: skip_limit_and_mend())
   open_records(tab, "Queue")
   var submitted = List<Text>(), places = List<Text>(), reasons = Set<Text>()
 
@@ -94,7 +96,7 @@ test "a held student's rows and sheet say when the hold ends, until the limit is
     else panic("someone on a machine has more to run")
   hold = "Held until {exact_clock(run.started_at + 900)}."
   open_records(tab, "Queue")
-  tab.type(css("#records input[type=search]"), name_of(run.job.student))
+  search(tab, name_of(run.job.student))
   for is_limited in [true, false] {
     tab.click(css("#records tbody tr:nth-child(1) .link"))
     tab.click("Limit this student")

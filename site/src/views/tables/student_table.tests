@@ -1,4 +1,4 @@
-import test_tabs { BrowserTab, css, wait }
+import test_tabs { BrowserTab, css }
 import ../../rules/assignment { Test }
 import ../../rules/attempt { Attempt }
 import ../../rules/suite { Suite }
@@ -9,8 +9,8 @@ import ../../rules/testing/scenes { pass_time }
 import ../../rules/testing/steps { Step, after_steps, replacements_and_choices, storm, take_steps }
 import ../../simulation/night { Decision }
 import ../console {
-  finish, forward, give_credit, night_after, open_after, open_owners_night, open_records,
-  owners_night, replace_test, row_of, text_of,
+  finish, forward, give_credit, night_after, open_after, open_records, replace_test, row_of, search,
+  skip_limit_and_mend, text_of,
 }
 
 test "the busiest student is listed first, and can be limited from their row" with test_tabs {
@@ -42,7 +42,7 @@ test "the download has everyone's grade, whatever is being searched for" with te
   set_time_limit(120s)
   tab = open_after(0)
   open_records(tab, "Students")
-  tab.type(css("#records input[type=search]"), "Maya")
+  search(tab, "Maya")
   tab.click("Download all grades")
   lines = csv.decode<Line>(tab.downloads()[0].text(), ',')
   grader = night_after(0).grader
@@ -210,19 +210,18 @@ test "the download gives the credit, and names its test even where it adds nothi
 
 test "the table and the download show what credit adds to each grade" with test_tabs {
   set_time_limit(240s)
-  tab = open_owners_night(0)
+  tab = open_after(30, decisions: skip_limit_and_mend())
   finish(tab)
   give_credit(tab, "Anyone misled")
   lines = download(tab)
-  var night = owners_night(20_000)
+  var night = night_after(180, decisions: skip_limit_and_mend())
   expect night.decide(:give_credit(:part_hour, :anyone_misled))
   expect lines == everyone.map(it => expected_line(it, night.grader))
   expect lines.count(it => it.credit == 15) == 43
 
   // An on-time 75 becomes 90, and overtakes a late 80.
   overtaken = lines.first_where(it => it.credit == 10) else panic("one student gains just 10")
-  tab.type(css("#records input[type=search]"), overtaken.name)
-  wait(1s)
+  search(tab, overtaken.name)
   expect tab.texts(css("#records thead th"))[3] == "Credit"
   expect row_of(tab, 1).contains(" | 90 | 10 | Final | ")
 }
