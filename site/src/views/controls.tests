@@ -1,5 +1,5 @@
 import test_tabs { css }
-import ./console { forward, night_after, open_after, text_of }
+import ./console { forward, measure_wait, night_after, open_after, replace_test, text_of }
 
 with test_tabs
 
@@ -54,4 +54,18 @@ test "the note on skipping promises only what's proved, whether or not results a
   expect text_of(tab, note) == "A student's last on-time attempt is never skipped."
   tab.click("Reuse results")
   expect text_of(tab, note) == "A student's last on-time attempt is never skipped."
+}
+
+test "giving regrades more machines makes new work wait longer" {
+  set_time_limit(120s)
+  tab = open_after(20)
+  replace_test(tab, "part_hour", 9)
+  tab.type("Machines for regrades", "0")
+  expect text_of(tab, "#wait .value") == "9 min"
+
+  var night = night_after(20)
+  expect night.decide(:replace(:part_hour, 9)) and night.decide(:share_with_reruns(5))
+  tab.type("Machines for regrades", "5")
+  expect measure_wait(night.grader) > 600
+  expect text_of(tab, "#wait .value") == span(measure_wait(night.grader))
 }

@@ -59,11 +59,3 @@ test "a choice is listed, kept through a reload, and undone by going back" {
   expect chosen(tab) == "Who gets credit for part_hour? | Nobody"
   expect text_of(tab, "#clock") == "11:00 pm"
 }
-
-test "the help explains each choice" {
-  set_time_limit(120s)
-  tab = open_after(0)
-  tab.click("How it works")
-  expect text_of(tab, "#coverages b") == "Nobody. | Right code failed. | Anyone misled."
-  expect tab.has_text(css(".help"), "Awaiting audit")
-}

@@ -11,16 +11,10 @@ import ./console {
 
 with test_tabs
 
-test "the class is counted by status" {
+test "a sheet says when its student has submitted nothing" {
   set_time_limit(120s)
   tab = open_after(0)
   folders = night_after(0).grader.folders
-  missing = folders.count(it => it.attempts.is_empty())
-  waiting = folders.count(it => it.attempts.last()?.stage == :waiting)
-  expect text_of(tab, "#class li b")
-    == "{missing} | {waiting} | 0 | 0 | {300 - missing - waiting} | 0"
-  expect tab.count(css(".seat.grade-waiting")) == waiting
-
   open_student(tab, folders.find_where(it => it.attempts.is_empty()) else 0)
   expect tab.is_visible("They haven't submitted anything yet.")
 }

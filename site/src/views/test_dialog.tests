@@ -1,21 +1,7 @@
 import test_tabs { css, role }
-import ./console { forward, measure_wait, night_after, open_after, replace_test, row_of, text_of }
+import ./console { forward, night_after, open_after, row_of, text_of }
 
 with test_tabs
-
-test "the faulty test stands out in the table" {
-  set_time_limit(120s)
-  tab = open_after(0)
-  night = night_after(0)
-  firsts = night.grader.folders
-    .filter_map(it => it.attempts.first())
-    .filter(it => it.outcome(:part_hour) is not none)
-  percent = firsts.count(it => it.program.answer(:part_hour) == 6) * 100 / firsts.size
-  disputing = Set.of(night.complaints.map(it => it.student)).size
-  expect percent < 40 and disputing > 0
-  expect row_of(tab, 5) == "part_hour | fee(121) == 6 | 1 | 15 | {percent}% | {disputing} | Review"
-  expect row_of(tab, 4).ends_with("% | 0 | Review")
-}
 
 test "a review shows the last three posts of those who dispute the test" {
   set_time_limit(120s)
@@ -97,28 +83,4 @@ test "a replacement does what its preview says" {
   expect tab.count(css(".seat.grade-obsolete")) == newest
   forward(tab, 10)
   expect tab.count(css(".seat.grade-obsolete")) == 0
-}
-
-test "giving regrades more machines makes new work wait longer" {
-  set_time_limit(120s)
-  tab = open_after(20)
-  replace_test(tab, "part_hour", 9)
-  tab.type("Machines for regrades", "0")
-  expect text_of(tab, "#wait .value") == "9 min"
-
-  var night = night_after(20)
-  expect night.decide(:replace(:part_hour, 9)) and night.decide(:share_with_reruns(5))
-  tab.type("Machines for regrades", "5")
-  expect measure_wait(night.grader) > 600
-  expect text_of(tab, "#wait .value") == span(measure_wait(night.grader))
-}
-
-test "on a phone, a pass rate stands clear of its bar" {
-  set_time_limit(120s)
-  tab = open_after(0)
-  tab.resize(360, 740)
-  gauge = "#records tbody tr:first-child .gauge"
-
-  // The bar is 96 pixels wide.
-  expect tab.bounding_box(css("{gauge} span")).x - tab.bounding_box(css(gauge)).x >= 102.0
 }

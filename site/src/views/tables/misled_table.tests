@@ -1,7 +1,12 @@
 import test_tabs { BrowserTab, css }
+import ../../rules/attempt { Attempt }
 import ../../rules/misled { find_misled }
-import ../console { finish, forward, mend, night_after, open_after, open_records, search, text_of }
+import ../console {
+  finish, forward, give_credit, mend, night_after, open_after, open_records, replace_test, row_of,
+  search, skip_limit_and_mend, text_of,
+}
 import ../wording { clock }
+import ./first_fault { answers, skip_and_mend_at_once, was_misjudged }
 
 with test_tabs
 
@@ -22,6 +27,35 @@ fn first_told(tab: BrowserTab, name: Str) -> Text {
   cells = text_of(tab, "#records tbody tr > :is(:nth-child(3), :nth-child(4))")
   search(tab, "")
   cells
+}
+
+test "until a test is replaced, nobody is misled" {
+  set_time_limit(120s)
+  tab = open_after(0)
+  open_records(tab, "Misled")
+  expect tab.is_visible("Nobody is known to have been misled.")
+}
+
+test "after a correction, Misled lists those whom the faulty test misjudged" {
+  set_time_limit(180s)
+  tab = open_after(0, decisions: skip_and_mend_at_once())
+  open_records(tab, "Misled")
+  expect text_of(tab, "#records .hint").contains("The list may grow")
+  finish(tab)
+  expect not text_of(tab, "#records .hint").contains("The list may grow")
+
+  early = night_after(0).grader.folders
+  told = everyone.filter(student => early[student].attempts.any(was_misjudged))
+  first = told.min_by(student => name_of(student)) else panic("somebody was told")
+  some(:reported(report)) =
+    early[first].attempts.first_where(was_misjudged)?.stage else panic("they were told")
+  verdict = if report.passed[4] { "Wrong code passed" } else { "Right code failed" }
+  grader = night_after(300, decisions: skip_and_mend_at_once()).grader
+  last = grader.folders[first].attempts.last_where(it => it.submitted_at <= 14_400)
+  upshot = if last is some(attempt) and answers(attempt, 9) { "Passes" } else { "Fails" }
+  expect text_of(tab, "[aria-selected=true] .badge") == "{told.size}"
+  expect row_of(tab, 1)
+    == "{name_of(first)} | part_hour | {verdict} | {clock(report.at)} | {upshot} | No"
 }
 
 test "what a student was first told isn't known until their earlier reports have been rerun" {
@@ -64,4 +98,44 @@ test "rows that aren't known yet sort by their time among the rest, and can be p
   tab.press("escape")
   expect tab.texts(css("#records tbody tr > :nth-child(4)"))
     == times.filter(it => it.starts_with("By "))
+}
+
+fn failed_by_midnight_though_right(attempt: Attempt) -> Bool {
+  answers(attempt, 9) and attempt.reports().any(it => it.at <= 14_400 and not it.passed[4])
+}
+
+test "Misled shows who has credit, even while another replacement has emptied its list" {
+  set_time_limit(240s)
+  tab = open_after(30, decisions: skip_limit_and_mend())
+  finish(tab)
+  give_credit(tab, "Right code failed")
+  grader = night_after(180, decisions: skip_limit_and_mend()).grader
+  covered = everyone.filter(it => grader.folders[it].attempts.any(failed_by_midnight_though_right))
+  listed = find_misled(grader).map(it => it.student).sorted_by(it => name_of(it))
+  marks = listed[..10].map(it => if covered.has(it) { "Yes" } else { "No" })
+  expect marks.has("Yes") and marks.has("No")
+  expect text_of(tab, "#records tbody tr > :last-child") == marks.join(" | ")
+  expect tab.count(css(".unlisted")) == 0
+
+  replace_test(tab, "part_hour", 10)
+  open_records(tab, "Misled")
+  expect text_of(tab, ".unlisted summary")
+    == "{covered.size} more students have credit for part_hour, from results that are yet to be rerun"
+  tab.press_in(css(".unlisted summary"), "enter")
+  expect tab.texts(css(".unlisted button")) == covered.map(it => name_of(it)).sorted()
+}
+
+test "on a phone, Misled has room for the whole of its longest outcome" {
+  set_time_limit(120s)
+  tab = open_after(60, decisions: skip_limit_and_mend())
+  open_records(tab, "Misled")
+  search(tab, "though")
+  outcome = css("#records tbody tr:first-child .status")
+  expect tab.texts(outcome) == ["Fails, though an earlier one worked"]
+  for width in [320, 360, 390] {
+    tab.resize(width, 740)
+    (words, row) =
+      (tab.bounding_box(outcome), tab.bounding_box(css("#records tbody tr:first-child")))
+    expect words.x + words.width <= row.x + row.width and not tab.overflows_horizontally(outcome)
+  }
 }
