@@ -1,7 +1,8 @@
 import ./assignment { Student }
 import ./deadline { closing, minute }
 import ./grade { Status }
-import ./grader { Cause, Grader }
+import ./grade_change { Cause }
+import ./grader { Grader }
 import ./misled { find_misled }
 import ./testing/class_of_seven { after_choosing, just_replaced, seven }
 import ./testing/deserved { deserved_points }

@@ -5,23 +5,12 @@ import ./credit { Coverage, Credits }
 import ./deadline { closing }
 import ./folder { Folder, is_one_wait, keeps_reports, keeps_submissions }
 import ./grade { Grade, final_grade_stays, grade, has_settled_credit, is_settled }
+import ./grade_change { Cause, GradeChange }
 import ./queue { Job, Kind, Policy, Turn, all_jobs, came_during_wait, machine_count, work_needed }
 import ./suite { Suite, Version }
 
 // A job that a machine took at `started_at`, and the test that it's running until `ends_at`.
 pub data Run { job: Job, started_at: Int, test: Test, version: Version, ends_at: Int }
-
-// What moved a grade.
-pub type Cause = regrade | audit | choice
-
-pub data GradeChange {
-  student: Student,
-  test: Test,
-  cause: Cause,
-  at: Int,
-  before: Int,
-  after: Int,
-}
 
 // A submission came after closing time.
 pub data Closed {}

@@ -1,7 +1,7 @@
 // The line at the top, which says what's going on and offers the obvious next step.
 import ../dialogs
 import ../rules/credit_effect { could_rise }
-import ../rules/net_change { count_changed_grades }
+import ../rules/grade_change { count_changed_grades }
 import ../rules/queue { hold_length }
 import ../shift
 import ../simulation/advice { advise }

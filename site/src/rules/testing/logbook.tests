@@ -4,7 +4,8 @@ import ../assignment { Program, Student, Test }
 import ../attempt { Attempt }
 import ../credit { Coverage, Credits }
 import ../grade { Grade, Status }
-import ../grader { Cause, GradeChange, Grader, Run }
+import ../grade_change { Cause, GradeChange }
+import ../grader { Grader, Run }
 import ../misled { Misled, Upshot }
 import ../queue { Kind }
 import ../suite { Suite, Version }

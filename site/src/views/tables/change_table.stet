@@ -2,7 +2,7 @@ import fields
 import extra/data_table { DataTable, column }
 import ../../rules/assignment { Student }
 import ../../rules/grade { Grade }
-import ../../rules/grader { Cause, GradeChange }
+import ../../rules/grade_change { Cause, GradeChange }
 import ../../shift
 import ../../simulation/names { name_of }
 import ../statuses { describe_grade }
