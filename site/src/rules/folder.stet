@@ -63,6 +63,16 @@ pub spec fn keeps_reports(before: [Attempt], after: [Attempt]) -> Bool {
   }
 }
 
+// Whether each stored result is as it was, or else comes from the version that's in force.
+pub spec fn gains_only_current(before: [Attempt], after: [Attempt], suite: Suite) -> Bool {
+  before.size <= after.size and every i in 0..after.size {
+    every test: Test {
+      after[i].outcome(test) == before.get(i)?.outcome(test)
+        or after[i].outcome(test)?.version == suite.current(test)
+    }
+  }
+}
+
 // Whether all that has happened is that results were brought up to date, attempts were skipped, and
 // reports were sent after midnight.
 pub spec fn only_catches_up(before: [Attempt], after: [Attempt], suite: Suite) -> Bool {
