@@ -59,7 +59,7 @@ pub fn Attempt.reusing(source: Attempt, index: Size, now: Int) -> Attempt {
 pub fn Attempt.is_reused(self) -> Bool { @same_as is not none }
 
 pub fn Attempt.is_late(self) -> Bool {
-  claim result == (@submitted_at > deadline.midnight)
+  claim result == (@submitted_at > 14_400)
 
   deadline.is_late(@submitted_at)
 }
@@ -106,7 +106,7 @@ pub fn Attempt.seconds_needed(self, suite: Suite) -> Int {
 // The points for the stored results, less any penalty. A credited test counts as passed.
 pub fn Attempt.score(self, credited: [Test] = []) -> Int {
   // Credit can't take a score past full marks, or lift the penalty for being late.
-  claim 0 <= result <= if @submitted_at > deadline.midnight { 80 } else { 100 }
+  claim 0 <= result <= if @submitted_at > 14_400 { 80 } else { 100 }
 
   earned = Test.all.sum(test => {
     if @passed(test) or credited.has(test) { Int(test.points) } else { 0 }

@@ -1,4 +1,8 @@
 // The night's timetable. A time is a number of seconds since submissions opened, at 8 pm.
+//
+// Code uses these constants. Claims and spec functions, in every file, write the numbers out
+// instead, so that a slip in a constant fails a proof: midnight is 14_400, closing is 16_200, and
+// queue.stet's `hold_length` is 900.
 
 pub const minute = 60
 pub const hour = 60 * minute

@@ -1,7 +1,6 @@
 // All of one student's attempts, oldest first. Only this file can change them.
 import ./assignment { Program, Test }
 import ./attempt { Attempt }
-import ./deadline { midnight }
 import ./suite { Suite, Version }
 
 pub type Folder { pub readonly attempts: List<Attempt> }
@@ -38,8 +37,8 @@ pub spec fn decides_grade(attempts: [Attempt], index: Int) -> Bool {
 
 pub spec fn is_last_on_time(attempts: [Attempt], index: Int) -> Bool {
   0 <= index < attempts.size
-    and attempts[index].submitted_at <= midnight
-    and every later in index + 1..attempts.size { attempts[later].submitted_at > midnight }
+    and attempts[index].submitted_at <= 14_400
+    and every later in index + 1..attempts.size { attempts[later].submitted_at > 14_400 }
 }
 
 pub spec fn keeps_submissions(before: [Attempt], after: [Attempt]) -> Bool {
@@ -82,7 +81,7 @@ pub spec fn only_catches_up(before: [Attempt], after: [Attempt], suite: Suite) -
         after[i].outcome(test) == before[i].outcome(test) or after[i].has_current(test, suite)
       }
       and every report in before[i].told() { after[i].told().has(report) }
-      and every report in after[i].told() { report.at > midnight or before[i].told().has(report) }
+      and every report in after[i].told() { report.at > 14_400 or before[i].told().has(report) }
   }
 }
 

@@ -1,3 +1,4 @@
+import ./deadline { midnight }
 import ./suite { Suite }
 import ./testing/samples { correct, folder_of, rounds_down, run }
 

@@ -5,7 +5,7 @@ import ./attempt { Attempt }
 import ./credit {
   Credits, credited_tests, deserves_credit, is_credit_settled, is_in_doubt, settled_credit_stays,
 }
-import ./deadline { closing, midnight }
+import ./deadline { closing }
 import ./folder { Folder, decides_grade, keeps_submissions, only_catches_up }
 import ./suite { Suite }
 
@@ -27,7 +27,7 @@ spec fn fresh_score(attempt: Attempt, suite: Suite, credited: [Test]) -> Int {
     if passes or credited.has(test) { Int(test.points) } else { 0 }
   })
 
-  if attempt.submitted_at > midnight { max(0, earned - 20) } else { earned }
+  if attempt.submitted_at > 14_400 { max(0, earned - 20) } else { earned }
 }
 
 spec fn deserved_tests(all: [Attempt], suite: Suite, credits: Credits) -> [Test] {
@@ -88,7 +88,7 @@ fn status_in(folder: Folder, suite: Suite, credits: Credits, now: Int) -> Status
   spec all = folder.attempts
   spec is_graded = all.size > 0 and is_settled(all, suite)
   claim (result == :final)
-    == (is_graded and has_settled_credit(all, suite, credits) and now > closing)
+    == (is_graded and has_settled_credit(all, suite, credits) and now > 16_200)
   claim (result == :awaiting_audit) == (is_graded and not has_settled_credit(all, suite, credits))
 
   var is_waiting = false, is_obsolete = false
@@ -215,7 +215,7 @@ pub proof fn final_grade_stays(
   credits: Credits,
   now: Int,
 ) {
-  require now <= closing or only_catches_up(before.attempts, after.attempts, suite)
+  require now <= 16_200 or only_catches_up(before.attempts, after.attempts, suite)
 
   spec earlier = grade(before, suite, credits, now)
   claim earlier.status != :final or grade(after, suite, credits, now) == earlier

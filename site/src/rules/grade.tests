@@ -1,3 +1,4 @@
+import ./deadline { midnight }
 import ./testing/samples { correct, folder_of, has_no_cap, rounds_down, run }
 
 const later = closing + 3600

@@ -45,7 +45,7 @@ pub proof fn reruns_find_the_misleading(folder: Folder, index: Size, test: Test,
   spec attempt = folder.attempts[index]
   spec deserves_to_pass = attempt.program.answer(test) == suite.current(test).expected
   spec was_told_otherwise = any report in attempt.reports() {
-    report.at <= midnight and report.passed[Int(test)] != deserves_to_pass
+    report.at <= 14_400 and report.passed[Int(test)] != deserves_to_pass
   }
 
   claim if was_misleading(attempt, test, suite) { was_told_otherwise }
@@ -56,7 +56,7 @@ pub proof fn reruns_find_the_misleading(folder: Folder, index: Size, test: Test,
 
 // Whether this report came by midnight, and running the current test afresh would contradict it.
 spec fn is_wrong(report: Report, attempt: Attempt, test: Test, suite: Suite) -> Bool {
-  report.at <= midnight
+  report.at <= 14_400
     and report.passed[Int(test)] != (attempt.program.answer(test) == suite.current(test).expected)
 }
 

@@ -92,7 +92,7 @@ pub fn work_needed(folder: Folder, index: Size, suite: Suite) -> Kind? {
   // An obsolete result is rerun just where it's part of a grade, or where the student heard it in
   // time to act on it. Every other attempt is left alone, unless it has yet to be graded.
   spec counts = decides_grade(folder.attempts, index)
-  spec was_heard_in_time = any told in given.reports() { told.at <= deadline.midnight }
+  spec was_heard_in_time = any told in given.reports() { told.at <= 14_400 }
   claim (result == :regrade) == (not is_current and counts and given.stage is :reported(_))
   claim (result == :audit) == (not is_current and not counts and was_heard_in_time)
   claim (result == :first_run) == (given.stage is :waiting)

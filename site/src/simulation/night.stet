@@ -51,7 +51,7 @@ pub type Night {
   // No decision, and nothing that the class does, loses a submission or changes its time.
   claim every method { keeps_folders(old @grader.folders, @grader.folders) }
   // Each wait on record is for a minute that has come, and at which a student could submit.
-  claim (@waits.size - 1) * minute <= min(@grader.now, closing)
+  claim (@waits.size - 1) * minute <= min(@grader.now, 16_200)
 
 pub fn Night.new(seed: u32) -> Night {
   fault = possible_faults[Int(seed) % possible_faults.size]

@@ -7,7 +7,7 @@ pub data Closed {}
 // Whatever the queue or the policy, a submission is taken until closing time, and is stamped with
 // the present time.
 pub fn Grader.submit(edit self, student: Student, program: Program) {
-  claim fails == (old @now > closing)
+  claim fails == (old @now > 16_200)
   claim if fails { identical(self, old self) }
   claim if succeeds {
     @folders[student].attempts.size == old @folders[student].attempts.size + 1
