@@ -44,7 +44,7 @@ pub fn Lineup.of(grader: Grader) -> Lineup {
 
 fn Lineup.enter(edit self, position: Size, now: Int) {
   rank = @policy.rank(@jobs[position], @turns[@jobs[position].student], now, 0)
-  @lines[rank.0].push((rank, position), goes_first)
+  @lines[rank.lane_number].push((rank, position), goes_first)
 }
 
 fn Lineup.lane(self, position: Size, now: Int, regrading: Int) -> Lane {
@@ -63,7 +63,7 @@ pub fn Lineup.start_next(edit self, now: Int, regrading: Int) -> (Job, Turn)? {
   @end_holds(now)
   heads = @lines.filter_map(line => line.peek())
   (rank, position) = try heads.min_by(((_, at)) => Int(@lane(at, now, regrading)))
-  @lines[rank.0].pop(goes_first)
+  @lines[rank.lane_number].pop(goes_first)
 
   job = copy @jobs[position]
   last_turn = copy @turns[job.student]

@@ -3,7 +3,7 @@
 import ./assignment { Student, full_run_seconds }
 import ./grader { Grader, Run }
 import ./lineup { Lineup }
-import ./queue { Job, Kind, Lane, Rank, Turn, machine_count }
+import ./queue { Job, Kind, Rank, Turn, machine_count }
 
 // `last_turn` is the student's latest when the job comes to start, or now if it's on a machine.
 pub data Slot { job: Job, machine: Size, starts_at: Int, ends_at: Int, last_turn: Turn }
@@ -98,7 +98,7 @@ fn end_of(run: Run, grader: Grader) -> Int {
 
 // A newcomer goes ahead of anyone whose last turn is in this very second or later, and anyone whose
 // hold has yet to end.
-fn is_ahead_of_newcomer(rank: Rank, now: Int) -> Bool { rank <= (Int(Lane.new_work), now, 0, now) }
+fn is_ahead_of_newcomer(rank: Rank, now: Int) -> Bool { rank <= Rank.of_newcomer(now) }
 
 fn first_free(latest: [Slot?], now: Int) -> (Size, Int) {
   var best: (Size, Int) = (0, latest[0]?.ends_at else now)

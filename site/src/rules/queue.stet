@@ -10,10 +10,11 @@ pub const machine_count = 6
 // How long a limited student is held after each turn.
 pub const hold_length = 15 * deadline.minute
 
+// Either kind of rerun can move a grade: a regrade by the attempt's score, and both by credit.
 pub type Kind =
   | first_run
-  | regrade  // A rerun that could change a grade.
-  | audit    // A rerun of a superseded attempt, which shows whether its report was misleading.
+  | regrade  // A rerun of an attempt that counts. Its student is told the result.
+  | audit    // A rerun of a superseded attempt, to see if its report misled. Nobody is told.
 
 pub data Job {
   student: Student,
@@ -74,8 +75,24 @@ pub type Lane = urgent_reruns | new_work | other_reruns | held_work | audits
 // What a place in line counts from.
 pub type Reason = submission | skip | turn | hold
 
-// The lowest rank goes first.
-pub type Rank = (Int, Int, Int, Int)
+// Where a job stands in line. The lowest goes first, and each field settles a tie in those above.
+pub data Rank {
+  lane_number: Int,
+
+  // The time that its place in that lane counts from.
+  since: Int,
+
+  // With fair turns, whoever had their last turn first goes first. Otherwise this is 0.
+  last_turn_number: Int,
+  in_line_since: Int,
+}
+
+pub Rank is Ordered
+
+// The rank of an attempt that's sent now, by someone who has had no turn.
+pub fn Rank.of_newcomer(now: Int) -> Rank {
+  Rank { lane_number: Int(Lane.new_work), since: now, last_turn_number: 0, in_line_since: now }
+}
 
 pub fn work_needed(folder: Folder, index: Size, suite: Suite) -> Kind? {
   require index < folder.attempts.size
@@ -189,8 +206,12 @@ pub fn Policy.place(self, job: Job, last_turn: Turn, now: Int) -> (Int, Reason) 
 
 pub fn Policy.rank(self, job: Job, last_turn: Turn, now: Int, regrading: Int) -> Rank {
   (since, _) = @place(job, last_turn, now)
-  turn_number = if @is_fair and job.kind == :first_run { last_turn.number } else { 0 }
-  (Int(@lane(job, last_turn, now, regrading)), since, turn_number, job.in_line_since)
+  Rank {
+    lane_number: Int(@lane(job, last_turn, now, regrading)),
+    since,
+    last_turn_number: if @is_fair and job.kind == :first_run { last_turn.number } else { 0 },
+    in_line_since: job.in_line_since,
+  }
 }
 
 // The position of the job that a free machine should take.
