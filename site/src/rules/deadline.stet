@@ -2,7 +2,7 @@
 //
 // Code uses these constants. Claims and spec functions, in every file, write the numbers out
 // instead, so that a slip in a constant fails a proof: midnight is 14_400, closing is 16_200, and
-// queue.stet's `hold_length` is 900.
+// turns.stet's `hold_length` is 900.
 
 pub const minute = 60
 pub const hour = 60 * minute

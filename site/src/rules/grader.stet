@@ -8,8 +8,9 @@ import ./deadline { closing }
 import ./folder { Folder, gains_only_current, is_one_wait, keeps_reports, keeps_submissions }
 import ./grade { Grade, final_grade_stays, grade, has_settled_credit, is_settled }
 import ./grade_change { Cause, GradeChange }
-import ./queue { Job, Kind, Policy, Turn, all_jobs, came_during_wait, machine_count, work_needed }
+import ./queue { Job, Kind, Policy, all_jobs, came_during_wait, machine_count, work_needed }
 import ./suite { Suite, Version }
+import ./turns { Turn, Turns }
 
 part grader/submissions, grader/settings, grader/dispatch, grader/machines
 
@@ -20,9 +21,8 @@ pub type Grader {
   pub readonly machines: [Run?; machine_count] = [none; machine_count],
   pub readonly policy: Policy = Policy {},
   pub readonly credits: Credits = Credits {},
-  pub readonly turns: [Turn; class_size] = [Turn {}; class_size],
+  pub readonly turns: Turns = Turns(),
   pub readonly changes: List<GradeChange> = [],
-  pub readonly turn_count: Int = 0,
 }
   claim @folders.size == class_size
   // Whatever the grader does, each submission stays in its student's folder, with its time and its
@@ -35,9 +35,8 @@ pub type Grader {
   }
   claim every method except [tick] { @now == old @now }
   // A student is held just when they're limited, and had a turn less than 15 minutes ago.
-  claim @turn_count >= 0
   claim every student: Student {
-    is_true_to_limit(@turns[student], @policy.is_limited[student], @now)
+    is_true_to_limit(@turns.last[student], @policy.is_limited[student], @now)
   }
   // The tests in force only change when one is replaced.
   claim every method except [replace_test] { @suite == old @suite }

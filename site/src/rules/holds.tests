@@ -19,7 +19,7 @@ test "after 15 minutes, a held attempt stands in line from the end of the hold" 
 test "each turn starts a new hold, but a held attempt takes a spare machine" {
   grader = play(crowded + [(40, :submit(ann))], policy: Policy { is_fair: each(true, false) })
   expect report_times(grader, ann) == minutes_after(ten_pm, [1, 22, 32])
-  expect grader.turns[ann].hold_end() == ten_pm + 46 * minute
+  expect grader.turns.last[ann].hold_end() == ten_pm + 46 * minute
 }
 
 test "an attempt that takes a skipped one's place is held just as long" {
@@ -67,7 +67,7 @@ test "a held student's rerun isn't held, and isn't a turn" {
   script: Script = [(0, :submit(ann)), (0, :others(119)), (10, :limit(true))]
   grader = play(script + [(minute, :replace_a_test)], minutes: 5)
   expect grader.grade(ann).points == 85 and grader.queue().size > 60
-  expect grader.turns[ann].hold_end() == ten_pm + 15 * minute
+  expect grader.turns.last[ann].hold_end() == ten_pm + 15 * minute
 }
 
 test "a limit that comes too late to hold a student doesn't let anyone pass them twice" {

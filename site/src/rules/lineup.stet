@@ -2,7 +2,8 @@
 // would choose them, without looking through them all for each one.
 import ./assignment { class_size }
 import ./grader { Grader }
-import ./queue { Job, Lane, Policy, Rank, Turn }
+import ./queue { Job, Lane, Policy, Rank }
+import ./turns { Turn, Turns }
 
 // A job's rank, and then its position in the queue, which settles a tie.
 type Entry = (Rank, Size)
@@ -10,8 +11,7 @@ type Entry = (Rank, Size)
 fn goes_first(a: Entry, b: Entry) -> Bool { a < b }
 
 pub type Lineup {
-  turns: [Turn; class_size],
-  turn_count: Int,
+  turns: Turns,
   policy: Policy,
   jobs: List<Job>,
 
@@ -23,7 +23,6 @@ pub type Lineup {
 pub fn Lineup.of(grader: Grader) -> Lineup {
   var lineup = Lineup {
     turns: grader.turns,
-    turn_count: grader.turn_count,
     policy: grader.policy,
     jobs: grader.queue(),
     lines: Lane.all.map(_ => Heap<Entry>()),
@@ -43,12 +42,12 @@ pub fn Lineup.of(grader: Grader) -> Lineup {
 }
 
 fn Lineup.enter(edit self, position: Size, now: Int) {
-  rank = @policy.rank(@jobs[position], @turns[@jobs[position].student], now, 0)
+  rank = @policy.rank(@jobs[position], @turns.last[@jobs[position].student], now, 0)
   @lines[rank.lane_number].push((rank, position), goes_first)
 }
 
 fn Lineup.lane(self, position: Size, now: Int, regrading: Int) -> Lane {
-  @policy.lane(@jobs[position], @turns[@jobs[position].student], now, regrading)
+  @policy.lane(@jobs[position], @turns.last[@jobs[position].student], now, regrading)
 }
 
 // Moves the attempts whose holds have ended in among the new work.
@@ -66,10 +65,9 @@ pub fn Lineup.start_next(edit self, now: Int, regrading: Int) -> (Job, Turn)? {
   @lines[rank.lane_number].pop(goes_first)
 
   job = copy @jobs[position]
-  last_turn = copy @turns[job.student]
+  last_turn = copy @turns.last[job.student]
   if job.kind == :first_run {
-    @turn_count += 1
-    @turns[job.student] = @policy.turn_for(job.student, now, @turn_count)
+    @turns.record(job.student, now, @policy.is_limited[job.student])
     if @next_attempt(position) is some(next) { @enter(next, now) }
   }
 

@@ -3,7 +3,8 @@
 import ./assignment { Student, full_run_seconds }
 import ./grader { Grader, Run }
 import ./lineup { Lineup }
-import ./queue { Job, Kind, Rank, Turn, machine_count }
+import ./queue { Job, Kind, Rank, machine_count }
+import ./turns { Turn }
 
 // `last_turn` is the student's latest when the job comes to start, or now if it's on a machine.
 pub data Slot { job: Job, machine: Size, starts_at: Int, ends_at: Int, last_turn: Turn }
@@ -82,7 +83,7 @@ fn running_slots(grader: Grader) -> List<Slot> {
     ends_at = end_of(run, grader)
     is_superseded = grader.folders[run.job.student].is_superseded(run.job.index)
     job = Job { ..run.job, is_superseded }
-    last_turn = grader.turns[job.student]
+    last_turn = grader.turns.last[job.student]
     slots.push(Slot { job, machine, starts_at: run.started_at, ends_at, last_turn })
   }
 

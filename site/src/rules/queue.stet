@@ -4,11 +4,9 @@ import ./assignment { Student, Test, class_size }
 import ./deadline
 import ./folder { Folder, decides_grade }
 import ./suite { Suite }
+import ./turns { Turn }
 
 pub const machine_count = 6
-
-// How long a limited student is held after each turn.
-pub const hold_length = 15 * deadline.minute
 
 // Either kind of rerun can move a grade: a regrade by the attempt's score, and both by credit.
 pub type Kind =
@@ -38,35 +36,6 @@ pub data Policy {
   reuses_results: Bool = false,
   rerun_share: RerunShare = 2,
   is_limited: [Bool; class_size] = [false; class_size],
-}
-
-// When a student's new attempt was last given a machine.
-pub data Turn {
-  at: Int = 0,
-
-  // This orders the turns that fall in one second. It's 0 for someone who has had none.
-  number: Int = 0,
-
-  // Whether a limit has held the student since. This stays set once the hold has run its course,
-  // because their place in line counts from its end.
-  has_hold: Bool = false,
-}
-
-pub fn Turn.hold_end(self) -> Int? {
-  if @has_hold { @at + hold_length } else { none }
-}
-
-pub fn Turn.is_holding(self, now: Int) -> Bool {
-  claim result == (@has_hold and now < @at + 900)
-
-  @hold_end() is some(end) and now < end
-}
-
-// A limit that comes too late to hold a student leaves their place alone. If it moved them back,
-// someone else could get two turns while they waited.
-pub fn Turn.set_limit(edit self, is_limited: Bool, now: Int) {
-  is_recent = @number > 0 and now < @at + hold_length
-  @has_hold = is_limited and (@has_hold or is_recent)
 }
 
 // A job is only started when the lanes above its own are empty.
@@ -168,11 +137,6 @@ spec fn is_true_to(job: Job, folder: Folder, suite: Suite) -> Bool {
       :first_run => folder.attempts[folder.place_taken_by(job.index)].submitted_at
       :regrade | :audit => job.submitted_at
     }
-}
-
-// Each turn that a limited student takes starts a hold.
-pub fn Policy.turn_for(self, student: Student, at: Int, number: Int) -> Turn {
-  Turn { at, number, has_hold: @is_limited[student] }
 }
 
 // `regrading` is how many machines are on regrades already.

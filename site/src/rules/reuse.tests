@@ -86,7 +86,7 @@ test "a held student gets a reused result at once, and it isn't a turn" {
   others_submit(edit grader, ten_pm + 5 * minute, 12)
   submit_at(edit grader, ten_pm + 5 * minute + 10, ann)
   submit_at(edit grader, ten_pm + 5 * minute + 20, ann, program: wrong_overnight)
-  expect grader.turns[ann].hold_end() == ten_pm + 15 * minute
+  expect grader.turns.last[ann].hold_end() == ten_pm + 15 * minute
   expect report_times(grader, ann) == [ten_pm + minute, second_told_at, ten_pm + 5 * minute + 20]
 
   wait_until(edit grader, ten_pm + 10 * minute)

@@ -2,7 +2,7 @@
 import ../dialogs
 import ../rules/credit_effect { could_rise }
 import ../rules/grade_change { count_changed_grades }
-import ../rules/queue { hold_length }
+import ../rules/turns { hold_length }
 import ../shift
 import ../simulation/advice { advise }
 import ./records

@@ -1,7 +1,8 @@
 // The assistant's say in how the machines are shared.
 import ../rules/assignment { everyone }
 import ../rules/flooding { flood_size, flood_window }
-import ../rules/queue { RerunShare, hold_length, machine_count }
+import ../rules/queue { RerunShare, machine_count }
+import ../rules/turns { hold_length }
 import ../shift
 import ./wording { span }
 

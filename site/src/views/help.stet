@@ -4,7 +4,7 @@ import ../dialogs
 import ../rules/attempt { late_penalty }
 import ../rules/credit { Coverage }
 import ../rules/deadline { closing }
-import ../rules/queue { hold_length }
+import ../rules/turns { hold_length }
 import ./credit_choice { coverage_label, describe_coverage }
 import ./job_looks { Look }
 import ./keys { commands }

@@ -6,7 +6,7 @@ import ./wording { exact_clock }
 
 // This is none unless the student is held.
 pub fn describe_hold(student: Student, grader: Grader) -> Text? {
-  turn = grader.turns[student]
+  turn = grader.turns.last[student]
   if not turn.is_holding(grader.now) { return none }
   "Held until {exact_clock(try turn.hold_end())}."
 }
@@ -24,7 +24,7 @@ pub fn explain_place(slot: Slot, grader: Grader) -> Text {
   }
 
   (since, reason) = grader.policy.place(slot.job, slot.last_turn, slot.starts_at)
-  is_turn_to_come = slot.last_turn != grader.turns[slot.job.student]
+  is_turn_to_come = slot.last_turn != grader.turns.last[slot.job.student]
   why = match reason {
     :submission => return sentences.join(" ")
     :skip => "when a skipped attempt was sent"

@@ -8,7 +8,7 @@ import ../rules/attempt { Attempt, late_penalty }
 import ../rules/credit { credited_tests, earliest_grounds }
 import ../rules/grader { Grader }
 import ../rules/misled { was_misleading }
-import ../rules/queue { hold_length }
+import ../rules/turns { hold_length }
 import ../shift
 import ../simulation/names { name_of }
 import ./controls { Switch }

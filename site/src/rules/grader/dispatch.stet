@@ -45,7 +45,7 @@ fn Grader.fill_machines(edit self) {
   }
 
   // Nor is the new attempt of a student who was held.
-  claim if has_started_held_work(earlier, @machines, old @turns, @now) {
+  claim if has_started_held_work(earlier, @machines, old @turns.last, @now) {
     @has_none_in_line(:first_run) and @has_none_in_line(:regrade)
   }
 
@@ -77,10 +77,10 @@ fn Grader.fill_machines(edit self) {
     }
 
     invariant every student: Student {
-      if (old @turns)[student].is_holding(@now) { @turns[student].is_holding(@now) }
+      if (old @turns).last[student].is_holding(@now) { @turns.last[student].is_holding(@now) }
     }
 
-    invariant if has_started_held_work(earlier, @machines, old @turns, @now) {
+    invariant if has_started_held_work(earlier, @machines, old @turns.last, @now) {
       every job in jobs {
         job.kind == :audit or (job.kind == :first_run and @is_held(job.student))
       }
@@ -88,11 +88,10 @@ fn Grader.fill_machines(edit self) {
 
     if @machines[machine] is not none { continue }
     regrading = @machines.count(it => it?.job.kind == :regrade)
-    job = jobs.remove(@policy.choose(jobs, @turns, @now, regrading) else return)
+    job = jobs.remove(@policy.choose(jobs, @turns.last, @now, regrading) else return)
     @machines[machine] = @next_run(job, @now)
     if job.kind == :first_run {
-      @turn_count += 1
-      @turns[job.student] = @policy.turn_for(job.student, @now, @turn_count)
+      @turns.record(job.student, @now, @policy.is_limited[job.student])
     }
   }
 }
@@ -115,7 +114,7 @@ pub proof fn nobody_is_passed_twice(
     or is_one_wait(attempts, first, index)
   require attempts[index].stage is :waiting and not grader.is_running(student, index)
 
-  spec turns = grader.turns
+  spec turns = grader.turns.last
   spec since = attempts[first].submitted_at
   claim if grader.queue() returns jobs {
     grader.policy.choose(jobs, turns, grader.now, regrading) is some(at)
@@ -127,7 +126,9 @@ pub proof fn nobody_is_passed_twice(
 
 // A limited student is held for 15 minutes from their last turn, if they've had one.
 spec fn Grader.is_held(self, student: Student) -> Bool {
-  @policy.is_limited[student] and @turns[student].number > 0 and @now < @turns[student].at + 900
+  @policy.is_limited[student]
+    and @turns.last[student].number > 0
+    and @now < @turns.last[student].at + 900
 }
 
 spec fn machines_on(kind: Kind, machines: [Run?]) -> Int {

@@ -3,10 +3,12 @@ part of grader
 
 pub fn Grader.set_policy(edit self, take policy: Policy) {
   // A limit never moves back a student whom it doesn't hold, or gives a turn to anyone.
-  claim every student: Student { keeps_turn((old @turns)[student], @turns[student], @now) }
+  claim every student: Student {
+    keeps_turn((old @turns).last[student], @turns.last[student], @now)
+  }
 
   @policy = policy
-  for student in 0..class_size { @turns[student].set_limit(@policy.is_limited[student], @now) }
+  for student in 0..class_size { @turns.set_limit(student, @policy.is_limited[student], @now) }
   if not @policy.skips_superseded { return }
   for student in 0..class_size { @skip_superseded(student) }
 }
