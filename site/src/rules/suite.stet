@@ -4,6 +4,7 @@ import ./assignment { Program, Test, test_count }
 pub data Version { number: Int, expected: Int }
 
 pub type Suite { pub readonly versions: [Version; test_count] }
+  claim every test: Test { @current(test).number >= 1 }
 
 // The first version of each test expects what the staff's own program answers.
 pub fn Suite.new(reference: Program) -> Suite {

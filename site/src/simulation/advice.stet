@@ -19,7 +19,7 @@ pub type Advice =
 
 pub fn disputed_test(night: Night) -> Test? {
   Test.all.first_where(test => {
-    is_watched = night.now() >= discovery or night.grader.suite.current(test).number > 1
+    is_watched = night.now() >= discovery or night.grader.suite.was_replaced(test)
     is_watched and night.disputes(test).size >= 3
   })
 }
