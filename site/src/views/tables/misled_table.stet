@@ -10,16 +10,35 @@ import ../credit_choice { CreditChoices }
 import ../wording { clock }
 import ./parts { StudentLink, first_page }
 
+// What a student was first told.
+pub table Verdict   | label: Str {
+  not_known_yet     | "Not known yet"
+  wrong_code_passed | "Wrong code passed"
+  right_code_failed | "Right code failed"
+}
+
+// With these, the table treats a verdict as its label, and its filter offers only those that some
+// row has.
+pub Verdict is Shown {
+  fn text(self) -> Text { @label }
+}
+
+pub Verdict is FromText {
+  fn read(text: Str) -> Verdict? { Verdict.all.first_where(it => it.label == text) }
+}
+
 pub data MisledRow {
   student: Student,
   name: Text,
   test: Text,
-  told: Text,
+  told: Verdict,
   told_at: Int,
-  is_told_known: Bool,
   upshot: Upshot,
   outcome: Text,
-  credit: Text,
+  has_credit: Bool,
+
+  // A search only finds what's in a field, and not a Bool by its word, so the word is here too.
+  credit_word: Text,
 }
 
 pub MisledRow is fields.Fields
@@ -30,13 +49,13 @@ const columns = [
   column("told", "First told that", filter: true),
   column("told_at", "At", searchable: false),
   column("outcome", "Last on-time attempt", filter: true),
-  column("credit", "Has credit", filter: true),
+  column("has_credit", "Has credit", filter: true, also_shows: ["credit_word"]),
 ]
 
-table describe_verdict(told_passed: Bool?) -> Str {
-  none        => "Not known yet"
-  some(true)  => "Wrong code passed"
-  some(false) => "Right code failed"
+table verdict_of(told_passed: Bool?) -> Verdict {
+  none        => :not_known_yet
+  some(true)  => :wrong_code_passed
+  some(false) => :right_code_failed
 }
 
 table describe(upshot: Upshot) -> Str {
@@ -51,16 +70,17 @@ fn is_credited(student: Student, test: Test, grader: Grader) -> Bool {
 }
 
 fn row_for(misled: Misled, grader: Grader) -> MisledRow {
+  is_given = is_credited(misled.student, misled.test, grader)
   MisledRow {
     student: misled.student,
     name: name_of(misled.student),
     test: misled.test.name,
-    told: describe_verdict(misled.told_passed),
+    told: verdict_of(misled.told_passed),
     told_at: misled.told_at,
-    is_told_known: misled.told_passed is not none,
     upshot: misled.upshot,
     outcome: describe(misled.upshot),
-    credit: if is_credited(misled.student, misled.test, grader) { "Yes" } else { "No" },
+    has_credit: is_given,
+    credit_word: if is_given { "Yes" } else { "No" },
   }
 }
 
@@ -84,7 +104,7 @@ pub view MisledTable() {
     if @to_come > 0 {
       " The list may grow, with {@to_come.with_noun("rerun", "reruns")} still to come."
     }
-    if @rows.any(row => not row.is_told_known) {
+    if @rows.any(row => row.told == :not_known_yet) {
       " What some were first told isn't known yet, because an attempt that was reported by the "
       "time shown has yet to be rerun."
     }
@@ -93,8 +113,8 @@ pub view MisledTable() {
     view cell(row, field) {
       match field {
         "name" => <StudentLink student={row.student}/>
-        "told_at" if row.is_told_known => "{clock(row.told_at)}"
-        "told_at" => "By {clock(row.told_at)}"
+        "told_at" if row.told == :not_known_yet => "By {clock(row.told_at)}"
+        "told_at" => "{clock(row.told_at)}"
         "outcome" => {
           <span
             class="status"
@@ -104,7 +124,8 @@ pub view MisledTable() {
             {row.outcome}
           </span>
         }
-        "credit" if row.credit == "Yes" => <span class="badge success">{row.credit}</span>
+        "has_credit" if row.has_credit => <span class="badge success">{row.credit_word}</span>
+        "has_credit" => "{row.credit_word}"
         else => "{@table.cell_text(row, field)}"
       }
     }
