@@ -62,6 +62,13 @@ html { scroll-padding-top: 7.5rem }
 
 .hint { color: var(--muted-foreground); font-size: 0.8125rem }
 
+/* A label and its note, beside a switch, a button or a slider. */
+.control { display: flex; align-items: center; justify-content: space-between; gap: 0.5rem }
+.control > span { display: grid; line-height: 1.35 }
+.control b { font-size: 0.875rem; font-weight: 600 }
+.control small { color: var(--muted-foreground); font-size: 0.75rem; font-weight: 400 }
+.control button, .control input { flex: none }
+
 .look-newest { --look: var(--new-work) }
 .look-superseded { --look: var(--superseded) }
 .look-limited { --look: var(--limited) }

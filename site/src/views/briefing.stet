@@ -1,10 +1,9 @@
 // The line at the top, which says what's going on and offers the obvious next step.
 import ../dialogs
-import ../rules/credit_effect { could_rise }
-import ../rules/grade_change { count_changed_grades }
 import ../rules/turns { hold_length }
 import ../shift
 import ../simulation/advice { advise }
+import ./fallout { CreditOffer, describe_fallout }
 import ./records
 import ./wording { clock, span }
 
@@ -66,26 +65,6 @@ pub view Briefing() {
       }
     }
   </section>
-}
-
-pub fn describe_fallout() -> Text {
-  changed = count_changed_grades(shift.night.grader.changes)
-  misled = Set.of(shift.misled.map(it => it.student)).size
-  hedge = if shift.plan.count(:audit) > 0 { "at least " } else { "" }
-  "{changed.with_noun("grade", "grades")} changed, and "
-    + "{hedge}{misled.with_noun("student was", "students were")} misled before the deadline."
-}
-
-// Whatever else is going on, this follows it once the regrades are done.
-pub view CreditOffer() {
-  live count = if shift.plan.count(:regrade) > 0 { 0 } else { could_rise(shift.night.grader) }
-
-  if @count > 0 {
-    <span class="offer">
-      " {@count.with_noun("grade", "grades")} would rise with credit for anyone misled. "
-      <button class="link" on.click={records.show(:misled)}>"Choose who gets credit"</button>
-    </span>
-  }
 }
 
 view News(title: Str, children: view()) {

@@ -4,6 +4,7 @@ import ../rules/flooding { flood_size, flood_window }
 import ../rules/queue { RerunShare, machine_count }
 import ../rules/turns { hold_length }
 import ../shift
+import ./switch { Switch }
 import ./wording { span }
 
 pub view Controls() {
@@ -35,19 +36,6 @@ pub view Controls() {
     <Limits/>
     <RerunSlider share={@policy.rerun_share}/>
   </section>
-}
-
-pub view Switch(label: Str, is_on: Bool, children: view(), on.flip: Bool) {
-  <label class="control">
-    <span><b>{label}</b><small>children()</small></span>
-    <input
-      type="checkbox"
-      role="switch"
-      aria-label={label}
-      checked={is_on}
-      on.change={on.flip(checked)}
-    />
-  </label>
 }
 
 view Limits() {

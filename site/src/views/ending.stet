@@ -2,8 +2,8 @@
 import ../dialogs
 import ../shift
 import ../simulation/summary { Summary }
-import ./briefing { CreditOffer, describe_fallout }
 import ./decisions { RestartButtons }
+import ./fallout { CreditOffer, describe_fallout }
 import ./records
 import ./wording { clock, span }
 

@@ -11,10 +11,11 @@ import ../rules/misled { was_misleading }
 import ../rules/turns { hold_length }
 import ../shift
 import ../simulation/names { name_of }
-import ./controls { Switch }
 import ./places { describe_hold }
 import ./results { ResultNames, Results }
+import ./skip_button { SkipButton }
 import ./statuses { describe_grade }
+import ./switch { Switch }
 import ./wording { clock, exact_clock, span }
 
 pub view StudentSheet(student: Student) {
@@ -95,7 +96,7 @@ view AttemptRow(student: Student, index: Size) {
       <Results attempt={attempt} running={run?.test}/>
       if attempt.stage is :reported(_) {
         <b class="score">"{attempt.score()} points"</b>
-      } else if attempt.stage is :waiting and run is none and folder.is_superseded(index) {
+      } else {
         <SkipButton student={student} index={index}/>
       }
     </div>
@@ -126,14 +127,4 @@ fn progress(attempt: Attempt, due_at: Int?) -> Text {
       "{told} that {report.passed.count(it => it)} of {test_count} passed.{rerun}"
     }
   }
-}
-
-pub view SkipButton(student: Student, index: Size) {
-  <button
-    class="small"
-    aria-label="Skip attempt {index + 1} by {name_of(student)}"
-    on.click={shift.decide(:skip(student, u16(index)))}
-  >
-    "Skip"
-  </button>
 }

@@ -65,8 +65,17 @@ pub fn Grader.submit(edit self, student: Student, program: Program) {
   if source is none { @fill_machines() }
 }
 
-// An attempt that's on a machine is left to finish.
+// An attempt can be skipped if it's superseded, and still in the queue. One that's on a machine is
+// left to finish.
+pub fn Grader.can_skip(self, student: Student, index: Size) -> Bool {
+  folder = @folders[student]
+  folder.is_superseded(index)
+    and folder.attempts[index].stage is :waiting
+    and not @is_running(student, index)
+}
+
 pub fn Grader.skip(edit self, student: Student, index: Size) -> Bool {
+  claim result == old @can_skip(student, index)
   claim if old @is_running(student, index) { identical(self, old self) }
 
   is_skipped = not @is_running(student, index) and @folders[student].skip(index, @now)

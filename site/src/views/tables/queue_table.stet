@@ -1,13 +1,13 @@
 import fields
 import extra/data_table { DataTable, column }
+import ../../rules/assignment { Student }
 import ../../rules/grader { Grader }
 import ../../rules/plan { Slot }
-import ../../rules/assignment { Student }
 import ../../shift
 import ../../simulation/names { name_of }
 import ../job_looks { Look, look_of }
 import ../places { explain_place }
-import ../student_sheet { SkipButton }
+import ../skip_button { SkipButton }
 import ../wording { clock, exact_clock }
 import ./parts { StudentLink, first_page }
 
@@ -20,7 +20,6 @@ pub data QueueRow {
   kind: Text,
   submitted_at: Int,
   ends_at: Int,
-  can_skip: Bool,
 }
 
 pub QueueRow is fields.Fields
@@ -47,7 +46,6 @@ fn row_for(place: Int, slot: Slot, grader: Grader) -> QueueRow {
     kind: look.label,
     submitted_at: slot.job.submitted_at,
     ends_at: slot.ends_at,
-    can_skip: slot.job.kind == :first_run and slot.job.is_superseded,
   }
 }
 
@@ -77,7 +75,7 @@ pub view QueueTable() {
         "why" => if @slots.get(row.place - 1) is some(slot) {
           <span class="hint">{explain_place(slot, shift.night.grader)}</span>
         }
-        "actions" => if row.can_skip { <SkipButton student={row.student} index={row.index}/> }
+        "actions" => <SkipButton student={row.student} index={row.index}/>
         else => "{@table.cell_text(row, field)}"
       }
     }
