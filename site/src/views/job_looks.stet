@@ -1,10 +1,12 @@
 // How each sort of job is named and colored. The colors are style.css's `look-` classes.
 import ../rules/queue { Job, Policy }
+import ../rules/turns { hold_length }
+import ./wording { span }
 
-pub table Look | label: Str       | meaning: Str {
+pub table Look | label: Str       | meaning: Text {
   newest       | "Newest attempt" | "A student's latest on-time work, or their latest late work."
   superseded   | "Superseded"     | "Its student has sent a newer one, so it can be skipped."
-  limited      | "Limited"        | "Held back for 15 min after each of its student's turns."
+  limited      | "Limited"        | "Held back for {span(hold_length)} after each of its student's turns."
   regrade      | "Regrade"        | "A replaced test, rerun on an attempt that counts."
   audit        | "Audit"          | "A rerun of an older attempt, to see if its report misled and earns credit."
 }

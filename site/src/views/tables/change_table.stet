@@ -19,6 +19,8 @@ pub data ChangeRow {
   before: Int,
   after: Int,
   difference: Int,
+
+  // The column sorts by `difference`. This is the "+15" or "−15" in its cell, for a search to find.
   signed_difference: Text,
   grade: Text,
 }

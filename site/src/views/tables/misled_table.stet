@@ -37,7 +37,7 @@ pub data MisledRow {
   outcome: Text,
   has_credit: Bool,
 
-  // A search only finds what's in a field, and not a Bool by its word, so the word is here too.
+  // The column sorts and filters by `has_credit`. This is its cell's word, for the search.
   credit_word: Text,
 }
 

@@ -22,6 +22,8 @@ pub data StudentRow {
   status: Status,
   standing: Text,
   is_flooding: Bool,
+
+  // The column sorts and filters by `is_flooding`. This is its cell's word, for the search.
   flood_badge: Text?,
   is_limited: Bool,
 }
